@@ -1,0 +1,120 @@
+// Reads a verse that's marked like this, where a hyphen splits a word, a star marks a stress, and
+// lines with the same label rhyme:
+//
+//     # Cleanup Time
+//     *Time to *put the *toys a-*way, [A]
+//     *We'll have *more an-*oth-er *day. [A]
+import unicode
+
+// The text is what the sheet shows, so it keeps its punctuation but not its marks.
+pub data Syllable { text: Text, is_stressed: Bool, ends_word: Bool }
+
+pub type Syllables = List<Syllable> where it.size > 0
+
+pub data Line {
+  number: Int,  // Counts every line of the file, from 1.
+  syllables: Syllables,
+  rhyme: Text?,
+  starts_stanza: Bool,
+}
+
+pub type Lines = List<Line> where it.size > 0
+
+pub data Verse { title: Text?, lines: Lines }
+
+pub table Mistake | message: Str {
+  control_char    | "it has a control character"
+  stray_hyphen    | "a hyphen needs a syllable on each side, as in a-*way"
+  stray_star      | "a star goes just before its syllable, as in a-*way"
+  stray_bracket   | "a rhyme's label is one word in brackets at the end of the line, as in [A]"
+  nothing_to_sing | "it has no syllables"
+}
+
+pub type ReadError = empty | mistake(line_number: Int, Mistake)
+
+pub fn read(text: Str) -> Verse {
+  var title: Text? = none, lines = List<Line>(), starts_stanza = true
+  for index, untrimmed in text.trim_prefix("\u{feff}").lines() {
+    number = index + 1
+    written = unicode.trim(untrimmed).replace("\t", " ")
+    if written.char_list().any(is_control) { fail ReadError.mistake(number, :control_char) }
+
+    if written.is_empty() {
+      starts_stanza = true
+    } else if written.strip_prefix("#") is some(heading) {
+      if title is none and not heading.is_blank() { title = unicode.trim(heading) }
+    } else {
+      lines.push(read_line(written, number, starts_stanza) catch mistake {
+        fail ReadError.mistake(number, mistake)
+      })
+
+      starts_stanza = false
+    }
+  }
+
+  Verse { title, lines: Lines.of(lines) else fail ReadError.empty }
+}
+
+// These characters could garble a terminal, or aren't allowed in an SVG file.
+fn is_control(c: Char) -> Bool {
+  c is '\u{0}'..='\u{1f}' | '\u{7f}'..='\u{9f}' | '\u{fffe}' | '\u{ffff}'
+}
+
+fn read_line(written: Str, number: Int, starts_stanza: Bool) -> Line {
+  (words, rhyme) = split_label(written)
+  syllables = Syllables.of(read_words(words)) else fail Mistake.nothing_to_sing
+  Line { number, syllables, rhyme, starts_stanza }
+}
+
+fn split_label(written: Str) -> (Str, Text?) {
+  (words, bracketed) = written.cut('[')
+  if words.has(']') { fail Mistake.stray_bracket }
+
+  rest = bracketed else return (words, none)
+  label = unicode.trim(rest.strip_suffix("]") else fail Mistake.stray_bracket)
+  if label.is_empty() or not label.char_list().all(is_sung) { fail Mistake.stray_bracket }
+
+  (words, unicode.upper(label))
+}
+
+fn read_words(written: Str) -> List<Syllable> {
+  // A word processor may swap in its own hyphens, and a dash often has no space after it.
+  plain =
+    written.replace("\u{2010}", "-").replace("\u{2011}", "-").replace("–", "– ").replace("—", "— ")
+  var syllables = List<Syllable>(), opening = ""
+  for word in unicode.words(plain) {
+    if has_sound(word) {
+      parts = word.split('-').list()
+      for index, part in parts {
+        syllables.push(read_syllable(opening + part, ends_word: index == parts.size - 1))
+        opening.clear()
+      }
+    } else if word.has('*') {
+      fail Mistake.stray_star
+    } else if syllables.is_empty() {
+      opening.add("{word} ")  // Punctuation gets no note, so it joins the nearest syllable.
+    } else {
+      syllables[syllables.size - 1].text.add(" {word}")
+    }
+  }
+
+  syllables
+}
+
+fn read_syllable(written: Str, ends_word: Bool) -> Syllable {
+  // A star between letters most likely means that a hyphen was forgotten.
+  match written.split('*').list().count(piece => has_sound(piece)) {
+    0 => fail Mistake.stray_hyphen
+    1 => Syllable { text: written.replace("*", ""), is_stressed: written.has('*'), ends_word }
+    else => fail Mistake.stray_star
+  }
+}
+
+fn is_sung(c: Char) -> Bool { unicode.is_letter(c) or unicode.is_digit(c) }
+
+fn has_sound(text: Str) -> Bool { text.char_list().any(is_sung) }
+
+// Whether a speaker would pause after this syllable.
+pub fn Syllable.has_pause(self) -> Bool {
+  [",", ";", ":", ".", "!", "?", "–", "—", "…"].any(mark => @text.ends_with(mark))
+}

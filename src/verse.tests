@@ -1,0 +1,65 @@
+fn first_line(text: Str) -> Line { read(text).lines[0] }
+
+fn texts(text: Str) -> List<Text> { first_line(text).syllables.map(syllable => syllable.text) }
+
+test "hyphens split words, and stars mark stresses" {
+  expect first_line("*Toys a-*way! [a]") == Line {
+    number: 1,
+    syllables: [
+      Syllable { text: "Toys", is_stressed: true, ends_word: true },
+      Syllable { text: "a", is_stressed: false, ends_word: false },
+      Syllable { text: "way!", is_stressed: true, ends_word: true },
+    ],
+    rhyme: "A",
+    starts_stanza: true,
+  }
+}
+
+test "the first heading is the title, and a blank line starts a stanza" {
+  verse = read("\u{feff}# Tidy Up\r\n*one\r\n# a comment\r\n*two [B]\r\n\r\n\t*three\r\n")
+  expect verse.title == "Tidy Up"
+  expect verse.lines.map(line => (line.number, line.starts_stanza))
+    == [(2, true), (4, false), (6, true)]
+  expect verse.lines.map(line => line.rhyme else "none") == ["none", "B", "none"]
+}
+
+test "punctuation gets no syllable of its own" {
+  expect texts("« *Viens i-*ci ! »") == ["« Viens", "i", "ci ! »"]
+  expect texts("\"*Stop—*now - *please*\"") == ["\"Stop—", "now -", "please\""]
+  expect texts("*ni\u{2011}ño") == ["ni", "ño"]
+}
+
+test "a mistake is reported with its line" {
+  expect read("*ok\na--*way") fails ReadError.mistake(2, :stray_hyphen)
+  expect read(each("*clean- up", "-*up", "« -*up")) fails ReadError.mistake(1, :stray_hyphen)
+  expect read(each("a*way", "* way")) fails ReadError.mistake(1, :stray_star)
+  expect read(each("[A] *go", "*go [A", "*go A]", "*go []", "*go [A] [B]")) fails ReadError.mistake(
+    1,
+    :stray_bracket,
+  )
+  expect read(each("[A]", "... [A]")) fails ReadError.mistake(1, :nothing_to_sing)
+  expect read("*go \u{1b}[0m") fails ReadError.mistake(1, :control_char)
+  expect read(each("", "# Title\n\n")) fails ReadError.empty
+}
+
+table Sound | text: Str {
+  plain     | "la"
+  accented  | "né"
+  quoted    | "\"we'll"
+  paused    | "up,"
+}
+
+test "what's written is what's read" (marks: List<(Sound, Bool, Bool)>) {
+  var written = "", expected = List<Syllable>()
+  for (sound, is_stressed, ends_word) in marks + [(Sound.plain, true, true)] {
+    written.add("{if is_stressed { "*" } else { "" }}{sound.text}")
+    written.add(if ends_word { " " } else { "-" })
+    expected.push(Syllable { text: sound.text, is_stressed, ends_word })
+  }
+
+  expect first_line(written).syllables == expected
+}
+
+test "any text is read or refused, without a panic" (text: Text) {
+  _ = read(text) catch _ { return }
+}
