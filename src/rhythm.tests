@@ -1,0 +1,58 @@
+import ./rhyme
+import ./verse
+
+// Draws a rhythm with a character for each eighth note: X starts a stressed syllable, x starts
+// another, a dash holds it, and a dot is a rest.
+fn drawn(text: Str, meter: Meter) -> Text {
+  lines = verse.read(text).lines
+  rhythm = fit(lines, rhyme.group(lines), meter)
+  var marks = List.filled(rhythm.length, ".")
+  for number, spans in rhythm.lines {
+    for index, span in spans {
+      for time in span.start..span.end() { marks[time] = "-" }
+      marks[span.start] = if lines[number].syllables[index].is_stressed { "X" } else { "x" }
+    }
+  }
+
+  marks.chunks(meter.bar).map(bar => bar.join("")).join("|")
+}
+
+test "each stress takes a strong beat, and a line ends with a breath" {
+  couplet = "*Twin-kle *twin-kle *lit-tle *star [A]\n*How I *won-der *what you *are [A]"
+  expect drawn(couplet, :march) == "........|X-x-X-x-|X-x-X--.|X-x-X-x-|X-x-X--."
+  expect drawn(couplet, :jig) == "......|X-xX-x|X-xX-.|X-xX-x|X-xX-."
+}
+
+test "a pickup comes out of the bar before, in quarter notes if there's room" {
+  expect drawn("The *toys go *in the *box\nAnd *now we *fold the *socks", :march)
+    == "......x-|X-x-X-x-|X---..x-|X-x-X-x-|X-----.."
+  expect drawn("The *toys go *in the *big red *box\nAnd *then *socks", :march)
+    == "......x-|X-x-X-x-|X-x-X-.x|X---X---"
+}
+
+test "a bar is added when a pickup would leave no breath" {
+  expect drawn("*One *two\nand a *three *four", :jig) == "......|X--X--|....xx|X--X--"
+}
+
+test "rhyming lines take the closing that the more crowded one has room for" {
+  expect drawn("*cat [A]\nand a big *hat [A]", :march) == "........|X---.xxx|X---...."
+  expect drawn("*cat\nand a big *hat", :march) == "........|X---.xxx|X-----.."
+}
+
+test "a shorter line enters late, to close on the same beat as its rhyme" {
+  expect drawn("*one *two *three *four [A]\n*shut the *big *door [A]", :march)
+    == "........|X---X---|X---X---|....X-x-|X---X---"
+}
+
+test "an unstressed rhyme is sung on the beat of its stressed partner" {
+  expect drawn("*Sing with *me [A]\n*Hap-pi-ly [A]", :march) == "........|X-x-X--.|X-x-x--."
+}
+
+test "the rhythm follows the words" {
+  expect drawn("*lit-tle and *end of the *day, so *go to *bed", :march)
+    == "........|Xxx-X-xx|X--xX-x-|X-----.."
+}
+
+test "rhyming lines lead into their closings alike" {
+  expect drawn("*toys a-*way [A]\n*end of the *day [A]", :march) == "........|X--xX--.|X-xxX--."
+}
