@@ -1,0 +1,89 @@
+// Chooses the meter that suits a verse best, or reports the lines that fit none.
+import ./meter { Meter, Misfit, max_stresses }
+import ./rhyme
+import ./rhythm { Rhythm }
+import ./verse { Line, Syllable }
+
+pub data UnfitLine { line: Line, misfit: Misfit }
+
+pub data Unfit { meter: Meter, lines: List<UnfitLine> }
+
+// Fits the verse to the meter that's wanted, or else to the least awkward one.
+pub fn best_rhythm(lines: [Line], wanted: Meter?) -> Rhythm {
+  // A line that fits any meter fits a waltz, which has the longest pulse.
+  roomiest = wanted else Meter.waltz
+  unfit = unfit_lines(lines, roomiest)
+  if not unfit.is_empty() { fail Unfit { meter: roomiest, lines: unfit } }
+
+  rhymes = rhyme.group(lines)
+  var best = rhythm.fit(lines, rhymes, roomiest)
+  if wanted is not none { return best }
+
+  for other in [Meter.jig, Meter.march] {
+    if not unfit_lines(lines, other).is_empty() { continue }
+    candidate = rhythm.fit(lines, rhymes, other)
+    if awkwardness(lines, candidate) <= awkwardness(lines, best) { best = candidate }
+  }
+
+  best
+}
+
+fn unfit_lines(lines: [Line], candidate: Meter) -> List<UnfitLine> {
+  lines.filter_map(line => UnfitLine { line, misfit: try candidate.misfit(line.syllables) })
+}
+
+// A march suits "*twin-kle *twin-kle", and a jig "*hick-o-ry *dick-o-ry". A waltz suits that too,
+// and is slower, so it wins when a jig would have to stop for breath.
+table foot_cost(candidate: Meter, syllable_count: Int) -> Int {
+  :march | 1 or 2 => 0
+  :march | _      => 2
+  :jig   | 3      => 0
+  :jig   | _      => 1
+  :waltz | 3      => 1
+  :waltz | _      => 3
+}
+
+const added_pulse_cost = 3
+
+fn awkwardness(lines: [Line], candidate: Rhythm) -> Int {
+  var cost = added_pulse_cost * candidate.added_pulses
+  for line in lines {
+    var last_stress: Int? = none
+    for index, syllable in line.syllables {
+      if not syllable.is_stressed { continue }
+      if last_stress is some(before) { cost += foot_cost(candidate.meter, index - before) }
+      last_stress = index
+    }
+  }
+
+  cost
+}
+
+// Returns a sentence for each unfit line, which says how to mend it.
+pub fn Unfit.explanations(self) -> List<Text> {
+  @lines.map(unfit => "line {unfit.line.number} is unfit: {explain(unfit, @meter)}")
+}
+
+fn explain(unfit: UnfitLine, tried: Meter) -> Text {
+  match unfit.misfit {
+    :no_stress => "it has no stress. Put a star before each stressed syllable, as in a-*way"
+    :too_many_stresses(count) =>
+      "it has {count} stresses, and one breath holds {max_stresses}. Split it into shorter lines"
+    :unstressed_run(from, to) =>
+      "\"{spelled(unfit.line.syllables[from..to])}\" is {to - from} unstressed syllables in a row, "
+        + "and {tried.signature()} time has room for {tried.max_unstressed_run()}. Stress one of them"
+  }
+}
+
+fn spelled(syllables: [Syllable]) -> Text {
+  var text = ""
+  for index, syllable in syllables {
+    if index > 0 {
+      text.add(if syllables[index - 1].ends_word { " " } else { "-" })
+    }
+
+    text.add(syllable.text)
+  }
+
+  text
+}
