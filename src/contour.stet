@@ -1,0 +1,80 @@
+// Finds the most singable way through a phrase, by trying every path and keeping the cheapest.
+import ./scale { Chord, Degree }
+
+// What a phrase wants of one of its notes.
+pub data Aim {
+  chord: Chord,
+  is_strong: Bool,
+  target: Degree? = none,  // Where the theme would have it.
+  whims: List<Int>,        // A small cost for each degree, which settles close choices.
+}
+
+// A fifth, in steps of the scale.
+const widest_leap = 4
+
+data Route { degrees: List<Degree>, cost: Int }
+
+// Returns a degree for each aim but the last, whose degree is `goal`.
+pub fn lead_to(aims: [Aim], goal: Degree) -> List<Degree> {
+  require aims.size > 0
+
+  var routes: List<Route> = [Route { degrees: [], cost: 0 }]
+  for _ in 1..aims.size { routes = extend(routes, aims) }
+
+  best = routes.filter_map(route => route.then(goal, aims)).min_by(route => route.cost)
+    else panic("some route ends within a fifth of the goal")
+  copy best.degrees[..aims.size - 1]
+}
+
+// A note's cost depends only on the two before it, so of the routes that end with the same two
+// notes, only the cheapest is worth keeping.
+fn extend(routes: [Route], aims: [Aim]) -> List<Route> {
+  var cheapest = Map<(Degree?, Degree), Route>()
+  for route in routes {
+    for degree in 0..=5 {
+      longer = route.then(degree, aims) else continue
+      key = (route.degrees.last(), degree)
+      if cheapest.get(key) is some(rival) and rival.cost <= longer.cost { continue }
+      cheapest[key] = longer
+    }
+  }
+
+  cheapest.values()
+}
+
+// Returns none if the note is too far away to sing.
+fn Route.then(self, degree: Degree, aims: [Aim]) -> Route? {
+  index = @degrees.size
+  var cost = @cost + note_cost(degree, aims[index])
+  if @degrees.last() is some(last) {
+    move = degree - last
+    if move.abs() > widest_leap { return none }
+    cost += move_cost(move.abs())
+
+    // A note outside the chord sounds right if it's reached smoothly and left by a step.
+    if not aims[index].chord.has(degree) and move.abs() > 1 { cost += 5 }
+    if not aims[index - 1].chord.has(last) and move.abs() != 1 { cost += 6 }
+    if index >= 2 { cost += turn_cost(last - @degrees[index - 2], move) }
+  }
+
+  Route { degrees: @degrees + [degree], cost }
+}
+
+fn note_cost(degree: Degree, aim: Aim) -> Int {
+  clash = if aim.chord.has(degree) { 0 } else if aim.is_strong { 100 } else { 1 }
+  stray = if aim.target is some(target) { 4 * (degree - target).abs() } else { 0 }
+  clash + stray + aim.whims[degree]
+}
+
+table move_cost(steps: Int) -> Int {
+  1      => 0
+  0 or 2 => 1
+  3      => 4
+  else   => 5
+}
+
+fn turn_cost(first: Int, second: Int) -> Int {
+  if first == 0 and second == 0 { return 4 }  // It drones.
+  if first.abs() >= 2 and second.abs() >= 2 and max(first.abs(), second.abs()) > 2 { return 4 }
+  if first == -second { 1 } else { 0 }  // It rocks to and fro.
+}
