@@ -1,0 +1,154 @@
+// Gives each syllable a pitch and a chord.
+//
+// A line opens with a theme, which other lines and stanzas come back to, and ends with its rhyme's
+// cadence. A question stops away from home over the dominant chord, and an answer goes home.
+import random
+import ./contour { Aim }
+import ./form { Part, Role }
+import ./rhyme { Rhyme }
+import ./rhythm { Rhythm, Span }
+import ./scale { Chord, Degree, chord_under, do, fa, la, mi, re, sol }
+import ./verse { Line }
+
+pub data Tone { degree: Degree, chord: Chord }
+
+// The notes that a theme has on its strong beats. A short line uses only the first few.
+type Shape = [Degree; 6]
+
+const openings: List<Shape> = [
+  [do, mi, sol, mi, fa, mi],
+  [do, sol, la, sol, fa, mi],
+  [do, mi, fa, sol, la, sol],
+  [mi, do, re, mi, fa, sol],
+  [mi, sol, la, sol, mi, do],
+  [sol, mi, fa, re, mi, do],
+  [sol, mi, sol, la, sol, mi],
+]
+
+const contrasts: List<Shape> = [
+  [la, sol, fa, mi, re, mi],
+  [fa, la, sol, mi, fa, sol],
+  [fa, mi, re, mi, fa, sol],
+  [re, mi, fa, sol, la, sol],
+  [sol, fa, mi, re, mi, sol],
+]
+
+// Which theme each of four turns has. The first is an opening, and the others are contrasts.
+const forms: List<[Size; 4]> = [[0, 0, 1, 0], [0, 0, 1, 2], [0, 1, 2, 0], [0, 1, 0, 2]]
+
+// How the lines of a rhyme end. The closing falls from `first` steps above its last note, and the
+// note before it is `lead` steps above. An answer has the same shape as its question, but lower.
+table Cadence | question_end: Degree | lead: Int | first: Int {
+  step        | re                   | 1         | 0
+  high        | sol                  | 1         | 0
+  sigh        | re                   | 1         | 2
+  skip        | re                   | 2         | 0
+}
+
+// All that a tune's number decides.
+data Style { number: Int, themes: List<Shape>, form: [Size; 4], first_cadence: Int }
+
+fn Style.new(number: Int) -> Style {
+  var rng = random.new(number)
+  themes = rng.sample(openings, 1) + rng.sample(contrasts, 2)
+  form = forms[rng.below(forms.size)]
+  Style { number, themes, form, first_cadence: rng.below(Cadence.all.size) }
+}
+
+// Returns a tone for each syllable of each line. The same number always gives the same tune.
+pub fn compose(lines: [Line], rhymes: [Rhyme], timing: Rhythm, number: Int) -> List<List<Tone>> {
+  style = Style(number)
+  parts = form.parts(lines)
+  var cadences = List.filled(lines.size, List<Degree>())
+  for rhyme in rhymes {
+    // Going by the turn gives each stanza the same cadences, even if its labels are new.
+    turn = parts[rhyme.lines[0]].turn
+    cadence = Cadence.all[(style.first_cadence + turn / 2) % Cadence.all.size]
+    for index in rhyme.lines {
+      cadences[index] = cadence.degrees(parts[index].role, rhyme.closing_size)
+    }
+  }
+
+  var tune = List<List<Tone>>(), chord = Chord.tonic
+  for index, spans in timing.lines {
+    tune.push(phrase(spans, timing.meter.pulse, parts[index], cadences[index], chord, style))
+    chord = final_chord(parts[index].role)
+  }
+
+  tune
+}
+
+table final_chord(role: Role) -> Chord {
+  :question => :dominant
+  :answer   => :tonic
+}
+
+// Returns the note that leads into a closing, and then the closing's own notes.
+fn Cadence.degrees(self, role: Role, closing_size: Int) -> List<Degree> {
+  end = if role == :answer { do } else { @question_end }
+  var degrees: List<Degree> = [end + @lead]
+  for notes_left in reverse 1..closing_size {
+    is_passing = notes_left == 1 and closing_size > 2
+    degrees.push(end + if is_passing { @first / 2 } else { @first })
+  }
+
+  degrees.push(end)
+  degrees
+}
+
+fn phrase(
+  spans: [Span],
+  pulse: Int,
+  part: Part,
+  cadence: [Degree],
+  pickup_chord: Chord,
+  style: Style,
+) -> List<Tone> {
+  closing_from = spans.size - (cadence.size - 1)
+  var tones = List<Tone>()
+  if closing_from > 0 {
+    aims = plan(spans[..closing_from], pulse, part, cadence[0], pickup_chord, style)
+    for index, degree in contour.lead_to(aims, cadence[0]) + [cadence[0]] {
+      tones.push(Tone { degree, chord: aims[index].chord })
+    }
+  }
+
+  for degree in cadence[1..] { tones.push(Tone { degree, chord: final_chord(part.role) }) }
+
+  tones
+}
+
+// Returns an aim for each note before the closing. The last of them is the cadence's `lead`.
+fn plan(
+  spans: [Span],
+  pulse: Int,
+  part: Part,
+  lead: Degree,
+  pickup_chord: Chord,
+  style: Style,
+) -> List<Aim> {
+  theme = style.form[part.turn % 4]
+  shape = style.themes[theme]
+  last_strong = spans.find_last_where(span => span.start % pulse == 0)
+  var aims = List<Aim>(), chord = pickup_chord, feet = 0
+  for index, span in spans {
+    is_strong = span.start % pulse == 0
+    var target: Degree? = none
+    if index == last_strong {
+      // The dominant pulls an answer home, unless the lead is on this beat and would clash with it.
+      is_free = index < spans.size - 1
+      chord = if part.role == :answer and is_free { :dominant } else { chord_under(lead) }
+    } else if is_strong {
+      target = shape[feet % shape.size]
+      chord = chord_under(shape[feet % shape.size])
+    }
+
+    if is_strong { feet += 1 }
+
+    // The same place in the same theme gets the same whims, so that a theme's lines sound alike.
+    var rng = random.stream(style.number, (theme * 16 + feet) * 8 + span.start % pulse)
+    aims.push(Aim { chord, is_strong, target, whims: List.filled_by(6, _ => rng.below(3)) })
+  }
+
+  aims
+}

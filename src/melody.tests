@@ -1,0 +1,52 @@
+import ./fitting
+import ./rhyme
+import ./verse
+
+const couplets = """
+  *Time to *put the *toys a-*way, [A]
+  *We'll have *more an-*oth-er *day. [A]
+  *Blocks go *in the *big red *bas-ket, [B]
+  *Teach-er *does-n't *need to *ask it. [B]
+  """
+
+fn tune(text: Str, number: Int) -> List<List<Tone>> {
+  lines = verse.read(text).lines
+  compose(lines, rhyme.group(lines), fitting.best_rhythm(lines, none), number)
+}
+
+fn last_moves(tones: [Tone], count: Int) -> List<Int> {
+  ending = tones.last_items(count + 1)
+  List.filled_by(count, index => ending[index + 1].degree - ending[index].degree)
+}
+
+test "a question stops away from home over the dominant, and its answer goes home" (number: Int) {
+  for index, tones in tune(couplets, number) {
+    last = tones[tones.size - 1]
+    if index % 2 == 0 {
+      expect last.chord == :dominant and (last.degree == re or last.degree == sol)
+    } else {
+      expect last == Tone { degree: do, chord: :tonic }
+    }
+  }
+}
+
+test "rhyming lines end with the same shape" (number: Int) {
+  lines = tune(couplets, number)
+  expect last_moves(lines[0], 1) == last_moves(lines[1], 1)
+  expect last_moves(lines[2], 2) == last_moves(lines[3], 2)
+}
+
+test "a second stanza of the same shape has the same tune" (number: Int) {
+  relabeled = couplets.replace("[A]", "[C]").replace("[B]", "[D]")
+  lines = tune("{couplets}\n\n{relabeled}", number)
+  expect lines[..4] == lines[4..]
+}
+
+test "other numbers give other tunes" {
+  tunes = List.filled_by(20, number => tune(couplets, number + 1).join([]).map(tone => tone.degree))
+  expect Set.of(tunes).size == 20
+}
+
+test "a line that's only its closing goes straight home" {
+  expect tune("*Stop!", 1) == [[Tone { degree: do, chord: :tonic }]]
+}
