@@ -1,0 +1,48 @@
+// Verses for the tests of several modules.
+import ./verse { Line, Lines, Syllable, Syllables, Verse }
+
+pub const cleanup = """
+  # Cleanup Time
+  *Time to *put the *toys a-*way, [A]
+  We'll *play with *them an-*oth-er *day. [A]
+  """
+
+type Run = Int where 0 <= it <= 5
+type Label = a | b | c
+
+// A line that fits some meter: a pickup, and from one to eight feet.
+pub data Pattern {
+  pickup: Run,
+  feet: [Run; 8],
+  last_foot: Int where 0 <= it <= 7,
+  label: Label?,
+  starts_stanza: Bool,
+}
+
+// Returns a verse with no more than `max_run` unstressed syllables in a row. No two of its
+// syllables are spelled alike.
+pub fn verse_of(first: Pattern, rest: [Pattern], max_run: Int) -> Verse {
+  var lines = List<Line>()
+  for index, pattern in [first] + rest {
+    var stresses = List.filled(pattern.pickup % (max_run + 1), false)
+    for run in pattern.feet[..=pattern.last_foot] {
+      stresses.push(true)
+      stresses.grow_by(run % (max_run + 1), false)
+    }
+
+    syllables = List.filled_by(stresses.size, at => Syllable {
+      text: "w{index}x{at}",
+      is_stressed: stresses[at],
+      ends_word: (index + at) % 3 != 0 or at == stresses.size - 1,
+    })
+
+    lines.push(Line {
+      number: index + 1,
+      syllables,
+      rhyme: pattern.label.map(label => "{label}"),
+      starts_stanza: index == 0 or pattern.starts_stanza,
+    })
+  }
+
+  Verse { title: none, lines }
+}

@@ -1,0 +1,100 @@
+import ./samples { Pattern }
+import ./verse
+
+fn closing_size(line: Line) -> Int {
+  (line.syllables.reversed().find_where(syllable => syllable.is_stressed) else panic("no stress"))
+    + 1
+}
+
+// The spec's rules, worked out from the verse and the finished notes alone.
+fn expect_rules(words: Verse, made: Song) {
+  expect made.phrases.map(notes => notes.map(note => note.syllable))
+    == words.lines.map(line => copy line.syllables[..])
+
+  strong_beats = match made.meter.signature() {
+    "4/4" => 4
+    "6/8" => 3
+    else => 6
+  }
+
+  for index, notes in made.phrases {
+    for at, note in notes {
+      if note.syllable.is_stressed { expect note.start % strong_beats == 0 }
+      expect note.start / made.meter.bar == (note.end() - 1) / made.meter.bar
+      if at > 0 {
+        expect note.start == notes[at - 1].end()
+        expect (note.degree - notes[at - 1].degree).abs() <= 4
+      }
+
+      if note.syllable.is_stressed { expect note.chord.has(note.degree) }
+    }
+
+    end = notes[notes.size - 1].end()
+    if made.phrases.get(index + 1) is some(next) { expect end < next[0].start }
+    expect notes[0].start > 0 and end <= made.length
+  }
+
+  for index, line in words.lines {
+    if line.rhyme is none { continue }
+    shared = words.lines
+        .filter(other => other.rhyme == line.rhyme)
+        .map(other => closing_size(other))
+        .min()
+      else panic("a line rhymes with itself")
+    first = words.lines.find_where(other => other.rhyme == line.rhyme) else panic("as above")
+    expect closing_of(made, index, shared) == closing_of(made, first, shared)
+  }
+
+  expect made.phrases.join([]).last()?.degree == 0
+}
+
+fn closing_of(made: Song, line: Int, size: Int) -> List<(Int, Int)> {
+  made.phrases[line].last_items(size).map(note => (note.start % made.meter.bar, Int(note.length)))
+}
+
+test "any verse that fits a meter is set by the rules" (
+  first: Pattern,
+  rest: List<Pattern>,
+  roomiest: Meter,
+  is_wanted: Bool,
+  number: Int,
+) {
+  words = samples.verse_of(first, rest, roomiest.pulse - 1)
+  expect_rules(words, compose(words, if is_wanted { roomiest } else { none }, number))
+}
+
+test "every way for one line to meet the next is set by the rules" {
+  wanted = each(Meter.all)
+  label = each("[A]", "")
+  for first_feet in 1..=2 {
+    for second_feet in 1..=2 {
+      for tail in 0..wanted.pulse {
+        for pickup in 0..wanted.pulse {
+          for second_tail in 0..wanted.pulse {
+            first = "{"*go ".repeat(first_feet)}{"la ".repeat(tail)}[A]"
+            second = "{"la ".repeat(pickup)}{"*go ".repeat(second_feet)}{"la ".repeat(second_tail)}"
+            words = verse.read("{first}\n{second}{label}")
+            expect_rules(words, compose(words, wanted, tail + pickup))
+          }
+        }
+      }
+    }
+  }
+}
+
+test "the checks that every song goes through reject wrong notes" {
+  good = compose(verse.read(samples.cleanup), none, 1)
+  expect good.has_breaths() and good.has_matching_rhymes()
+
+  var breathless = copy good
+  breathless.phrases[1][0].start = good.phrases[0][6].end()
+  expect not breathless.has_breaths()
+
+  var longer = copy good
+  longer.phrases[1][7].length += 1
+  expect not longer.has_matching_rhymes()
+
+  var moved = copy good
+  moved.phrases[1][7].start += good.meter.pulse
+  expect not moved.has_matching_rhymes()
+}
