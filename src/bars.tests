@@ -1,0 +1,43 @@
+import ./samples { Pattern }
+import ./song
+import ./verse
+
+fn lengths(text: Str, wanted: Meter) -> Text {
+  write_out(song.compose(verse.read(text), wanted, 1))
+    .map(
+      bar => bar.events
+        .map(event => "{if event.note is none { "r" } else { "" }}{event.length}")
+        .join(" ")
+    )
+    .join(" | ")
+}
+
+test "rests show where the beats are" {
+  expect lengths("The *toys a-*way", :march) == "r4 r2 2 | 2 2 4"
+  expect lengths("And we *tid-y", :jig) == "r3 r1 1 1 | 3 2 r1"
+  expect lengths("And *go", :waltz) == "r6 | r2 r2 2 | 6 | r6"
+}
+
+test "the bars hold every note at its time, and add up" (
+  first: Pattern,
+  rest: List<Pattern>,
+  wanted: Meter,
+) {
+  tune = song.compose(samples.verse_of(first, rest, wanted.pulse - 1), wanted, 1)
+  var time = 0
+  for index, bar in write_out(tune) {
+    for event in bar.events {
+      expect event.start == time
+      if event.note is some(note) {
+        expect (note.start, note.length, note.chord) == (time, event.length, event.chord)
+      }
+
+      time += event.length
+    }
+
+    expect time == (index + 1) * 8 * wanted.top / wanted.bottom
+  }
+
+  expect rows(tune).map(row => row.filter_map(event => event.note)) == tune.phrases
+  expect rows(tune).join([]) == write_out(tune).flat_map(bar => bar.events)
+}
