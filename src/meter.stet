@@ -15,6 +15,26 @@ pub table Meter | top: Int | bottom: Int | beat: Length | pulse: Length | bar: L
 
 pub fn Meter.signature(self) -> Text { "{@top}/{@bottom}" }
 
+pub Meter is Shown {
+  fn text(self) -> Text { @signature() }
+}
+
+pub Meter is FromText {
+  misfit = "has to be 4/4, 3/4 or 6/8"
+
+  fn read(text: Str) -> Meter? { Meter.all.first_where(meter => meter.signature() == text) }
+}
+
+// In beats a minute.
+pub type Tempo = Int where 30 <= it <= 240
+
+// Each of these makes an eighth note last about a quarter of a second.
+pub table Meter.easy_tempo(self) -> Tempo {
+  :march => 112
+  :jig   => 76
+  :waltz => 138
+}
+
 // No note is shorter than an eighth, so that small children can get the words out.
 pub fn Meter.max_unstressed_run(self) -> Int { @pulse - 1 }
 

@@ -59,6 +59,16 @@ pub table Key | home: Int | home_step: Int | sharps: Int | note_names: [Str; 6] 
   f           | 65        | 3              | -1          | ["F", "G", "A", "B♭", "C", "D"]
 }
 
+pub Key is Shown {
+  fn text(self) -> Text { @note_name(do).replace("♭", "b") }
+}
+
+pub Key is FromText {
+  misfit = "has to be C, D, Eb, E or F"
+
+  fn read(text: Str) -> Key? { Key.from_name(text.replace("♭", "b").lower_ascii()) }
+}
+
 // Returns a MIDI number.
 pub fn Key.pitch(self, degree: Degree) -> Int {
   // Every note is in a child's range, from middle C up to the D a ninth above.

@@ -1,0 +1,61 @@
+// The sheet as plain text, with each syllable above its note.
+import unicode
+import ./bars { Event }
+import ./form
+import ./performance { Performance }
+import ./scale
+import ./verse { Syllable }
+
+pub fn render(piece: Performance) -> Text {
+  lines = piece.song.verse.lines
+  parts = form.parts(lines)
+  var sheet = "{piece.title()}\n{piece.summary()}\n"
+  for index, row in bars.rows(piece.song) {
+    rhyme = if lines[index].rhyme is some(label) { ", rhyme {label}" } else { "" }
+    sheet.add("\nLine {lines[index].number}: {parts[index].role}{rhyme}\n{table_of(row, piece)}")
+  }
+
+  sheet
+}
+
+fn table_of(row: [Event], piece: Performance) -> Text {
+  var columns: List<[Text; 5]> = [["chord", "sing", "note", "", "beats"]]
+  for index, event in row {
+    is_new_chord = index == 0 or event.chord != row[index - 1].chord
+    chord = if is_new_chord { piece.key.chord_name(event.chord) } else { "" }
+    beats = in_beats(event.length, piece.song.meter.beat)
+    columns.push(
+      if event.note is some(note) {
+        [
+          chord,
+          marked(note.syllable),
+          piece.key.note_name(note.degree),
+          scale.solfege(note.degree),
+          beats,
+        ]
+      } else {
+        [chord, "", "rest", "", beats]
+      }
+    )
+    if event.end() % piece.song.meter.bar == 0 { columns.push(["", "|", "|", "|", "|"]) }
+  }
+
+  unicode.format_table(List.filled_by(5, at => columns.map(column => column[at])), [])
+}
+
+fn marked(syllable: Syllable) -> Text {
+  "{if syllable.is_stressed { "*" } else { "" }}{syllable.text}{if syllable.ends_word { "" } else { "-" }}"
+}
+
+fn in_beats(length: Int, beat: Int) -> Text {
+  whole = if length >= beat { "{length / beat}" } else { "" }
+  fraction = match (length % beat, beat) {
+    (0, _) => ""
+    (1, 2) => "½"
+    (1, 3) => "⅓"
+    (2, 3) => "⅔"
+    else => panic("a beat has two or three eighth notes")
+  }
+
+  whole + fraction
+}
