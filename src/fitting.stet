@@ -44,9 +44,11 @@ table foot_cost(candidate: Meter, syllable_count: Int) -> Int {
 }
 
 const added_pulse_cost = 3
+const clipped_ending_cost = 1
 
 fn awkwardness(lines: [Line], candidate: Rhythm) -> Int {
   var cost = added_pulse_cost * candidate.added_pulses
+  cost += clipped_ending_cost * candidate.lines.count(spans => spans.last()?.length == 1)
   for line in lines {
     var last_stress: Int? = none
     for index, syllable in line.syllables {

@@ -16,6 +16,17 @@ test "the meter follows the way that the verse walks" {
   expect chosen("We *pick up the *blocks and we *put them a-*way\nand we *sing") == :waltz
 }
 
+test "short lines with pickups don't turn a jig into a march" {
+  expect chosen("""
+    *Hick-o-ry *dick-o-ry *dock, [A]
+    The *mouse ran *up the *clock. [A]
+    The *clock struck *one, [B]
+    The *mouse ran *down, [B]
+    *Hick-o-ry *dick-o-ry *dock. [A]
+    """)
+    == :jig
+}
+
 test "a meter that's asked for is used" {
   wanted = each(Meter.all)
   expect chosen("*Twin-kle *twin-kle *lit-tle *star", wanted) == wanted

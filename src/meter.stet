@@ -68,7 +68,7 @@ pub table closings(meter: Meter, syllable_count: Int) -> List<List<Length>> {
   :march | 2 => [[4, 2], [2, 2], [1, 2], [1, 1]]
   :march | 3 => [[2, 2, 2], [1, 1, 2], [1, 1, 1]]
   :march | 4 => [[1, 1, 2, 2], [1, 1, 1, 1]]
-  :jig   | 1 => [[6], [3], [2]]
+  :jig   | 1 => [[6], [3], [2], [1]]
   :jig   | 2 => [[3, 2], [1, 2], [1, 1]]
   :jig   | 3 => [[2, 1, 2], [1, 1, 1]]
   :waltz | 1 => [[6], [4], [2]]

@@ -31,6 +31,7 @@ data Scansion {
   closing_size: Int,
   // It waits a pulse, to close on the same beat as the lines it rhymes with.
   enters_late: Bool = false,
+  shortest_closing: Int = 1,  // In eighth notes.
 }
 
 // When a line is sung, before its closing rhythm is chosen.
@@ -68,9 +69,11 @@ pub fn fit(lines: [Line], rhymes: [Rhyme], meter: Meter) -> Rhythm {
 fn scan(lines: [Line], rhymes: [Rhyme]) -> List<Scansion> {
   var scansions = List.filled(lines.size, Scansion { anchors: [], closing_size: 0 })
   for rhyme in rhymes {
+    // A jig's line may stop on a lone eighth note, but that's too abrupt to end a song.
+    shortest_closing = if rhyme.lines.has(lines.size - 1) { 2 } else { 1 }
     for index in rhyme.lines {
       anchors = find_anchors(lines[index].syllables, rhyme.closing_size)
-      scansions[index] = Scansion { anchors, closing_size: rhyme.closing_size }
+      scansions[index] = Scansion { anchors, closing_size: rhyme.closing_size, shortest_closing }
     }
 
     if rhyme.lines.any(index => scansions[index].anchors.size % 2 == 0) {
@@ -120,7 +123,7 @@ fn schedule_lines(scansions: [Scansion], meter: Meter) -> Schedule {
 
     tightest = closings(meter, scansion.closing_size).map(lengths => total(lengths)).min()
       else panic("every foot has a closing")
-    earliest = closing_start + tightest + breath
+    earliest = closing_start + max(tightest, scansion.shortest_closing) + breath
     unhurried = closing_start + 2 * scansion.closing_size + breath
     next_pulse = (first_pulse + scansion.anchors.size).round_up(2)
   }

@@ -34,6 +34,11 @@ test "a bar is added when a pickup would leave no breath" {
   expect drawn("*One *two\nand a *three *four", :jig) == "......|X--X--|....xx|X--X--"
 }
 
+test "a jig's line may stop on an eighth note, unless the song would end that way" {
+  expect drawn("*One *two\nand *three *four", :jig) == "......|X--X.x|X--X--"
+  expect drawn("*One *two [A]\nand *three *four [A]", :jig) == "......|X--X--|.....x|X--X--"
+}
+
 test "rhyming lines take the closing that the more crowded one has room for" {
   expect drawn("*cat [A]\nand a big *hat [A]", :march) == "........|X---.xxx|X---...."
   expect drawn("*cat\nand a big *hat", :march) == "........|X---.xxx|X-----.."
