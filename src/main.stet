@@ -6,10 +6,13 @@ import ./meter { Meter, Tempo }
 import ./performance { Performance }
 import ./scale { Key }
 import ./song
+import ./sound
 import ./text_sheet
 import ./verse
+import ./wav
 
-// Sets a verse to a tune, and prints each syllable with its note.
+// Sets a verse to a tune, and prints each syllable with its note. For a verse in NAME.txt, it saves
+// the sound as NAME.wav.
 //
 // In the verse, split words with hyphens, put a star before each stressed syllable, and end lines
 // that rhyme with the same label:
@@ -18,18 +21,23 @@ import ./verse
 //     We'll *play with *them an-*oth-er *day. [A]
 data Options {
   verse: cli.File,
-  tune: Int = 1,  // each number gives its own melody
-  key: Key = :d,  // C, D, Eb, E or F major, from lowest to highest
-  meter: Meter?,  // 4/4, 3/4 or 6/8, in place of the one that suits the verse
-  tempo: Tempo?,  // beats a minute
+  out: cli.File?,  // where to save, if not in the current folder
+  tune: Int = 1,   // each number gives its own melody
+  key: Key = :d,   // C, D, Eb, E or F major, from lowest to highest
+  meter: Meter?,   // 4/4, 3/4 or 6/8, in place of the one that suits the verse
+  tempo: Tempo?,   // beats a minute
 }
 
 Options is cli.Cli {
-  verse as "VERSE", key as "--key KEY", meter as "--meter METER"
+  verse as "VERSE", out as "-o --out FOLDER", key as "--key KEY", meter as "--meter METER"
 }
 
 // The ways that a run can fail. Each holds what to tell the user.
-type Failure = bad_verse(List<Text>) | read_failed(Text) | write_failed(Text)
+type Failure =
+  | bad_verse(List<Text>)
+  | read_failed(Text)
+  | would_overwrite(Text)
+  | write_failed(Text)
 
 fn perform(text: Str, options: Options) -> Performance {
   words = verse.read(text) catch problem {
@@ -48,9 +56,38 @@ fn perform(text: Str, options: Options) -> Performance {
   Performance { song: tune, key: options.key, tempo: options.tempo else tune.meter.easy_tempo() }
 }
 
+// Returns "cleanup" for "rhymes/cleanup.txt".
+fn stem(path: Str) -> Str {
+  name = path.cut_last('/').1 else path
+  (before, extension) = name.cut_last('.')
+  if extension is none or before.is_empty() { name } else { before }
+}
+
+fn save(piece: Performance, source: Path, folder: Path, name: Str) {
+  sample_count = sound.sample_count(piece)
+    else fail Failure.bad_verse(["the song is longer than the 27 hours that a WAV file can hold"])
+  wav_path: Path = "{folder}/{name}.wav"
+  if io.is_same_file(source, wav_path) {
+    fail Failure.would_overwrite("saving would overwrite the verse. Rename it to end in .txt")
+  }
+
+  io.make_folders(folder)
+  io.save_with(wav_path, add => {
+    add(wav.header(sample_count))
+    sound.play(piece, samples => add(wav.encode(samples)))
+  })
+
+  io.print_error("Saved {wav_path.display()}")
+}
+
 fn run(options: Options) {
   text = io.read_text(options.verse.path()) catch e { fail Failure.read_failed("{e}") }
   piece = perform(text, options)
+  folder: Path = if options.out is some(named) { named.path() } else { "." }
+  save(piece, options.verse.path(), folder, stem(options.verse.text())) catch io.Error(e) {
+    fail Failure.write_failed("{e}")
+  }
+
   sheet = text_sheet.render(piece)
   io.with_stdout(print => print(sheet)) catch e {
     fail Failure.write_failed("the printed sheet is incomplete: {e}")
@@ -70,7 +107,7 @@ fn main() -> u8 {
   run(options) catch failure {
     return match failure {
       :bad_verse(messages) => report(1, messages)
-      :read_failed(message) => report(2, [message])
+      :read_failed(message) | :would_overwrite(message) => report(2, [message])
       :write_failed(message) => report(3, [message])
     }
   }

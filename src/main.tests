@@ -1,5 +1,5 @@
 // These tests run the real main on a simulated machine.
-import server/scenarios { CommandResult, run_command }
+import server/scenarios { CommandResult, read_file, read_file_bytes, run_command, write_file }
 import ./samples
 
 fn with_verse(text: Str, scene: fn()) {
@@ -27,7 +27,8 @@ test "each syllable is printed with its note" with scenarios {
 
     """
   with_verse(samples.cleanup, () => {
-    expect run_command("verse.txt") == CommandResult { stdout: expected }
+    expect run_command("verse.txt")
+      == CommandResult { stdout: expected, stderr: "Saved ./verse.wav\n" }
   })
 }
 
@@ -54,6 +55,7 @@ test "a verse that can't be set is explained, and exits with 1" with scenarios {
   )
   with_verse(text, () => {
     expect run_command("verse.txt") == CommandResult { exit_code: 1, stderr }
+    expect read_file_bytes("verse.wav") is none
   })
 }
 
@@ -61,5 +63,38 @@ test "a missing verse exits with 2" with scenarios {
   with_verse("", () => {
     expect run_command("x")
       == CommandResult { exit_code: 2, stderr: "rhyme-tune: \"x\": no such file or folder\n" }
+  })
+}
+
+test "the files are named for the verse" {
+  expect stem(each("tidy.txt", "tidy", "my.rhymes/tidy", "/rhymes/tidy.txt")) == "tidy"
+  expect stem("tidy.v2.txt") == "tidy.v2" and stem(".tidy") == ".tidy"
+}
+
+test "the sound is saved in the folder that's named, with the right sizes" with scenarios {
+  with_verse(samples.cleanup, () => {
+    expect run_command("verse.txt --out songs/new --tempo 105").exit_code == 0
+    saved = read_file_bytes("songs/new/verse.wav") else panic("it wasn't saved")
+    expect saved.size == 44 + 2 * (5 * 8 + 3) * 6300  // Five bars, and the last chord's ring.
+    expect saved.le32(4) == u32(saved.size - 8) and saved.le32(40) == u32(saved.size - 44)
+  })
+}
+
+test "the verse is never overwritten" with scenarios {
+  with_verse("", () => {
+    write_file("tidy.wav", samples.cleanup)
+    expect run_command("tidy.wav") == CommandResult {
+      exit_code: 2,
+      stderr: "rhyme-tune: saving would overwrite the verse. Rename it to end in .txt\n",
+    }
+
+    expect read_file("tidy.wav") == samples.cleanup
+  })
+}
+
+test "a folder that can't be made exits with 3" with scenarios {
+  with_verse(samples.cleanup, () => {
+    outcome = run_command("verse.txt --out verse.txt")
+    expect outcome.exit_code == 3 and outcome.stdout == ""
   })
 }

@@ -12,12 +12,12 @@ pub fn header(sample_count: SampleCount) -> List<u8> {
   bytes.put_le32(u32(header_size - 8 + 2 * sample_count))
   bytes.extend("WAVEfmt ")
   bytes.put_le32(16)  // The size of the rest of this chunk.
-  bytes.put_le16(1)  // Plain PCM.
-  bytes.put_le16(1)  // One channel.
+  bytes.put_le16(1)   // Plain PCM.
+  bytes.put_le16(1)   // One channel.
   bytes.put_le32(sample_rate)
   bytes.put_le32(2 * sample_rate)  // Bytes a second.
-  bytes.put_le16(2)  // Bytes a sample.
-  bytes.put_le16(16)  // Bits a sample.
+  bytes.put_le16(2)                // Bytes a sample.
+  bytes.put_le16(16)               // Bits a sample.
   bytes.extend("data")
   bytes.put_le32(u32(2 * sample_count))
   bytes

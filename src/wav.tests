@@ -1,8 +1,9 @@
 import codec
 
 test "the header describes 16-bit mono at 22,050 samples a second" {
-  expect codec.hex(header(3)) == "52494646" + "2a000000" + "57415645" + "666d7420" + "10000000"
-    + "0100" + "0100" + "22560000" + "44ac0000" + "0200" + "1000" + "64617461" + "06000000"
+  expect codec.hex(header(3)[..12]) == "524946462a00000057415645"
+  expect codec.hex(header(3)[12..36]) == "666d742010000000010001002256000044ac000002001000"
+  expect codec.hex(header(3)[36..]) == "6461746106000000"
 }
 
 test "the longest sound's sizes fit, and a longer one is refused" {

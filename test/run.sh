@@ -21,6 +21,7 @@ expect_text() {
 printf '*Time to *put the *toys a-*way, [A]\nWe *play a-*gain an-*oth-er *day. [A]\n' > tidy.txt
 expect_exit 0 "$PROGRAM" tidy.txt
 expect_text out 'Line 2: answer, rhyme A'
+expect_text tidy.wav WAVEfmt
 
 printf 'tip-toe\n' > unfit.txt
 expect_exit 1 "$PROGRAM" unfit.txt
