@@ -7,12 +7,13 @@ import ./performance { Performance }
 import ./scale { Key }
 import ./song
 import ./sound
+import ./svg_sheet
 import ./text_sheet
 import ./verse
 import ./wav
 
 // Sets a verse to a tune, and prints each syllable with its note. For a verse in NAME.txt, it saves
-// the sound as NAME.wav.
+// the sound as NAME.wav, and the sheet music as NAME.svg.
 //
 // In the verse, split words with hyphens, put a star before each stressed syllable, and end lines
 // that rhyme with the same label:
@@ -67,7 +68,8 @@ fn save(piece: Performance, source: Path, folder: Path, name: Str) {
   sample_count = sound.sample_count(piece)
     else fail Failure.bad_verse(["the song is longer than the 27 hours that a WAV file can hold"])
   wav_path: Path = "{folder}/{name}.wav"
-  if io.is_same_file(source, wav_path) {
+  svg_path: Path = "{folder}/{name}.svg"
+  if io.is_same_file(source, wav_path) or io.is_same_file(source, svg_path) {
     fail Failure.would_overwrite("saving would overwrite the verse. Rename it to end in .txt")
   }
 
@@ -77,7 +79,8 @@ fn save(piece: Performance, source: Path, folder: Path, name: Str) {
     sound.play(piece, samples => add(wav.encode(samples)))
   })
 
-  io.print_error("Saved {wav_path.display()}")
+  io.save(svg_path, svg_sheet.render(piece))
+  io.print_error("Saved {wav_path.display()} and {svg_path.display()}")
 }
 
 fn run(options: Options) {

@@ -28,7 +28,7 @@ test "each syllable is printed with its note" with scenarios {
     """
   with_verse(samples.cleanup, () => {
     expect run_command("verse.txt")
-      == CommandResult { stdout: expected, stderr: "Saved ./verse.wav\n" }
+      == CommandResult { stdout: expected, stderr: "Saved ./verse.wav and ./verse.svg\n" }
   })
 }
 
@@ -55,7 +55,7 @@ test "a verse that can't be set is explained, and exits with 1" with scenarios {
   )
   with_verse(text, () => {
     expect run_command("verse.txt") == CommandResult { exit_code: 1, stderr }
-    expect read_file_bytes("verse.wav") is none
+    expect read_file_bytes("verse.wav") is none and read_file("verse.svg") is none
   })
 }
 
@@ -71,9 +71,10 @@ test "the files are named for the verse" {
   expect stem("tidy.v2.txt") == "tidy.v2" and stem(".tidy") == ".tidy"
 }
 
-test "the sound is saved in the folder that's named, with the right sizes" with scenarios {
+test "the sound and the sheet are saved in the folder that's named" with scenarios {
   with_verse(samples.cleanup, () => {
     expect run_command("verse.txt --out songs/new --tempo 105").exit_code == 0
+    expect read_file("songs/new/verse.svg") is some(sheet) and sheet.starts_with("<svg ")
     saved = read_file_bytes("songs/new/verse.wav") else panic("it wasn't saved")
     expect saved.size == 44 + 2 * (5 * 8 + 3) * 6300  // Five bars, and the last chord's ring.
     expect saved.le32(4) == u32(saved.size - 8) and saved.le32(40) == u32(saved.size - 44)
@@ -81,14 +82,15 @@ test "the sound is saved in the folder that's named, with the right sizes" with 
 }
 
 test "the verse is never overwritten" with scenarios {
+  name = each("tidy.wav", "tidy.svg")
   with_verse("", () => {
-    write_file("tidy.wav", samples.cleanup)
-    expect run_command("tidy.wav") == CommandResult {
+    write_file(name, samples.cleanup)
+    expect run_command(name) == CommandResult {
       exit_code: 2,
       stderr: "rhyme-tune: saving would overwrite the verse. Rename it to end in .txt\n",
     }
 
-    expect read_file("tidy.wav") == samples.cleanup
+    expect read_file(name) == samples.cleanup
   })
 }
 

@@ -34,7 +34,7 @@ fn stroke(x1: Int, y1: Int, x2: Int, y2: Int) -> Html {
 }
 
 // The room for the clef and the signatures, which are to the left of x = 0.
-pub fn opening_width(key: Key) -> Int { 72 + 10 * key.sharps.abs() }
+pub fn opening_width(key: Key) -> Int { 78 + 10 * key.sharps.abs() }
 
 // Only the first staff shows the meter, and only the last ends with a double bar.
 pub fn draw(staff: Staff, key: Key, time: Meter, is_first: Bool, is_last: Bool) -> Html {

@@ -70,7 +70,7 @@ fn scan(lines: [Line], rhymes: [Rhyme]) -> List<Scansion> {
   var scansions = List.filled(lines.size, Scansion { anchors: [], closing_size: 0 })
   for rhyme in rhymes {
     // A jig's line may stop on a lone eighth note, but that's too abrupt to end a song.
-    shortest_closing = if rhyme.lines.has(lines.size - 1) { 2 } else { 1 }
+    shortest_closing = if rhyme.lines.any(index => index + 1 == lines.size) { 2 } else { 1 }
     for index in rhyme.lines {
       anchors = find_anchors(lines[index].syllables, rhyme.closing_size)
       scansions[index] = Scansion { anchors, closing_size: rhyme.closing_size, shortest_closing }

@@ -22,6 +22,7 @@ printf '*Time to *put the *toys a-*way, [A]\nWe *play a-*gain an-*oth-er *day. [
 expect_exit 0 "$PROGRAM" tidy.txt
 expect_text out 'Line 2: answer, rhyme A'
 expect_text tidy.wav WAVEfmt
+expect_text tidy.svg '>toys</text>'
 
 printf 'tip-toe\n' > unfit.txt
 expect_exit 1 "$PROGRAM" unfit.txt

@@ -1,0 +1,136 @@
+// The sheet as a picture: staff notation with chords above it, and below it each syllable with its
+// note's letter, for a reader who doesn't read music.
+import markup
+import ./bars
+import ./form
+import ./layout { Placed, Staff }
+import ./notation
+import ./performance { Performance }
+import ./rhyme
+import ./scale { Chord, Key }
+
+const page_width = 1000
+const margin = 40
+const first_staff_y = 170
+const staff_spacing = 205
+const title_size = 32
+
+// Pale versions of the colors that classroom bells and chime bars have, from C to B.
+const letter_colors: List<Text> = [
+  "#ffa9a3", "#ffc785", "#fff08a", "#b9e88f", "#8fe0d4", "#b3b6ff", "#f5b0ea",
+]
+
+const rhyme_colors: List<Text> = ["#fff3d1", "#dff1ff", "#e6f7dc", "#fbe4f2", "#ebe6ff"]
+
+// A stretch of a line that's shaded to show that it rhymes with another.
+data Shading { from: Int, to: Int, label: Text, color: Text }
+
+pub fn render(piece: Performance) -> Text {
+  time = piece.song.meter
+  left = margin + notation.opening_width(piece.key)
+  parts = form.parts(piece.song.verse.lines)
+  shadings = shade_rhymes(piece)
+  var drawn = List<Html>(), y = first_staff_y
+  var width = max(page_width, layout.text_width(piece.title(), title_size) + 2 * margin)
+  for line, row in bars.rows(piece.song) {
+    for index, staff in layout.staves(row, time.bar, page_width - margin - left) {
+      is_last = staff.events[staff.events.size - 1].event.end() == piece.song.length
+      var layers = List<Html>()
+      if shadings[line] is some(shading) { layers.append(shade(staff, shading)) }
+      if index == 0 {
+        layers.push("<text class='role' x='{margin - left}' y='-32'>{parts[line].role.name}</text>")
+      }
+
+      layers.push(notation.draw(staff, piece.key, time, is_first: drawn.is_empty(), is_last))
+      layers.append(chord_names(staff, piece.key, time.pulse) + lyrics(staff, piece.key))
+      drawn.push("<g transform='translate({left} {y})'>{layers}</g>\n")
+      width = max(width, left + staff.width + margin)
+      y += staff_spacing
+    }
+  }
+
+  height = y - margin
+  page: Html = """
+    <svg xmlns="http://www.w3.org/2000/svg" viewBox="0 0 {width} {height}" fill="#222">
+    <title>{piece.title()}</title>
+    {notation.symbols}<rect width="{width}" height="{height}" fill="#fff"/>
+    <text class="title" x="{width / 2}" y="62">{piece.title()}</text>
+    <text class="summary" x="{width / 2}" y="92">{piece.summary()}</text>
+    {drawn}</svg>
+
+    """
+  page.xml()
+}
+
+// Returns each line's closing, unless the line rhymes with no other.
+fn shade_rhymes(piece: Performance) -> List<Shading?> {
+  lines = piece.song.verse.lines
+  var shadings = List<Shading?>.filled(lines.size, none)
+  for number, group in rhyme.group(lines).filter(group => group.lines.size > 1) {
+    for index in group.lines {
+      closing = piece.song.phrases[index].last_items(group.closing_size)
+      shadings[index] = Shading {
+        from: closing[0].start,
+        to: closing[closing.size - 1].end(),
+        label: lines[index].rhyme else panic("lines only rhyme by their labels"),
+        color: rhyme_colors[number % rhyme_colors.size],
+      }
+    }
+  }
+
+  shadings
+}
+
+fn shade(staff: Staff, shading: Shading) -> List<Html> {
+  closing = staff.events.filter(placed => shading.from <= placed.event.start < shading.to)
+  (some(first), some(last)) = (closing.first(), closing.last()) else return []
+  left = first.x - max(half_lyric(first) + 2, 28)
+  right = last.x + max(half_lyric(last) + 2, 28)
+  [
+    "<rect x='{left}' y='-50' width='{right - left}' height='182' rx='10' fill='{shading.color}'/>",
+    "<text class='rhyme' x='{(left + right) / 2}' y='127'>rhyme {shading.label}</text>",
+  ]
+}
+
+fn half_lyric(placed: Placed) -> Int {
+  note = placed.event.note else return 0
+  layout.text_width(note.syllable.text, layout.lyric_size) / 2
+}
+
+// Names each change of chord. A staff's first chord is named again, unless it's just for a pickup.
+fn chord_names(staff: Staff, key: Key, pulse: Int) -> List<Html> {
+  var names = List<Html>(), named: Chord? = none
+  for placed in staff.events {
+    if placed.event.start % pulse != 0 or placed.event.chord == named { continue }
+    named = placed.event.chord
+    names.push(
+      "<text class='chord' x='{placed.x}' y='-31'>{key.chord_name(placed.event.chord)}</text>"
+    )
+  }
+
+  names
+}
+
+fn lyrics(staff: Staff, key: Key) -> List<Html> {
+  var texts = List<Html>()
+  for index, placed in staff.events {
+    note = placed.event.note else continue
+    style = if note.syllable.is_stressed { "stressed" } else { "lyric" }
+    color = letter_colors[(key.home_step + note.degree) % 7]
+    texts.push("<text class='{style}' x='{placed.x}' y='79'>{note.syllable.text}</text>")
+    texts.push("<circle cx='{placed.x}' cy='101' r='12' fill='{color}'/>")
+    texts.push("<text class='letter' x='{placed.x}' y='106'>{key.note_name(note.degree)}</text>")
+    if not note.syllable.ends_word {
+      gap_end = if staff.events.get(index + 1) is some(next) {
+        next.x - half_lyric(next)
+      } else {
+        staff.width
+      }
+
+      middle = (placed.x + half_lyric(placed) + gap_end) / 2
+      texts.push("<line class='ink' x1='{middle - 4}' y1='74' x2='{middle + 4}' y2='74'/>")
+    }
+  }
+
+  texts
+}
