@@ -138,6 +138,9 @@ fn plan(
       // The dominant pulls an answer home, unless the lead is on this beat and would clash with it.
       is_free = index < spans.size - 1
       chord = if part.role == :answer and is_free { :dominant } else { chord_under(lead) }
+
+      // A line that has stayed low rises here, so that it has somewhere to fall from.
+      if not aims.any(aim => aim.target is some(earlier) and earlier >= fa) { target = sol }
     } else if is_strong {
       target = shape[feet % shape.size]
       chord = chord_under(shape[feet % shape.size])

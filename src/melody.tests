@@ -42,6 +42,12 @@ test "a second stanza of the same shape has the same tune" (number: Int) {
   expect lines[..4] == lines[4..]
 }
 
+test "even a short line rises above the lowest three notes" (number: Int) {
+  for tones in tune("The *mouse ran *up the *clock\nThe *clock struck *one\n".repeat(2), number) {
+    expect tones.any(tone => tone.degree >= fa)
+  }
+}
+
 test "other numbers give other tunes" {
   tunes = List.filled_by(20, number => tune(couplets, number + 1).join([]).map(tone => tone.degree))
   expect Set.of(tunes).size == 20
