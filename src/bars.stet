@@ -12,8 +12,10 @@ pub fn Event.end(self) -> Int { @start + @length }
 pub data Bar { events: List<Event> }
 
 pub fn write_out(tune: Song) -> List<Bar> {
-  // Every bar adds up.
-  claim every bar in result { bar.events.sum(event => event.length) == tune.meter.bar }
+  // Every bar adds up to what its time signature says.
+  claim every bar in result {
+    bar.events.sum(event => event.length) == 8 * tune.meter.top / tune.meter.bottom
+  }
 
   notes = tune.phrases.join([])
   var written = List<Bar>(), cursor = Cursor { next_note: 0, chord: :tonic }
@@ -29,8 +31,12 @@ pub fn write_out(tune: Song) -> List<Bar> {
 data Cursor { next_note: Size, chord: Chord }
 
 fn fill_bar(notes: [Note], edit cursor: Cursor, bar_start: Int, time: Meter) -> Bar {
+  claim result.events.sum(event => event.length) == time.bar
+
   var events = List<Event>(), filled = 0
   while filled < time.bar {
+    invariant 0 <= filled <= time.bar and events.sum(event => event.length) == filled
+
     start = bar_start + filled
     note = notes.get(cursor.next_note)
     if note is some(due) and due.start == start {

@@ -10,6 +10,15 @@ pub data Unfit { meter: Meter, lines: List<UnfitLine> }
 
 // Fits the verse to the meter that's wanted, or else to the least awkward one.
 pub fn best_rhythm(lines: [Line], wanted: Meter?) -> Rhythm {
+  claim if succeeds {
+    result.suits(lines) and (wanted is none or wanted == result.meter)
+  }
+
+  // A verse is refused exactly when no meter that may be used fits all of its lines.
+  claim succeeds == Meter.all.any(candidate => {
+    (wanted is none or wanted == candidate) and lines.all(line => candidate.fits(line.syllables))
+  })
+
   // A line that fits any meter fits a waltz, which has the longest pulse.
   roomiest = wanted else Meter.waltz
   unfit = unfit_lines(lines, roomiest)

@@ -11,6 +11,11 @@ pub data Part {
 // Questions and answers take turns, and every stanza ends with an answer. So a stanza with an odd
 // number of lines asks its last question twice, as a limerick does.
 pub fn parts(lines: [Line]) -> List<Part> {
+  claim result.size == lines.size
+  claim every index, part in result {
+    if ends_stanza(lines, index) { part.role == :answer }
+  }
+
   var assigned = List<Part>(), stanza_start = 0
   for index, line in lines {
     if line.starts_stanza { stanza_start = index }

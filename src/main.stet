@@ -65,6 +65,10 @@ fn stem(path: Str) -> Str {
 }
 
 fn save(piece: Performance, source: Path, folder: Path, name: Str) {
+  // The verse's file is never overwritten.
+  claim before io.save(path, _) { io.is_same_file(source, path) returned false }
+  claim before io.save_with(path, _, _) { io.is_same_file(source, path) returned false }
+
   sample_count = sound.sample_count(piece)
     else fail Failure.bad_verse(["the song is longer than the 27 hours that a WAV file can hold"])
   wav_path: Path = "{folder}/{name}.wav"

@@ -55,23 +55,34 @@ fn Style.new(number: Int) -> Style {
   Style { number, themes, form, first_cadence: rng.below(Cadence.all.size) }
 }
 
+pub spec fn ends_at_home(tones: [Tone]) -> Bool {
+  tones.size > 0 and tones[tones.size - 1].degree == do
+}
+
 // Returns a tone for each syllable of each line. The same number always gives the same tune.
 pub fn compose(lines: [Line], rhymes: [Rhyme], timing: Rhythm, number: Int) -> List<List<Tone>> {
+  require timing.lines.size == lines.size
+  claim result.size == lines.size
+  claim if result.last() is some(tones) { ends_at_home(tones) }
+
   style = Style(number)
   parts = form.parts(lines)
-  var cadences = List.filled(lines.size, List<Degree>())
+  var endings = List.filled(lines.size, (Cadence.step, 0))
   for rhyme in rhymes {
     // Going by the turn gives each stanza the same cadences, even if its labels are new.
     turn = parts[rhyme.lines[0]].turn
     cadence = Cadence.all[(style.first_cadence + turn / 2) % Cadence.all.size]
-    for index in rhyme.lines {
-      cadences[index] = cadence.degrees(parts[index].role, rhyme.closing_size)
-    }
+    for index in rhyme.lines { endings[index] = (cadence, rhyme.closing_size) }
   }
 
   var tune = List<List<Tone>>(), chord = Chord.tonic
   for index, spans in timing.lines {
-    tune.push(phrase(spans, timing.meter.pulse, parts[index], cadences[index], chord, style))
+    invariant tune.size == index
+    invariant if index > 0 and parts[index - 1].role == :answer { ends_at_home(tune[index - 1]) }
+
+    (cadence, closing_size) = endings[index]
+    degrees = cadence.degrees(parts[index].role, closing_size)
+    tune.push(phrase(spans, timing.meter.pulse, parts[index], degrees, chord, style))
     chord = final_chord(parts[index].role)
   }
 
@@ -85,6 +96,8 @@ table final_chord(role: Role) -> Chord {
 
 // Returns the note that leads into a closing, and then the closing's own notes.
 fn Cadence.degrees(self, role: Role, closing_size: Int) -> List<Degree> {
+  claim result.size >= 2 and (result[result.size - 1] == do) == (role == :answer)
+
   end = if role == :answer { do } else { @question_end }
   var degrees: List<Degree> = [end + @lead]
   for notes_left in reverse 1..closing_size {
@@ -104,6 +117,9 @@ fn phrase(
   pickup_chord: Chord,
   style: Style,
 ) -> List<Tone> {
+  require cadence.size >= 2
+  claim result.size > 0 and result[result.size - 1].degree == cadence[cadence.size - 1]
+
   closing_from = spans.size - (cadence.size - 1)
   var tones = List<Tone>()
   if closing_from > 0 {

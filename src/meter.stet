@@ -85,16 +85,40 @@ pub const max_stresses = 8
 
 pub type Misfit = no_stress | too_many_stresses(Size) | unstressed_run(from: Size, to: Size)
 
+// A line fits if it has from one to eight stresses, and never a whole pulse of eighth notes without
+// one.
+pub spec fn Meter.fits(self, syllables: [Syllable]) -> Bool {
+  1 <= syllables.count(syllable => syllable.is_stressed) <= 8
+    and every from in 0..syllables.size - @pulse + 1 {
+      any index in from..from + @pulse { syllables[index].is_stressed }
+    }
+}
+
 // Returns why a line can't be sung in this meter, or none if it can.
 pub fn Meter.misfit(self, syllables: [Syllable]) -> Misfit? {
+  claim (result is none) == @fits(syllables)
+
   stress_count = syllables.count(syllable => syllable.is_stressed)
   if stress_count == 0 { return :no_stress }
   if stress_count > max_stresses { return :too_many_stresses(stress_count) }
 
   var from = 0
   for to in 0..=syllables.size {
+    invariant 0 <= from <= to and every index in from..to { not syllables[index].is_stressed }
+    invariant every start in 0..min(from, syllables.size - @pulse + 1) {
+      any index in start..start + @pulse { syllables[index].is_stressed }
+    }
+
     if to == syllables.size or syllables[to].is_stressed {
-      if to - from > @max_unstressed_run() { return :unstressed_run(from, to) }
+      if to - from > @max_unstressed_run() {
+        prove not any index in from..from + @pulse { syllables[index].is_stressed }
+        return :unstressed_run(from, to)
+      }
+
+      prove every start in from..min(to + 1, syllables.size - @pulse + 1) {
+        start <= to < start + @pulse and syllables[to].is_stressed
+      }
+
       from = to + 1
     }
   }

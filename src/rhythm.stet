@@ -42,8 +42,22 @@ data Schedule { entries: List<Entry>, length: Int, added_pulses: Int }
 // How all the lines of one rhyme end: their closing, and the feel of the foot before it.
 data Ending { feel: Feel, closing: List<Length> }
 
+// There's a span for each syllable, and the stressed ones start on strong beats.
+pub spec fn keeps_stresses(syllables: [Syllable], spans: [Span], meter: Meter) -> Bool {
+  spans.size == syllables.size and every index, syllable in syllables {
+    if syllable.is_stressed { spans[index].start % meter.pulse == 0 }
+  }
+}
+
+pub spec fn Rhythm.suits(self, lines: [Line]) -> Bool {
+  @lines.size == lines.size
+    and every index, line in lines { keeps_stresses(line.syllables, @lines[index], @meter) }
+}
+
 // No line may be a misfit in this meter.
 pub fn fit(lines: [Line], rhymes: [Rhyme], meter: Meter) -> Rhythm {
+  claim result.meter == meter and result.suits(lines)
+
   scansions = scan(lines, rhymes)
   schedule = schedule_lines(scansions, meter)
   var endings = List.filled(lines.size, Ending { feel: :even, closing: [] })
@@ -185,6 +199,7 @@ fn note_lengths(
 // are chosen so that it never has to wait, but the rule doesn't depend on them.
 fn place(syllables: [Syllable], lengths: [Length], start: Int, meter: Meter) -> List<Span> {
   require lengths.size == syllables.size
+  claim keeps_stresses(syllables, result, meter)
 
   var spans = List<Span>(), time = start
   for index, syllable in syllables {

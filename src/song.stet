@@ -20,6 +20,35 @@ pub type Song {
 
 // Uses the meter that's wanted, or else chooses one. Each number gives its own tune.
 pub fn compose(words: Verse, wanted: Meter?, number: Int) -> Song {
+  // Every syllable gets exactly one note, in order.
+  claim if succeeds {
+    result.phrases.size == words.lines.size and every index, line in words.lines {
+      result.phrases[index].size == line.syllables.size
+        and every at, syllable in line.syllables { result.phrases[index][at].syllable == syllable }
+    }
+  }
+
+  // Stressed syllables begin on strong beats: the first of a bar, or halfway through 4/4 or 6/8.
+  claim if succeeds {
+    every notes in result.phrases {
+      every note in notes {
+        if note.syllable.is_stressed {
+          match result.meter {
+            :march => note.start % 4 == 0
+            :jig => note.start % 3 == 0
+            :waltz => note.start % 6 == 0
+          }
+        }
+      }
+    }
+  }
+
+  // The last note is the home note.
+  claim if succeeds { result.phrases.last()?.last()?.degree == 0 }
+
+  // These two are checked on every call.
+  claim if succeeds { result.has_breaths() and result.has_matching_rhymes() }
+
   timing = fitting.best_rhythm(words.lines, wanted)
   tune = melody.compose(words.lines, rhyme.group(words.lines), timing, number)
   var phrases = List<List<Note>>()
@@ -35,6 +64,8 @@ pub fn compose(words: Verse, wanted: Meter?, number: Int) -> Song {
 }
 
 fn pair_up(syllables: [Syllable], spans: [Span], tones: [Tone]) -> List<Note> {
+  require spans.size == syllables.size, tones.size == syllables.size
+
   List.filled_by(syllables.size, index => Note {
     syllable: syllables[index],
     start: spans[index].start,
