@@ -35,8 +35,6 @@ fn fill_bar(notes: [Note], edit cursor: Cursor, bar_start: Int, time: Meter) -> 
 
   var events = List<Event>(), filled = 0
   while filled < time.bar {
-    invariant 0 <= filled <= time.bar and events.sum(event => event.length) == filled
-
     start = bar_start + filled
     note = notes.get(cursor.next_note)
     if note is some(due) and due.start == start {

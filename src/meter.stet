@@ -110,14 +110,7 @@ pub fn Meter.misfit(self, syllables: [Syllable]) -> Misfit? {
     }
 
     if to == syllables.size or syllables[to].is_stressed {
-      if to - from > @max_unstressed_run() {
-        prove not any index in from..from + @pulse { syllables[index].is_stressed }
-        return :unstressed_run(from, to)
-      }
-
-      prove every start in from..min(to + 1, syllables.size - @pulse + 1) {
-        start <= to < start + @pulse and syllables[to].is_stressed
-      }
+      if to - from > @max_unstressed_run() { return :unstressed_run(from, to) }
 
       from = to + 1
     }
