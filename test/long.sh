@@ -1,0 +1,29 @@
+#!/bin/sh
+# Runs long verses through the built program, $PROGRAM. It runs in an empty folder.
+set -eu
+
+# Prints this many lines, each with the most stresses that a line can have.
+long_verse() {
+  awk -v count="$1" 'BEGIN {
+    for (line = 0; line < count; line++) {
+      printf "And *one and a *two, *three and *four, *five and a *six and *sev-en and *eight [R%d]\n", line % 7
+    }
+  }'
+}
+
+long_verse 300 > long.txt
+"$PROGRAM" long.txt --tempo 240 > sheet
+test "$(grep -c '^Line ' sheet)" = 300
+test "$(grep -o '>eight</text>' long.svg | wc -l)" -eq 300
+
+# The WAV file is as long as its header says.
+test "$(od -An -tu4 -j40 -N4 long.wav)" -eq "$(($(wc -c < long.wav) - 44))"
+
+# This would last more than 27 hours, so it's refused before anything is saved.
+long_verse 3100 > endless.txt
+code=0
+"$PROGRAM" endless.txt --meter 4/4 --tempo 30 > sheet 2> err || code=$?
+test "$code" = 1
+grep -q 'longer than the 27 hours' err
+test ! -e endless.wav
+test ! -e endless.svg
