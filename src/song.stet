@@ -43,6 +43,12 @@ pub fn compose(words: Verse, wanted: Meter?, number: Int) -> Song {
     }
   }
 
+  // Or else it's refused, and only because no meter that may be used fits every line.
+  claim succeeds == Meter.all.any(candidate => {
+    (wanted is none or wanted == candidate)
+      and words.lines.all(line => candidate.fits(line.syllables))
+  })
+
   // The last note is the home note.
   claim if succeeds { result.phrases.last()?.last()?.degree == 0 }
 
