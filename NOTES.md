@@ -17,3 +17,20 @@
 5. The last note is the key's home note.
 6. The children can sing it: no note is out of their range, and there's a rest after every line.
 7. My verse's file is never overwritten.
+
+## Other rules
+- Labels ignore case, and hold across stanzas. A line with no label rhymes with nothing.
+- `#` lines after the title are comments.
+- Only text with a letter or a digit is sung, so a lone `&` or `!` joins the syllable beside it.
+- A mistake in the marks stops the run at its line, before any line is judged unfit.
+- If rhyming endings differ in size, the first shared syllable is sung on a strong beat even where
+  it isn't stressed, as in *hap-pi-LY*.
+- A line may wait one strong beat so as to close where its rhyme does, and two more if the line
+  before it would otherwise have no breath.
+- No note is shorter than an eighth, or tied over a bar line.
+- A tune uses do to la, and never leaps more than a fifth within a line. `--key` only transposes it,
+  and `--tune` changes its pitches and chords but not its rhythm.
+- Questions end on re or sol, and answers on do. They take turns, and every stanza ends with an
+  answer. Rhyming lines end with the same melodic shape, and stanzas share their themes.
+- Each line starts a new staff with its pickup, so a bar can be split between two staves.
+- A song that's too long for a WAV file (27 hours) is refused.
