@@ -3,7 +3,8 @@
 ## Open questions
 - **What is a line's "closing rhythm"?** It's taken to be the notes from the last stress to the end
   of the line: their lengths, and their places in the bar. If rhyming lines have different numbers
-  of syllables there, as *me* and *hap-pi-ly* do, they share as many notes as the shorter one has.
+  of syllables there, as *me* and *hap-pi-ly* do, all the lines with that label share as many
+  notes as the shortest of those endings has.
 - **When is a line unfit?** The spec doesn't say. Here it's unfit if it has no stress, more stresses
   than a child can sing in one breath (8), or more unstressed syllables in a row than fit between
   two strong beats. One unfit line means no tune, since a tune without it would drop syllables.
@@ -15,7 +16,8 @@
 3. My stressed syllables begin on strong beats, or I'm told which lines are unfit.
 4. Lines that I marked as rhyming end with the same rhythm.
 5. The last note is the key's home note.
-6. The children can sing it: no note is out of their range, and there's a rest after every line.
+6. The children can sing it: no note is out of their range, and there's a rest between each line
+   and the next. The last line needs none, so it may be held to the end of the song.
 7. My verse's file is never overwritten.
 
 ## Other rules

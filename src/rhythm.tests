@@ -23,6 +23,12 @@ test "each stress takes a strong beat, and a line ends with a breath" {
   expect drawn(couplet, :jig) == "......|X-xX-x|X-xX-.|X-xX-x|X-xX-."
 }
 
+test "only the last line may be held to the end of its bar" {
+  line = "*Time to *put the *toys a-*way"
+  expect drawn(line, :march) == "........|X-x-X-x-|X-x-X---"
+  expect drawn("{line}\n{line}", :march) == "........|X-x-X-x-|X-x-X--.|X-x-X-x-|X-x-X---"
+}
+
 test "a pickup comes out of the bar before, in quarter notes if there's room" {
   expect drawn("The *toys go *in the *box\nAnd *now we *fold the *socks", :march)
     == "......x-|X-x-X-x-|X---..x-|X-x-X-x-|X-----.."
@@ -51,6 +57,11 @@ test "a shorter line enters late, to close on the same beat as its rhyme" {
 
 test "an unstressed rhyme is sung on the beat of its stressed partner" {
   expect drawn("*Sing with *me [A]\n*Hap-pi-ly [A]", :march) == "........|X-x-X--.|X-x-x--."
+}
+
+test "the shortest of a rhyme's endings says how many notes all of its lines share" {
+  expect drawn("*Hap-pi-ly [A]\n*tid-y [A]\n*sing with *me [A]", :march)
+    == "........|X--xx--.|X---x--.|X--xX--."
 }
 
 test "the rhythm follows the words" {
