@@ -1,4 +1,7 @@
 // Verses for the tests of several modules.
+import ./meter { Meter }
+import ./scale { Chord }
+import ./song { Song }
 import ./verse { Line, Lines, Syllable, Syllables, Verse }
 
 pub const cleanup = """
@@ -45,4 +48,26 @@ pub fn verse_of(first: Pattern, rest: [Pattern], max_run: Int) -> Verse {
   }
 
   Verse { title: none, lines }
+}
+
+// Between them, its lines have every size of foot that fits a jig, with and without a pickup.
+pub const varied = """
+  *Time to *put the *toys a-*way, [A]
+  And we'll *play with them *all, on an-*oth-er *day. [A]
+  *Blocks go *back in the *bas-ket, [B]
+  *No one *needs to *ask it. [B]
+
+  *Hap-pi-ly
+  And *done!
+  """
+
+pub fn song_of(first: Pattern, rest: [Pattern], wanted: Meter, number: Int = 1) -> Song {
+  song.compose(verse_of(first, rest, wanted.pulse - 1), wanted, number) catch _ {
+    panic("a pattern fits")
+  }
+}
+
+// A note's chord lasts until the next note, and the introduction is on the tonic.
+pub fn chord_at(tune: Song, time: Int) -> Chord {
+  tune.phrases.flatten().last_where(note => note.start <= time)?.chord else :tonic
 }

@@ -1,6 +1,6 @@
 import ./meter { Meter }
 import ./samples { Pattern }
-import ./song
+import ./song { Song }
 import ./verse
 
 fn picture_of(text: Str) -> Text {
@@ -48,4 +48,186 @@ test "chords, roles and rhymes are named" {
 test "the verse's text can't become markup" {
   picture = picture_of("# Me & <you>\n*<b>go</b>")
   expect picture.contains("<title>Me &amp; &lt;you&gt;</title>") and not picture.contains("<b>")
+}
+
+// The rest of this file reads the picture as a musician would, and compares that with the song.
+
+data Element { source: Text }
+
+fn Element.text(self, name: Str) -> Text {
+  copy (@source.cut_text(" {name}='").1 else return "").cut('\'').0
+}
+
+fn Element.number(self, name: Str) -> Int { @text(name).to_int() else panic("it has no {name}") }
+
+fn Element.content(self) -> Text { (@source.cut('>').1 else "").replace("&#39;", "'") }
+
+fn Element.is_upright(self) -> Bool { @text("class") == "ink" and @text("x1") == @text("x2") }
+
+// Whether this is a beam that touches the stem at x.
+fn Element.beams(self, x: Int) -> Bool {
+  [from, _, to, ..] = @text("d").split_in(ascii_set("ML v"))[1..] else return false
+  (from.to_int() else panic("a beam has a start")) <= x <= (to.to_int() else panic("and an end"))
+}
+
+fn staves_in(picture: Str) -> List<List<Element>> {
+  picture.split_text("<g transform=")[1..]
+    .map(staff => { staff.split('<').map(source => Element { source }) })
+}
+
+fn symbols_in(staff: [Element], names: [Str]) -> List<Element> {
+  staff.filter(element => names.has(element.text("href")))
+}
+
+// The lines and spaces of a treble staff, from middle C up.
+table letter_at(y: Int) -> (Str, Int) {
+  50   => ("C", 60)
+  45   => ("D", 62)
+  40   => ("E", 64)
+  35   => ("F", 65)
+  30   => ("G", 67)
+  25   => ("A", 69)
+  20   => ("B", 71)
+  15   => ("C", 72)
+  10   => ("D", 74)
+  5    => ("E", 76)
+  0    => ("F", 77)
+  -5   => ("G", 79)
+  else => panic("it's off the staff")
+}
+
+// Returns a note head's name and MIDI number, under its staff's key signature.
+fn pitch_of(head: Element, staff: [Element]) -> (Text, Int) {
+  (letter, natural) = letter_at(head.number("y"))
+  sign = symbols_in(staff, ["#sharp", "#flat"])
+      .first_where(each_sign => letter_at(each_sign.number("y")).0 == letter)
+    else return (letter, natural)
+  if sign.text("href") == "#sharp" {
+    ("{letter}♯", natural + 1)
+  } else {
+    ("{letter}♭", natural - 1)
+  }
+}
+
+fn is_eighth(head: Element, staff: [Element]) -> Bool {
+  stem = staff.first_where(line => {
+    line.is_upright()
+      and (line.number("x1") - head.number("x")).abs() == 6
+      and (line.number("y1") - head.number("y")).abs() == 1
+  }) else panic("a note has no stem")
+
+  x = stem.number("x1")
+  symbols_in(staff, ["#flag_up", "#flag_down"]).any(flag => flag.number("x") == x)
+    or staff.any(element => element.beams(x))
+}
+
+const timed_symbols: List<Str> = [
+  "#filled", "#hollow", "#bar_rest", "#half_rest", "#quarter_rest", "#eighth_rest",
+]
+
+fn length_of(symbol: Element, staff: [Element], bar: Int) -> Int {
+  plain = match symbol.text("href") {
+    "#bar_rest" => bar
+    "#hollow" | "#half_rest" => 4
+    "#filled" => if is_eighth(symbol, staff) { 1 } else { 2 }
+    "#quarter_rest" => 2
+    else => 1
+  }
+
+  is_dotted = symbols_in(staff, ["#dot"]).any(dot => 0 < dot.number("x") - symbol.number("x") < 16)
+  if is_dotted { plain * 3 / 2 } else { plain }
+}
+
+// Returns the one text of these classes that's above or below a symbol, if there is one.
+fn text_at(symbol: Element, staff: [Element], classes: [Str]) -> Text? {
+  found =
+    staff.filter(text => classes.has(text.text("class")) and text.text("x") == symbol.text("x"))
+  expect found.size <= 1
+  found.first()?.content()
+}
+
+// Classroom bells go through the rainbow, from a red C to a pink B.
+table bell_color(letter: u8) -> Str {
+  'C'  => "#ffa9a3"
+  'D'  => "#ffc785"
+  'E'  => "#fff08a"
+  'F'  => "#b9e88f"
+  'G'  => "#8fe0d4"
+  'A'  => "#b3b6ff"
+  else => "#f5b0ea"
+}
+
+// A syllable, with its note's start, length and MIDI number.
+type Sung = (Text, Int, Int, Int)
+
+fn expect_picture_of(tune: Song, key: Key) {
+  picture = render(Performance { song: tune, key, tempo: 100 })
+  [top, bottom] = contents(picture, "time").filter_map(number => number.to_int())
+    else panic("there's no time signature")
+  expect "{top}/{bottom}" == tune.meter.signature()
+
+  bar = 8 * top / bottom
+  var sung = List<Sung>(), bar_ends = List<Int>(), time = 0
+  for staff in staves_in(picture) {
+    var chord: Text? = none, ends = List<(Int, Int)>()
+    for symbol in symbols_in(staff, timed_symbols).sorted_by(symbol => symbol.number("x")) {
+      chord = text_at(symbol, staff, ["chord"]) else chord
+      if time % tune.meter.pulse == 0 {
+        expect chord == key.chord_name(samples.chord_at(tune, time))
+      }
+
+      length = length_of(symbol, staff, bar)
+      if symbol.text("href") is "#filled" | "#hollow" {
+        (name, pitch) = pitch_of(symbol, staff)
+        expect_marks(symbol, staff, name)
+        syllable = text_at(symbol, staff, ["stressed", "lyric"]) else panic("it has no syllable")
+        sung.push((syllable, time, length, pitch))
+      }
+
+      time += length
+      ends.push((symbol.number("x"), time))
+    }
+
+    for line in staff.filter(line => line.is_upright() and line.text("y1") == "0") {
+      before = ends.last_where(((x, _)) => x < line.number("x1")) else panic("a bar is empty")
+      bar_ends.push_unique(before.1)
+    }
+  }
+
+  notes = tune.phrases.flatten()
+  expect sung
+    == notes.map(note => (note.syllable.text, note.start, Int(note.length), key.pitch(note.degree)))
+  expect time == tune.length and bar_ends == List.filled_by(time / bar, index => (index + 1) * bar)
+  expect picture.count("y1='74'") == notes.count(note => not note.syllable.ends_word)  // Hyphens.
+}
+
+// A note has its letter in its bell's color, and middle C has a ledger line.
+fn expect_marks(head: Element, staff: [Element], name: Str) {
+  expect text_at(head, staff, ["letter"]) == name
+  expect staff.filter(bell => bell.text("cx") == head.text("x")).map(bell => bell.text("fill"))
+    == [bell_color(name[0])]
+
+  has_ledger = staff.any(line => {
+    line.text("y1") == "50"
+      and line.text("y2") == "50"
+      and line.number("x1") < head.number("x") < line.number("x2")
+  })
+
+  expect has_ledger == (head.number("y") == 50)
+}
+
+test "every step of the scale reads back from the staff, in each key and meter" {
+  tune = song.compose(verse.read(samples.varied), each(Meter.all), 1)
+  expect Set.of(tune.phrases.flatten().map(note => note.degree)).size == 6
+  expect_picture_of(tune, each(Key.all))
+}
+
+test "any song reads back from the staff" (
+  first: Pattern,
+  second: Pattern,
+  wanted: Meter,
+  key: Key,
+  number: Int,
+) {
+  expect_picture_of(samples.song_of(first, [second], wanted, number), key)
 }
