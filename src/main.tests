@@ -81,6 +81,19 @@ test "the sound and the sheet are saved in the folder that's named" with scenari
   })
 }
 
+test "the sound and both sheets are of the song that was asked for" with scenarios {
+  tune = song.compose(verse.read(samples.cleanup), Meter.waltz, 5)
+  piece = Performance { song: tune, key: :f, tempo: 240 }
+  var heard = List<F64>()
+  sound.play(piece, part => heard.extend(part))
+  with_verse(samples.cleanup, () => {
+    printed = run_command("verse.txt --meter 3/4 --tune 5 --key F --tempo 240").stdout
+    expect printed == text_sheet.render(piece)
+    expect read_file("verse.svg") == svg_sheet.render(piece)
+    expect read_file_bytes("verse.wav") == wav.header(heard.size) + wav.encode(heard)
+  })
+}
+
 test "the verse is never overwritten" with scenarios {
   name = each("tidy.wav", "tidy.svg")
   with_verse("", () => {

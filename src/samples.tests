@@ -71,3 +71,11 @@ pub fn song_of(first: Pattern, rest: [Pattern], wanted: Meter, number: Int = 1) 
 pub fn chord_at(tune: Song, time: Int) -> Chord {
   tune.phrases.flatten().last_where(note => note.start <= time)?.chord else :tonic
 }
+
+// Returns a syllable with its marks, as a teacher would write it.
+pub fn written(syllable: Syllable) -> Text {
+  var text = copy syllable.text
+  if syllable.is_stressed { text.insert(0, "*") }
+  if not syllable.ends_word { text.add("-") }
+  text
+}

@@ -1,3 +1,5 @@
+import ./samples { Pattern }
+
 fn first_line(text: Str) -> Line { read(text).lines[0] }
 
 fn texts(text: Str) -> List<Text> { first_line(text).syllables.map(syllable => syllable.text) }
@@ -58,6 +60,25 @@ test "what's written is what's read" (marks: List<(Sound, Bool, Bool)>) {
   }
 
   expect first_line(written).syllables == expected
+}
+
+test "a whole verse is read with its lines, labels and stanzas" (
+  first: Pattern,
+  rest: List<Pattern>,
+) {
+  var text = "", expected = List<Line>()
+  for line in samples.verse_of(first, rest, 5).lines {
+    if line.starts_stanza { text.add("\n") }
+    for syllable in line.syllables {
+      text.add(samples.written(syllable) + if syllable.ends_word { " " } else { "" })
+    }
+
+    text.add(if line.rhyme is some(label) { "[{label}]\n" } else { "\n" })
+    rhyme = line.rhyme.map(label => label.upper_ascii())
+    expected.push(Line { ..line, number: text.count("\n"), rhyme })
+  }
+
+  expect read(text).lines == expected
 }
 
 test "any text is read or refused, without a panic" (text: Text) {
