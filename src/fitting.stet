@@ -11,7 +11,9 @@ pub data Unfit { meter: Meter, lines: List<UnfitLine> }
 // Fits the verse to the meter that's wanted, or else to the least awkward one.
 pub fn best_rhythm(lines: [Line], wanted: Meter?) -> Rhythm {
   claim if succeeds {
-    result.suits(lines) and (wanted is none or wanted == result.meter)
+    result.suits(lines)
+      and lines.all(line => result.meter.fits(line.syllables))
+      and (wanted is none or wanted == result.meter)
   }
 
   // A verse is refused exactly when no meter that may be used fits all of its lines.

@@ -5,7 +5,7 @@
 import random
 import ./contour { Aim }
 import ./form { Part, Role }
-import ./rhyme { Rhyme }
+import ./rhyme { Rhymes }
 import ./rhythm { Rhythm, Span }
 import ./scale { Chord, Degree, chord_under, do, fa, la, mi, re, sol }
 import ./verse { Line }
@@ -60,28 +60,23 @@ pub spec fn ends_at_home(tones: [Tone]) -> Bool {
 }
 
 // Returns a tone for each syllable of each line. The same number always gives the same tune.
-pub fn compose(lines: [Line], rhymes: [Rhyme], timing: Rhythm, number: Int) -> List<List<Tone>> {
+pub fn compose(lines: [Line], rhymes: Rhymes, timing: Rhythm, number: Int) -> List<List<Tone>> {
   require timing.lines.size == lines.size
   claim result.size == lines.size
   claim if result.last() is some(tones) { ends_at_home(tones) }
 
   style = Style(number)
   parts = form.parts(lines)
-  var endings = List.filled(lines.size, (Cadence.step, 0))
-  for rhyme in rhymes {
-    // Going by the turn gives each stanza the same cadences, even if its labels are new.
-    turn = parts[rhyme.lines[0]].turn
-    cadence = Cadence.all[(style.first_cadence + turn / 2) % Cadence.all.size]
-    for index in rhyme.lines { endings[index] = (cadence, rhyme.closing_size) }
-  }
-
   var tune = List<List<Tone>>(), chord = Chord.tonic
   for index, spans in timing.lines {
     invariant tune.size == index
     invariant if index > 0 and parts[index - 1].role == :answer { ends_at_home(tune[index - 1]) }
 
-    (cadence, closing_size) = endings[index]
-    degrees = cadence.degrees(parts[index].role, closing_size)
+    // Going by the turn gives each stanza the same cadences, even if its labels are new.
+    rhyme = rhymes.groups[rhymes.group_of[index]]
+    turn = parts[rhyme.lines[0]].turn
+    cadence = Cadence.all[(style.first_cadence + turn / 2) % Cadence.all.size]
+    degrees = cadence.degrees(parts[index].role, rhyme.closing_size)
     tune.push(phrase(spans, timing.meter.pulse, parts[index], degrees, chord, style))
     chord = final_chord(parts[index].role)
   }

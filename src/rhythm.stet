@@ -5,7 +5,7 @@
 // fills a whole number of pairs of pulses, so that phrases are square, and the next line's pickup
 // comes out of that time.
 import ./meter { Feel, Length, Meter, closings, foot }
-import ./rhyme { Rhyme }
+import ./rhyme { Rhyme, Rhymes }
 import ./verse { Line, Syllable }
 
 // The chords play this many pulses before the first line's first anchor.
@@ -55,13 +55,13 @@ pub spec fn Rhythm.suits(self, lines: [Line]) -> Bool {
 }
 
 // No line may be a misfit in this meter.
-pub fn fit(lines: [Line], rhymes: [Rhyme], meter: Meter) -> Rhythm {
+pub fn fit(lines: [Line], rhymes: Rhymes, meter: Meter) -> Rhythm {
   claim result.meter == meter and result.suits(lines)
 
   scansions = scan(lines, rhymes)
   schedule = schedule_lines(scansions, meter)
   var endings = List.filled(lines.size, Ending { feel: :even, closing: [] })
-  for rhyme in rhymes {
+  for rhyme in rhymes.groups {
     ending = Ending {
       feel: approach_feel(rhyme, scansions),
       closing: roomiest_closing(rhyme, schedule, meter),
@@ -80,9 +80,9 @@ pub fn fit(lines: [Line], rhymes: [Rhyme], meter: Meter) -> Rhythm {
   Rhythm { meter, lines: placed, length: schedule.length, added_pulses: schedule.added_pulses }
 }
 
-fn scan(lines: [Line], rhymes: [Rhyme]) -> List<Scansion> {
+fn scan(lines: [Line], rhymes: Rhymes) -> List<Scansion> {
   var scansions = List.filled(lines.size, Scansion { anchors: [], closing_size: 0 })
-  for rhyme in rhymes {
+  for rhyme in rhymes.groups {
     // A jig's line may stop on a lone eighth note, but that's too abrupt to end a song.
     shortest_closing = if rhyme.lines.any(index => index + 1 == lines.size) { 2 } else { 1 }
     for index in rhyme.lines {

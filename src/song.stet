@@ -17,6 +17,7 @@ pub type Song {
   pub readonly phrases: List<List<Note>>,  // One for each line.
   pub readonly length: Int,
 }
+  claim every line in @verse.lines { @meter.fits(line.syllables) }
 
 // Uses the meter that's wanted, or else chooses one. Each number gives its own tune.
 pub fn compose(words: Verse, wanted: Meter?, number: Int) -> Song {

@@ -66,7 +66,7 @@ pub fn render(piece: Performance) -> Text {
 fn shade_rhymes(piece: Performance) -> List<Shading?> {
   lines = piece.song.verse.lines
   var shadings = List<Shading?>.filled(lines.size, none)
-  for number, group in rhyme.group(lines).filter(group => group.lines.size > 1) {
+  for number, group in rhyme.group(lines).groups.filter(group => group.lines.size > 1) {
     for index in group.lines {
       closing = piece.song.phrases[index].last_items(group.closing_size)
       shadings[index] = Shading {
