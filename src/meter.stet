@@ -94,6 +94,12 @@ pub spec fn Meter.fits(self, syllables: [Syllable]) -> Bool {
     }
 }
 
+pub proof fn run_is_short(meter: Meter, syllables: [Syllable], from: Int, to: Int) {
+  require meter.fits(syllables), 0 <= from <= to <= syllables.size
+  require every index in from..to { not syllables[index].is_stressed }
+  claim to - from < meter.pulse
+}
+
 // Returns why a line can't be sung in this meter, or none if it can.
 pub fn Meter.misfit(self, syllables: [Syllable]) -> Misfit? {
   claim (result is none) == @fits(syllables)

@@ -4,9 +4,11 @@
 // of its closing. They take one pulse each, and any syllables before the first are a pickup. A line
 // fills a whole number of pairs of pulses, so that phrases are square, and the next line's pickup
 // comes out of that time.
-import ./meter { Feel, Length, Meter, closings, foot }
-import ./rhyme { Rhyme, Rhymes }
+import ./meter { Feel, Length, Meter, closings, foot, run_is_short }
+import ./rhyme { Rhyme, Rhymes, has_ending_of }
 import ./verse { Line, Syllable }
+
+part proofs/rhythm
 
 // The chords play this many pulses before the first line's first anchor.
 const intro_pulses = 2
@@ -30,8 +32,8 @@ data Scansion {
   anchors: List<Size>,
   closing_size: Int,
   // It waits a pulse, to close on the same beat as the lines it rhymes with.
-  enters_late: Bool = false,
-  shortest_closing: Int = 1,  // In eighth notes.
+  enters_late: Bool,
+  shortest_closing: Int where 1 <= it <= 2,  // In eighth notes.
 }
 
 // When a line is sung, before its closing rhythm is chosen.
@@ -54,57 +56,176 @@ pub spec fn Rhythm.suits(self, lines: [Line]) -> Bool {
     and every index, line in lines { keeps_stresses(line.syllables, @lines[index], @meter) }
 }
 
-// No line may be a misfit in this meter.
-pub fn fit(lines: [Line], rhymes: Rhymes, meter: Meter) -> Rhythm {
-  claim result.meter == meter and result.suits(lines)
+// The notes follow one another with no gap, and none crosses a bar line.
+pub spec fn flows(spans: [Span], meter: Meter) -> Bool {
+  every at, span in spans {
+    span.start % meter.bar + span.length <= meter.bar
+      and (at == 0 or span.start == spans[at - 1].start + spans[at - 1].length)
+  }
+}
 
-  scansions = scan(lines, rhymes)
+// Each line flows, and lies within a whole number of bars, with a rest before the next line.
+pub spec fn Rhythm.is_in_order(self) -> Bool {
+  @length % @meter.bar == 0 and every index, spans in @lines {
+    spans.size > 0
+      and flows(spans, @meter)
+      and (every span in spans { 0 <= span.start and span.start + span.length <= @length })
+      and (index + 1 == @lines.size
+        or @lines[index + 1].size > 0 and end_of(spans) < @lines[index + 1][0].start)
+  }
+}
+
+pub spec fn end_of(spans: [Span]) -> Int {
+  if spans.last() is some(span) { span.start + span.length } else { 0 }
+}
+
+// Their last `size` notes have the same lengths, and the same places in the bar.
+pub spec fn close_alike(first: [Span], second: [Span], size: Int, meter: Meter) -> Bool {
+  size <= first.size and size <= second.size and every back in 1..size + 1 {
+    (one, other) = (first[first.size - back], second[second.size - back])
+    one.length == other.length and one.start % meter.bar == other.start % meter.bar
+  }
+}
+
+pub spec fn Rhythm.keeps_rhymes(self, rhymes: Rhymes) -> Bool {
+  @lines.size == rhymes.group_of.size and every first, group in rhymes.group_of {
+    every second, other_group in rhymes.group_of {
+      if group == other_group {
+        close_alike(@lines[first], @lines[second], rhymes.groups[group].closing_size, @meter)
+      }
+    }
+  }
+}
+
+pub fn fit(lines: [Line], rhymes: Rhymes, meter: Meter) -> Rhythm {
+  proved require rhymes.suit(lines), every line in lines { meter.fits(line.syllables) }
+  claim never panics
+  claim result.meter == meter and result.suits(lines)
+  claim result.is_in_order()
+  claim result.keeps_rhymes(rhymes)
+
+  scansions = scan(lines, rhymes, proof_only(meter))
   schedule = schedule_lines(scansions, meter)
-  var endings = List.filled(lines.size, Ending { feel: :even, closing: [] })
-  for rhyme in rhymes.groups {
-    ending = Ending {
-      feel: approach_feel(rhyme, scansions),
-      closing: roomiest_closing(rhyme, schedule, meter),
+  var endings = List<Ending>()
+  for group, rhyme in rhymes.groups {
+    invariant endings.size == group
+    invariant every at, ending in endings {
+      ending.closing.size == rhymes.groups[at].closing_size
+        and every index in rhymes.groups[at].lines {
+          schedule.has_room(index, ending.closing.sum(), meter)
+        }
     }
 
-    for index in rhyme.lines { endings[index] = ending }
+    endings.push(Ending {
+      feel: approach_feel(rhyme, scansions),
+      closing: roomiest_closing(rhyme, schedule, meter),
+    })
+  }
+
+  prove every index, group in rhymes.group_of {
+    schedule.has_room(index, endings[group].closing.sum(), meter)
+  } by {
+    prove rhymes.groups[group].lines.has(index)
+  }
+
+  prove every index, group in rhymes.group_of {
+    entry = schedule.entries[index]
+    0 <= entry.start and entry.closing_start + endings[group].closing.sum() <= schedule.length
+  } by {
+    cases meter
   }
 
   var placed = List<List<Span>>()
   for index, line in lines {
-    entry = schedule.entries[index]
-    lengths = note_lengths(line.syllables, scansions[index].anchors, entry, endings[index], meter)
-    placed.push(place(line.syllables, lengths, entry.start, meter))
+    invariant placed.size == index
+    invariant every at, spans in placed {
+      entry = schedule.entries[at]
+      closing = endings[rhymes.group_of[at]].closing
+      keeps_stresses(lines[at].syllables, spans, meter)
+        and fill(spans, entry.start, entry.closing_start + closing.sum(), meter)
+        and closes_with(spans, entry.closing_start, closing)
+    }
+
+    ending = endings[rhymes.group_of[index]]
+    placed.push(place(line.syllables, scansions[index], schedule.entries[index], ending, meter))
+  }
+
+  prove every first, group in rhymes.group_of {
+    every second, other_group in rhymes.group_of {
+      if group == other_group {
+        close_alike(placed[first], placed[second], rhymes.groups[group].closing_size, meter)
+      }
+    }
+  } by {
+    (one, other) = (schedule.entries[first].closing_start, schedule.entries[second].closing_start)
+    same_closing(placed[first], one, placed[second], other, endings[group].closing, meter)
   }
 
   Rhythm { meter, lines: placed, length: schedule.length, added_pulses: schedule.added_pulses }
 }
 
-fn scan(lines: [Line], rhymes: Rhymes) -> List<Scansion> {
-  var scansions = List.filled(lines.size, Scansion { anchors: [], closing_size: 0 })
-  for rhyme in rhymes.groups {
-    // A jig's line may stop on a lone eighth note, but that's too abrupt to end a song.
-    shortest_closing = if rhyme.lines.any(index => index + 1 == lines.size) { 2 } else { 1 }
-    for index in rhyme.lines {
-      anchors = find_anchors(lines[index].syllables, rhyme.closing_size)
-      scansions[index] = Scansion { anchors, closing_size: rhyme.closing_size, shortest_closing }
-    }
+fn scan(lines: [Line], rhymes: Rhymes, meter: ProofOnly<Meter>) -> List<Scansion> {
+  proved require rhymes.suit(lines), every line in lines { meter.fits(line.syllables) }
+  claim never panics
+  claim result.size == lines.size
+  claim every index, scansion in result {
+    scansion.fits(meter)
+      and are_anchors(scansion.anchors, lines[index].syllables, scansion.closing_size)
+      and scansion.closing_size == rhymes.groups[rhymes.group_of[index]].closing_size
+  }
 
-    if rhyme.lines.any(index => scansions[index].anchors.size % 2 == 0) {
-      for index in rhyme.lines {
-        edit scansion = scansions[index]
-        scansion.enters_late = scansion.anchors.size % 2 == 1
+  claim every first, group in rhymes.group_of {
+    every second, other_group in rhymes.group_of {
+      if group == other_group {
+        result[first].closing_pulse() == result[second].closing_pulse()
       }
     }
   }
 
-  scansions
+  anchors = List.filled_by(lines.size, index => {
+    find_anchors(lines[index], rhymes.groups[rhymes.group_of[index]].closing_size, meter)
+  })
+
+  has_even_line = rhymes.groups.map(rhyme => rhyme.lines.any(at => anchors[at].size % 2 == 0))
+
+  List.filled_by(lines.size, index => {
+    group = rhymes.group_of[index]
+    Scansion {
+      anchors: anchors[index],
+      closing_size: rhymes.groups[group].closing_size,
+      enters_late: has_even_line[group] and anchors[index].size % 2 == 1,
+      // A jig's line may stop on a lone eighth note, but that's too abrupt to end a song.
+      shortest_closing: if rhymes.group_of.last() == group { 2 } else { 1 },
+    }
+  })
 }
 
-fn find_anchors(syllables: [Syllable], closing_size: Int) -> List<Size> {
+fn find_anchors(line: Line, closing_size: Int, meter: ProofOnly<Meter>) -> List<Size> {
+  proved require meter.fits(line.syllables), has_ending_of(line, closing_size)
+  claim never panics
+  claim are_spaced(result, meter) and closing_size <= meter.pulse
+  claim are_anchors(result, line.syllables, closing_size)
+
+  closing_from = line.syllables.size - closing_size
   var anchors = List<Size>()
-  for index, syllable in syllables {
-    if syllable.is_stressed or index == syllables.size - closing_size { anchors.push(index) }
+  for index, syllable in line.syllables {
+    invariant anchors.size
+      <= line.syllables[..index].count(each => each.is_stressed)
+        + if index > closing_from { 1 } else { 0 }
+    invariant every at in 0..index {
+      if line.syllables[at].is_stressed { anchors.has(at) }
+    }
+
+    invariant every at in anchors { at < index }
+    invariant if index > closing_from { anchors.last() == closing_from }
+    invariant every at in (anchors.last() else -1) + 1..index { not line.syllables[at].is_stressed }
+    invariant anchors.size == 0 or anchors[0] < meter.pulse
+    invariant every next in 1..anchors.size {
+      1 <= anchors[next] - anchors[next - 1] <= meter.pulse
+    }
+
+    proof run_is_short(meter, line.syllables, (anchors.last() else -1) + 1, index)
+    if syllable.is_stressed or index == closing_from { anchors.push(index) }
   }
 
   anchors
@@ -112,9 +233,39 @@ fn find_anchors(syllables: [Syllable], closing_size: Int) -> List<Size> {
 
 // Starts each line as soon as the one before has had time for its tightest closing and a breath.
 fn schedule_lines(scansions: [Scansion], meter: Meter) -> Schedule {
+  proved require every scansion in scansions { scansion.fits(meter) }
+  claim never panics
+  claim result.entries.size == scansions.size and result.length % meter.bar == 0
+  claim result.length <= 84 * scansions.size + 12 and 0 <= result.added_pulses <= 2 * scansions.size
+  claim every index, entry in result.entries {
+    entry.suits(scansions[index], meter) and entry.closing_start < result.length
+  }
+
+  claim every next in 1..scansions.size {
+    result.entries[next - 1].closing_start + tightest(meter, scansions[next - 1].closing_size)
+      < result.entries[next].start
+  }
+
   var entries = List<Entry>(), added_pulses = 0, next_pulse = intro_pulses
   var earliest = 0, unhurried = 0
-  for scansion in scansions {
+  for index, scansion in scansions {
+    invariant entries.size == index and 0 <= added_pulses <= 2 * index
+    invariant next_pulse % 2 == 0 and 2 <= next_pulse <= 14 * index + 2
+    invariant 0 <= earliest <= unhurried and earliest <= next_pulse * meter.pulse + 1
+    invariant if index > 0 {
+      entries[index - 1].closing_start + tightest(meter, scansions[index - 1].closing_size)
+        < earliest
+    }
+
+    invariant every at, entry in entries {
+      entry.suits(scansions[at], meter) and entry.closing_start < next_pulse * meter.pulse
+    }
+
+    invariant every next in 1..index {
+      entries[next - 1].closing_start + tightest(meter, scansions[next - 1].closing_size)
+        < entries[next].start
+    }
+
     pickup_size = scansion.anchors[0]
     var first_pulse = if scansion.enters_late { next_pulse + 1 } else { next_pulse }
     if first_pulse * meter.pulse - pickup_size < earliest {
@@ -135,9 +286,8 @@ fn schedule_lines(scansions: [Scansion], meter: Meter) -> Schedule {
       closing_start,
     })
 
-    tightest = closings(meter, scansion.closing_size).map(lengths => total(lengths)).min()
-      else panic("every foot has a closing")
-    earliest = closing_start + max(tightest, scansion.shortest_closing) + breath
+    shortest = max(tightest(meter, scansion.closing_size), scansion.shortest_closing)
+    earliest = closing_start + shortest + breath
     unhurried = closing_start + 2 * scansion.closing_size + breath
     next_pulse = (first_pulse + scansion.anchors.size).round_up(2)
   }
@@ -145,11 +295,36 @@ fn schedule_lines(scansions: [Scansion], meter: Meter) -> Schedule {
   Schedule { entries, length: next_pulse * meter.pulse, added_pulses }
 }
 
+// Returns how long the tightest closing of this size lasts.
+fn tightest(meter: Meter, closing_size: Int) -> Int {
+  proved require 1 <= closing_size <= meter.pulse
+  claim never panics
+  claim terminates
+  claim 1 <= result <= min(meter.pulse, 2 * closing_size)
+  claim any lengths in closings(meter, closing_size) { total(lengths) == result }
+
+  closings(meter, closing_size).map(lengths => total(lengths)).min()
+    else panic("every foot has a closing")
+}
+
 // Returns the longest closing that every line of the rhyme has room for. It ends within its bar, so
 // that no syllable needs a second, tied note.
 fn roomiest_closing(rhyme: Rhyme, schedule: Schedule, meter: Meter) -> List<Length> {
+  proved require 1 <= rhyme.closing_size <= meter.pulse
+  proved require every index in rhyme.lines {
+    index < schedule.entries.size
+      and schedule.has_room(index, tightest(meter, rhyme.closing_size), meter)
+  }
+
+  claim never panics
+  claim result.size == rhyme.closing_size
+  claim every index in rhyme.lines { schedule.has_room(index, result.sum(), meter) }
+
   var room: Int = meter.bar
-  for index in rhyme.lines {
+  for at, index in rhyme.lines {
+    invariant room >= tightest(meter, rhyme.closing_size)
+    invariant every before in rhyme.lines[..at] { schedule.has_room(before, room, meter) }
+
     start = schedule.entries[index].closing_start
     room = min(room, meter.bar - start % meter.bar)
     if schedule.entries.get(index + 1) is some(next) {
@@ -164,6 +339,9 @@ fn roomiest_closing(rhyme: Rhyme, schedule: Schedule, meter: Meter) -> List<Leng
 // Dotted feet of different sizes nearly all end in the same length of note, so lines that differ
 // there still lead into their closings alike.
 fn approach_feel(rhyme: Rhyme, scansions: [Scansion]) -> Feel {
+  proved require every index in rhyme.lines { index < scansions.size }
+  claim never panics
+
   sizes = rhyme.lines.filter_map(index => {
     [.., before, last] = scansions[index].anchors else return none
     some(last - before)
@@ -177,35 +355,55 @@ fn spoken_feel(stress: Syllable, foot_size: Int) -> Feel {
   if stress.has_pause() or (stress.ends_word and foot_size > 2) { :dotted } else { :even }
 }
 
-fn note_lengths(
+// Gives the pickup, each foot and the closing their notes.
+fn place(
   syllables: [Syllable],
-  anchors: [Size],
+  scansion: Scansion,
   entry: Entry,
   ending: Ending,
   meter: Meter,
-) -> List<Length> {
-  var lengths = List.filled(anchors[0], entry.pickup_length)
+) -> List<Span> {
+  proved require scansion.fits(meter), entry.suits(scansion, meter), entry.closing_start < 1 << 62
+  proved require are_anchors(scansion.anchors, syllables, scansion.closing_size)
+  proved require ending.closing.size == scansion.closing_size
+  proved require entry.closing_start % meter.bar + ending.closing.sum() <= meter.bar
+  claim never panics
+  claim keeps_stresses(syllables, result, meter)
+  claim fill(result, entry.start, entry.closing_start + ending.closing.sum(), meter)
+  claim closes_with(result, entry.closing_start, ending.closing)
+
+  anchors = scansion.anchors
+  var spans =
+    one_by_one(List.filled(anchors[0], entry.pickup_length), entry.start, proof_only(meter))
+  var time = entry.start + anchors[0] * entry.pickup_length
   for next in 1..anchors.size {
+    invariant spans.size == anchors[next - 1] and time % meter.pulse == 0
+    invariant time == entry.closing_start - (anchors.size - next) * meter.pulse
+    invariant entry.start <= time and fill(spans, entry.start, time, meter)
+    invariant every at in 0..next - 1 {
+      anchors[at] < spans.size and spans[anchors[at]].start % meter.pulse == 0
+    }
+
     size = anchors[next] - anchors[next - 1]
     is_approach = next == anchors.size - 1
     feel = if is_approach { ending.feel } else { spoken_feel(syllables[anchors[next - 1]], size) }
-    lengths.append(foot(meter, size, feel))
+    spans.append(one_by_one(foot(meter, size, feel), time, proof_only(meter)))
+    time += meter.pulse
   }
 
-  lengths + ending.closing
+  spans + one_by_one(ending.closing, time, proof_only(meter))
 }
 
-// Puts the notes one after another, and holds a stressed one back until a strong beat. The lengths
-// are chosen so that it never has to wait, but the rule doesn't depend on them.
-fn place(syllables: [Syllable], lengths: [Length], start: Int, meter: Meter) -> List<Span> {
-  require lengths.size == syllables.size
-  claim keeps_stresses(syllables, result, meter)
+fn one_by_one(lengths: [Length], start: Int, meter: ProofOnly<Meter>) -> List<Span> {
+  proved require 0 <= start < 1 << 62, start % meter.bar + lengths.sum() <= meter.bar
+  claim never panics
+  claim result.size == lengths.size and closes_with(result, start, lengths)
+  claim fill(result, start, start + lengths.sum(), meter)
 
   var spans = List<Span>(), time = start
-  for index, syllable in syllables {
-    if syllable.is_stressed { time = time.round_up(meter.pulse) }
-    spans.push(Span { start: time, length: lengths[index] })
-    time += lengths[index]
+  for length in lengths {
+    spans.push(Span { start: time, length })
+    time += length
   }
 
   spans
