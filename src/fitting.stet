@@ -16,6 +16,8 @@ pub fn best_rhythm(lines: [Line], wanted: Meter?) -> Rhythm {
       and (wanted is none or wanted == result.meter)
   }
 
+  claim if succeeds { result.is_in_order() and result.closes_rhymes_alike(lines) }
+
   // A verse is refused exactly when no meter that may be used fits all of its lines.
   claim succeeds == Meter.all.any(candidate => {
     (wanted is none or wanted == candidate) and lines.all(line => candidate.fits(line.syllables))

@@ -5,7 +5,7 @@
 // fills a whole number of pairs of pulses, so that phrases are square, and the next line's pickup
 // comes out of that time.
 import ./meter { Feel, Length, Meter, closings, foot, run_is_short }
-import ./rhyme { Rhyme, Rhymes, has_ending_of }
+import ./rhyme { Rhyme, Rhymes, are_rhyming, has_ending_of, shares_ending_of }
 import ./verse { Line, Syllable }
 
 part proofs/rhythm
@@ -87,11 +87,14 @@ pub spec fn close_alike(first: [Span], second: [Span], size: Int, meter: Meter) 
   }
 }
 
-pub spec fn Rhythm.keeps_rhymes(self, rhymes: Rhymes) -> Bool {
-  @lines.size == rhymes.group_of.size and every first, group in rhymes.group_of {
-    every second, other_group in rhymes.group_of {
-      if group == other_group {
-        close_alike(@lines[first], @lines[second], rhymes.groups[group].closing_size, @meter)
+// Rhyming lines close alike, for as many notes as the shortest of their endings has.
+pub spec fn Rhythm.closes_rhymes_alike(self, lines: [Line]) -> Bool {
+  @lines.size == lines.size and every first, line in lines {
+    every second, other in lines {
+      every size in 1..line.syllables.size + 1 {
+        if are_rhyming(line, other) and shares_ending_of(lines, line, size) {
+          close_alike(@lines[first], @lines[second], size, @meter)
+        }
       }
     }
   }
@@ -102,7 +105,7 @@ pub fn fit(lines: [Line], rhymes: Rhymes, meter: Meter) -> Rhythm {
   claim never panics
   claim result.meter == meter and result.suits(lines)
   claim result.is_in_order()
-  claim result.keeps_rhymes(rhymes)
+  claim result.closes_rhymes_alike(lines)
 
   scansions = scan(lines, rhymes, proof_only(meter))
   schedule = schedule_lines(scansions, meter)

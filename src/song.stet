@@ -2,7 +2,7 @@
 import ./fitting
 import ./melody { Tone }
 import ./meter { Length, Meter }
-import ./rhyme
+import ./rhyme { are_rhyming, shares_ending_of }
 import ./rhythm { Span }
 import ./scale { Chord, Degree }
 import ./verse { Line, Syllable, Verse }
@@ -19,42 +19,81 @@ pub type Song {
 }
   claim every line in @verse.lines { @meter.fits(line.syllables) }
 
-// Uses the meter that's wanted, or else chooses one. Each number gives its own tune.
-pub fn compose(words: Verse, wanted: Meter?, number: Int) -> Song {
   // Every syllable gets exactly one note, in order.
-  claim if succeeds {
-    result.phrases.size == words.lines.size and every index, line in words.lines {
-      result.phrases[index].size == line.syllables.size
-        and every at, syllable in line.syllables { result.phrases[index][at].syllable == syllable }
-    }
+  claim @phrases.size == @verse.lines.size and every index, line in @verse.lines {
+    @phrases[index].size == line.syllables.size
+      and every at, syllable in line.syllables { @phrases[index][at].syllable == syllable }
   }
 
   // Stressed syllables begin on strong beats: the first of a bar, or halfway through 4/4 or 6/8.
-  claim if succeeds {
-    every notes in result.phrases {
-      every note in notes {
-        if note.syllable.is_stressed {
-          match result.meter {
-            :march => note.start % 4 == 0
-            :jig => note.start % 3 == 0
-            :waltz => note.start % 6 == 0
-          }
+  claim every notes in @phrases {
+    every note in notes {
+      if note.syllable.is_stressed {
+        match @meter {
+          :march => note.start % 4 == 0
+          :jig => note.start % 3 == 0
+          :waltz => note.start % 6 == 0
         }
       }
     }
   }
 
-  // Or else it's refused, and only because no meter that may be used fits every line.
+  // The song is a whole number of bars, and each note is inside one of them.
+  claim @length % @meter.bar == 0 and every notes in @phrases {
+    every note in notes { note.is_in_a_bar(@meter, @length) }
+  }
+
+  // Within a line, each note begins as the one before it ends.
+  claim every notes in @phrases {
+    every at in 1..notes.size {
+      notes[at].start == notes[at - 1].start + notes[at - 1].length
+    }
+  }
+
+  // There's a rest between each line and the next.
+  claim every next in 1..@phrases.size {
+    @phrases[next - 1].last() is some(before)
+      and @phrases[next].first() is some(after)
+      and before.start + before.length < after.start
+  }
+
+  // Rhyming lines close alike, for as many notes as the shortest of their endings has.
+  claim @phrases.size == @verse.lines.size and every first, line in @verse.lines {
+    every second, other in @verse.lines {
+      every back in 1..line.syllables.size + 1 {
+        if are_rhyming(line, other) and shares_ending_of(@verse.lines, line, back) {
+          sound_alike(@phrases[first], @phrases[second], back, @meter)
+        }
+      }
+    }
+  }
+
+  // The last note is the home note.
+  claim @phrases.last()?.last()?.degree == 0
+
+pub spec fn Note.is_in_a_bar(self, time: Meter, song_length: Int) -> Bool {
+  0 <= @start and @start + @length <= song_length and @start % time.bar + @length <= time.bar
+}
+
+// The notes that are this far from their lines' ends have the same length and place in the bar.
+pub spec fn sound_alike(first: [Note], second: [Note], back: Int, time: Meter) -> Bool {
+  first.get(first.size - back) is some(one)
+    and second.get(second.size - back) is some(other)
+    and one.length == other.length
+    and one.start % time.bar == other.start % time.bar
+}
+
+// Uses the meter that's wanted, or else chooses one. Each number gives its own tune.
+pub fn compose(words: Verse, wanted: Meter?, number: Int) -> Song {
+  claim if succeeds {
+    result.verse == words and (wanted is none or wanted == result.meter)
+  }
+
+  // It's refused only because no meter that may be used fits every line.
   claim succeeds == Meter.all.any(candidate => {
     (wanted is none or wanted == candidate)
       and words.lines.all(line => candidate.fits(line.syllables))
   })
-
-  // The last note is the home note.
-  claim if succeeds { result.phrases.last()?.last()?.degree == 0 }
-
-  // These two are checked on every call.
-  claim if succeeds { result.has_breaths() and result.has_matching_rhymes() }
 
   timing = fitting.best_rhythm(words.lines, wanted)
   tune = melody.compose(words.lines, rhyme.group(words.lines), timing, number)
@@ -63,11 +102,7 @@ pub fn compose(words: Verse, wanted: Meter?, number: Int) -> Song {
     phrases.push(pair_up(line.syllables, timing.lines[index], tune[index]))
   }
 
-  made = Song { verse: words, meter: timing.meter, phrases, length: timing.length }
-  if not made.has_breaths() { panic("a line has no rest after it") }
-  if not made.has_matching_rhymes() { panic("rhyming lines close with different rhythms") }
-
-  made
+  Song { verse: words, meter: timing.meter, phrases, length: timing.length }
 }
 
 fn pair_up(syllables: [Syllable], spans: [Span], tones: [Tone]) -> List<Note> {
@@ -79,32 +114,5 @@ fn pair_up(syllables: [Syllable], spans: [Span], tones: [Tone]) -> List<Note> {
     length: spans[index].length,
     degree: tones[index].degree,
     chord: tones[index].chord,
-  })
-}
-
-fn Song.has_breaths(self) -> Bool {
-  for index in 1..@phrases.size {
-    before = @phrases[index - 1]
-    if before[before.size - 1].end() >= @phrases[index][0].start { return false }
-  }
-
-  true
-}
-
-// Checks the finished notes against the labels, without relying on how the rhymes were grouped.
-fn Song.has_matching_rhymes(self) -> Bool {
-  var closings = Map<Text, List<List<Span>>>()
-  for index, line in @verse.lines {
-    label = line.rhyme else continue
-    notes = @phrases[index]
-    last_stress = notes.find_last_where(note => note.syllable.is_stressed) else return false
-    closing =
-      notes[last_stress..].map(note => Span { start: note.start % @meter.bar, length: note.length })
-    closings.get_or_insert(label, []).push(closing)
-  }
-
-  closings.all((_, rhyming) => {
-    shortest = rhyming.min_by(closing => closing.size) else return false
-    rhyming.all(closing => closing.last_items(shortest.size) == shortest)
   })
 }

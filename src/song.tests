@@ -81,20 +81,3 @@ test "every way for one line to meet the next is set by the rules" {
     }
   }
 }
-
-test "the checks that every song goes through reject wrong notes" {
-  good = compose(verse.read(samples.cleanup), none, 1)
-  expect good.has_breaths() and good.has_matching_rhymes()
-
-  var breathless = copy good
-  breathless.phrases[1][0].start = good.phrases[0][6].end()
-  expect not breathless.has_breaths()
-
-  var longer = copy good
-  longer.phrases[1][7].length += 1
-  expect not longer.has_matching_rhymes()
-
-  var moved = copy good
-  moved.phrases[1][7].start += good.meter.pulse
-  expect not moved.has_matching_rhymes()
-}
