@@ -1,5 +1,5 @@
 // Finds the most singable way through a phrase, by trying every path and keeping the cheapest.
-import ./scale { Chord, Degree }
+import ./scale { Chord, Degree, mi }
 
 // What a phrase wants of one of its notes.
 pub data Aim {
@@ -9,29 +9,75 @@ pub data Aim {
   whims: List<Int>,        // A small cost for each degree, which settles close choices.
 }
 
+pub spec fn Aim.has_whims(self) -> Bool {
+  @whims.size == 6 and every whim in @whims { 0 <= whim <= 9 }
+}
+
 // A fifth, in steps of the scale.
 const widest_leap = 4
 
 data Route { degrees: List<Degree>, cost: Int }
 
+spec fn Route.has_size(self, size: Int) -> Bool {
+  @degrees.size == size and 0 <= @cost <= 200 * size
+}
+
+// Every note is within a fifth of mi, so a route that ends there can always go on.
+spec fn can_go_anywhere(routes: [Route]) -> Bool {
+  any route in routes { (route.degrees.last() else mi) == mi }
+}
+
 // Returns a degree for each aim but the last, whose degree is `goal`.
 pub fn lead_to(aims: [Aim], goal: Degree) -> List<Degree> {
   require aims.size > 0
+  proved require every aim in aims { aim.has_whims() }
+  claim never panics
+  claim result.size == aims.size - 1
 
   var routes: List<Route> = [Route { degrees: [], cost: 0 }]
-  for _ in 1..aims.size { routes = extend(routes, aims) }
+  for done in 0..aims.size - 1 {
+    invariant can_go_anywhere(routes) and every route in routes { route.has_size(done) }
 
-  best = routes.filter_map(route => route.then(goal, aims)).min_by(route => route.cost)
-    else panic("some route ends within a fifth of the goal")
+    routes = extend(routes, aims, proof_only(done))
+  }
+
+  arrivals = routes.filter_map(route => route.then(goal, aims))
+  prove any route in routes { route.then(goal, aims) is not none }
+  prove arrivals.size > 0
+  best =
+    arrivals.min_by(route => route.cost) else panic("some route ends within a fifth of the goal")
   copy best.degrees[..aims.size - 1]
 }
 
 // A note's cost depends only on the two before it, so of the routes that end with the same two
 // notes, only the cheapest is worth keeping.
-fn extend(routes: [Route], aims: [Aim]) -> List<Route> {
+fn extend(routes: [Route], aims: [Aim], size: ProofOnly<Int>) -> List<Route> {
+  proved require size < aims.size, every aim in aims { aim.has_whims() }
+  proved require can_go_anywhere(routes), every route in routes { route.has_size(size) }
+  claim never panics
+  claim can_go_anywhere(result) and every route in result { route.has_size(size + 1) }
+
   var cheapest = Map<(Degree?, Degree), Route>()
-  for route in routes {
-    for degree in 0..=5 {
+  for at, route in routes {
+    invariant every key, kept in cheapest {
+      kept.has_size(size + 1) and kept.degrees.last() == key.1
+    }
+
+    invariant every earlier in routes[..at] {
+      if (earlier.degrees.last() else mi) == mi { cheapest.has((earlier.degrees.last(), mi)) }
+    }
+
+    for degree in 0..6 {
+      invariant every key, kept in cheapest {
+        kept.has_size(size + 1) and kept.degrees.last() == key.1
+      }
+
+      invariant every earlier in routes[..at] {
+        if (earlier.degrees.last() else mi) == mi { cheapest.has((earlier.degrees.last(), mi)) }
+      }
+
+      invariant if degree > mi { cheapest.has((route.degrees.last(), mi)) }
+
       longer = route.then(degree, aims) else continue
       key = (route.degrees.last(), degree)
       if cheapest.get(key) is some(rival) and rival.cost <= longer.cost { continue }
@@ -44,6 +90,15 @@ fn extend(routes: [Route], aims: [Aim]) -> List<Route> {
 
 // Returns none if the note is too far away to sing.
 fn Route.then(self, degree: Degree, aims: [Aim]) -> Route? {
+  proved require @has_size(@degrees.size),
+    @degrees.size < aims.size,
+    aims[@degrees.size].has_whims()
+  claim never panics
+  claim if degree == mi or (@degrees.last() else mi) == mi { result is not none }
+  claim if result is some(longer) {
+    longer.has_size(@degrees.size + 1) and longer.degrees.last() == degree
+  }
+
   index = @degrees.size
   var cost = @cost + note_cost(degree, aims[index])
   if @degrees.last() is some(last) {

@@ -10,6 +10,7 @@ pub data Unfit { meter: Meter, lines: List<UnfitLine> }
 
 // Fits the verse to the meter that's wanted, or else to the least awkward one.
 pub fn best_rhythm(lines: [Line], wanted: Meter?) -> Rhythm {
+  claim never panics
   claim if succeeds {
     result.suits(lines)
       and lines.all(line => result.meter.fits(line.syllables))
@@ -17,6 +18,19 @@ pub fn best_rhythm(lines: [Line], wanted: Meter?) -> Rhythm {
   }
 
   claim if succeeds { result.is_in_order() and result.closes_rhymes_alike(lines) }
+
+  // Then I'm told of every line that doesn't fit, and of no others.
+  claim if fails Unfit(unfit) {
+    (wanted is none or wanted == unfit.meter)
+      and (every line in lines {
+        unfit.meter.fits(line.syllables) or any named in unfit.lines { named.line == line }
+      })
+      and every named in unfit.lines {
+        lines.has(named.line) and every candidate in Meter.all {
+          if wanted is none or wanted == candidate { not candidate.fits(named.line.syllables) }
+        }
+      }
+  }
 
   // A verse is refused exactly when no meter that may be used fits all of its lines.
   claim succeeds == Meter.all.any(candidate => {
@@ -60,11 +74,22 @@ const added_pulse_cost = 3
 const clipped_ending_cost = 1
 
 fn awkwardness(lines: [Line], candidate: Rhythm) -> Int {
+  proved require 0 <= candidate.added_pulses <= 2 * lines.size, candidate.lines.size == lines.size
+  proved require every line in lines { candidate.meter.fits(line.syllables) }
+  claim never panics
+
   var cost = added_pulse_cost * candidate.added_pulses
   cost += clipped_ending_cost * candidate.lines.count(spans => spans.last()?.length == 1)
-  for line in lines {
+  for done, line in lines {
+    invariant 0 <= cost <= 7 * lines.size + 24 * done
+
+    spec cost_before = cost
     var last_stress: Int? = none
     for index, syllable in line.syllables {
+      invariant 0
+        <= cost
+        <= cost_before + 3 * line.syllables[..index].count(each => each.is_stressed)
+
       if not syllable.is_stressed { continue }
       if last_stress is some(before) { cost += foot_cost(candidate.meter, index - before) }
       last_stress = index

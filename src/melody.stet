@@ -48,7 +48,14 @@ table Cadence | question_end: Degree | lead: Int | first: Int {
 // All that a tune's number decides.
 data Style { number: Int, themes: List<Shape>, form: [Size; 4], first_cadence: Int }
 
+spec fn Style.has_themes(self) -> Bool {
+  every theme in @form { theme < @themes.size <= 3 }
+}
+
 fn Style.new(number: Int) -> Style {
+  claim never panics
+  claim result.has_themes()
+
   var rng = random.new(number)
   themes = rng.sample(openings, 1) + rng.sample(contrasts, 2)
   form = forms[rng.below(forms.size)]
@@ -62,6 +69,9 @@ pub spec fn ends_at_home(tones: [Tone]) -> Bool {
 // Returns a tone for each syllable of each line. The same number always gives the same tune.
 pub fn compose(lines: [Line], rhymes: Rhymes, timing: Rhythm, number: Int) -> List<List<Tone>> {
   require timing.lines.size == lines.size
+  proved require rhymes.suit(lines), timing.suits(lines), timing.is_in_order()
+  claim never panics
+  claim every index, tones in result { tones.size == timing.lines[index].size }
   claim result.size == lines.size
   claim if result.last() is some(tones) { ends_at_home(tones) }
 
@@ -70,6 +80,7 @@ pub fn compose(lines: [Line], rhymes: Rhymes, timing: Rhythm, number: Int) -> Li
   var tune = List<List<Tone>>(), chord = Chord.tonic
   for index, spans in timing.lines {
     invariant tune.size == index
+    invariant every at, tones in tune { tones.size == timing.lines[at].size }
     invariant if index > 0 and parts[index - 1].role == :answer { ends_at_home(tune[index - 1]) }
 
     // Going by the turn gives each stanza the same cadences, even if its labels are new.
@@ -91,7 +102,9 @@ table final_chord(role: Role) -> Chord {
 
 // Returns the note that leads into a closing, and then the closing's own notes.
 fn Cadence.degrees(self, role: Role, closing_size: Int) -> List<Degree> {
-  claim result.size >= 2 and (result[result.size - 1] == do) == (role == :answer)
+  proved require closing_size >= 1
+  claim never panics
+  claim result.size == closing_size + 1 and (result[result.size - 1] == do) == (role == :answer)
 
   end = if role == :answer { do } else { @question_end }
   var degrees: List<Degree> = [end + @lead]
@@ -113,7 +126,9 @@ fn phrase(
   style: Style,
 ) -> List<Tone> {
   require cadence.size >= 2
-  claim result.size > 0 and result[result.size - 1].degree == cadence[cadence.size - 1]
+  proved require cadence.size <= spans.size + 1, 1 <= pulse <= 8, style.has_themes()
+  claim never panics
+  claim result.size == spans.size and result[result.size - 1].degree == cadence[cadence.size - 1]
 
   closing_from = spans.size - (cadence.size - 1)
   var tones = List<Tone>()
@@ -138,6 +153,10 @@ fn plan(
   pickup_chord: Chord,
   style: Style,
 ) -> List<Aim> {
+  proved require 1 <= pulse <= 8, style.has_themes()
+  claim never panics
+  claim result.size == spans.size and every aim in result { aim.has_whims() }
+
   theme = style.form[part.turn % 4]
   shape = style.themes[theme]
   last_strong = spans.find_last_where(span => span.start % pulse == 0)

@@ -104,7 +104,7 @@ pub fn fit(lines: [Line], rhymes: Rhymes, meter: Meter) -> Rhythm {
   proved require rhymes.suit(lines), every line in lines { meter.fits(line.syllables) }
   claim never panics
   claim result.meter == meter and result.suits(lines)
-  claim result.is_in_order()
+  claim result.is_in_order() and 0 <= result.added_pulses <= 2 * lines.size
   claim result.closes_rhymes_alike(lines)
 
   scansions = scan(lines, rhymes, proof_only(meter))

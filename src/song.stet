@@ -85,6 +85,8 @@ pub spec fn sound_alike(first: [Note], second: [Note], back: Int, time: Meter) -
 
 // Uses the meter that's wanted, or else chooses one. Each number gives its own tune.
 pub fn compose(words: Verse, wanted: Meter?, number: Int) -> Song {
+  claim never panics
+  claim terminates
   claim if succeeds {
     result.verse == words and (wanted is none or wanted == result.meter)
   }
