@@ -2,7 +2,7 @@
 // made from these.
 import ./meter { Length, Meter }
 import ./scale { Chord }
-import ./song { Note, Song }
+import ./song { Note, Song, joined }
 
 // A note, or a rest if it has none. A chord lasts through the rests that follow it.
 pub data Event { start: Int, length: Length, chord: Chord, note: Note? }
@@ -11,34 +11,74 @@ pub fn Event.end(self) -> Int { @start + @length }
 
 pub data Bar { events: List<Event> }
 
+pub spec fn events_in(written: [Bar]) -> [Event] { written.flat_map(bar => bar.events) }
+
+pub spec fn notes_in(events: [Event]) -> [Note] { events.filter_map(event => event.note) }
+
+// The events follow one another from `start`, and each has its note's time, length and chord.
+pub spec fn Bar.keeps_time(self, start: Int) -> Bool {
+  every at, event in @events {
+    event.start == start + @events[..at].sum(before => before.length)
+      and if event.note is some(note) {
+        note.start == event.start and note.length == event.length and note.chord == event.chord
+      }
+  }
+}
+
 pub fn write_out(tune: Song) -> List<Bar> {
+  claim never panics
+  claim terminates
+
   // Every bar adds up to what its time signature says.
   claim every bar in result {
     bar.events.sum(event => event.length) == 8 * tune.meter.top / tune.meter.bottom
   }
 
-  notes = tune.phrases.join([])
-  var written = List<Bar>(), cursor = Cursor { next_note: 0, chord: :tonic }
-  for bar_start in 0..tune.length by tune.meter.bar {
-    written.push(fill_bar(notes, edit cursor, bar_start, tune.meter))
-  }
+  // The bars last as long as the song, and hold each of its notes once, in order and at its time.
+  claim result.size * tune.meter.bar == tune.length
+  claim notes_in(events_in(result)) == joined(tune.phrases)
+  claim every index, bar in result { bar.keeps_time(index * tune.meter.bar) }
 
-  if cursor.next_note < notes.size { panic("a note overlaps another, or comes after the end") }
+  notes = tune.notes()
+  var written = List<Bar>(), cursor = Cursor { next_note: 0, chord: :tonic }
+  for index in 0..tune.length / tune.meter.bar {
+    invariant written.size == index and cursor.is_at(index * tune.meter.bar, notes)
+    invariant notes_in(events_in(written)) == notes[..cursor.next_note]
+    invariant every at, bar in written { bar.keeps_time(at * tune.meter.bar) }
+
+    written.push(fill_bar(notes, edit cursor, index * tune.meter.bar, tune))
+  }
 
   written
 }
 
 data Cursor { next_note: Size, chord: Chord }
 
-fn fill_bar(notes: [Note], edit cursor: Cursor, bar_start: Int, time: Meter) -> Bar {
-  claim result.events.sum(event => event.length) == time.bar
+// No note has been passed over.
+spec fn Cursor.is_at(self, time: Int, notes: [Note]) -> Bool {
+  @next_note == notes.size or (@next_note < notes.size and time <= notes[@next_note].start)
+}
 
+fn fill_bar(notes: [Note], edit cursor: Cursor, bar_start: Int, tune: Song) -> Bar {
+  proved require tune.has_room_for(notes), cursor.is_at(bar_start, notes)
+  proved require 0 <= bar_start <= tune.length - tune.meter.bar, bar_start % tune.meter.bar == 0
+  claim never panics
+  claim terminates
+  claim result.events.sum(event => event.length) == tune.meter.bar and result.keeps_time(bar_start)
+  claim old cursor.next_note <= cursor.next_note and cursor.is_at(bar_start + tune.meter.bar, notes)
+  claim notes_in(result.events) == notes[old cursor.next_note..cursor.next_note]
+
+  time = tune.meter
   var events = List<Event>(), filled = 0
   while filled < time.bar {
+    invariant filled <= time.bar and filled == events.sum(event => event.length)
+    invariant old cursor.next_note <= cursor.next_note and cursor.is_at(bar_start + filled, notes)
+    invariant notes_in(events) == notes[old cursor.next_note..cursor.next_note]
+    invariant Bar { events }.keeps_time(bar_start)
+
     start = bar_start + filled
     note = notes.get(cursor.next_note)
     if note is some(due) and due.start == start {
-      if filled + due.length > time.bar { panic("a note crosses a bar line") }
       events.push(Event { start, length: due.length, chord: due.chord, note: due })
       cursor = Cursor { next_note: cursor.next_note + 1, chord: due.chord }
       filled += due.length

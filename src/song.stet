@@ -107,6 +107,31 @@ pub fn compose(words: Verse, wanted: Meter?, number: Int) -> Song {
   Song { verse: words, meter: timing.meter, phrases, length: timing.length }
 }
 
+pub spec fn joined(phrases: [List<Note>]) -> [Note] { phrases.flat_map(phrase => phrase) }
+
+// Each note is inside a bar, and is over before the next begins.
+pub spec fn Song.has_room_for(self, notes: [Note]) -> Bool {
+  every at, note in notes {
+    note.is_in_a_bar(@meter, @length)
+      and (at == 0 or notes[at - 1].start + notes[at - 1].length <= note.start)
+  }
+}
+
+pub fn Song.notes(self) -> List<Note> {
+  claim never panics
+  claim result == joined(@phrases) and @has_room_for(result)
+
+  var notes = List<Note>()
+  for index, phrase in @phrases {
+    invariant notes == joined(@phrases[..index]) and @has_room_for(notes)
+    invariant notes.last() == if index == 0 { none } else { @phrases[index - 1].last() }
+
+    notes.extend(phrase)
+  }
+
+  notes
+}
+
 fn pair_up(syllables: [Syllable], spans: [Span], tones: [Tone]) -> List<Note> {
   require spans.size == syllables.size, tones.size == syllables.size
 
