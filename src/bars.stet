@@ -105,16 +105,47 @@ fn rest_length(from: Int, until: Int, time: Meter) -> Length {
 // Splits the bars into a row for each line of the verse, as a hymnal does. A row starts with its
 // line's pickup, so a bar may be shared by two rows. The first row also has the introduction.
 pub fn rows(tune: Song) -> List<List<Event>> {
-  var split: List<List<Event>> = [[]]
-  for bar in write_out(tune) {
-    for event in bar.events {
-      if tune.phrases.get(split.size) is some(next) and next[0].start == event.start {
-        split.push([])
-      }
+  claim never panics
 
-      split[split.size - 1].push(event)
-    }
+  // Each row has just its own line's notes, and together they have all that the bars do.
+  claim result.size == tune.phrases.size
+    and every index, row in result { notes_in(row) == tune.phrases[index] }
+  claim result.flat_map(row => row) == events_in(write_out(tune))
+
+  events = write_out(tune).flat_map(bar => bar.events)
+  var split = List<List<Event>>(), from = 0
+  for index, phrase in tune.phrases {
+    invariant split.size == index and 0 <= from <= events.size
+    invariant every at, row in split { notes_in(row) == tune.phrases[at] }
+    invariant split.flat_map(row => row) == events[..from]
+    invariant notes_in(events[from..]) == joined(tune.phrases[index..])
+    invariant index == 0 or from == events.size or events[from].note is not none
+
+    prove joined(tune.phrases[index..]) == phrase + joined(tune.phrases[index + 1..])
+    to = from + row_size(events[from..], phrase.size)
+    prove notes_in(events[from..]) == notes_in(events[from..to]) + notes_in(events[to..])
+    split.push(copy events[from..to])
+    from = to
   }
 
   split
+}
+
+// Counts the events up to and including this many notes, and the rests after them.
+fn row_size(events: [Event], note_count: Size) -> Size {
+  proved require note_count <= notes_in(events).size
+  claim never panics
+  claim result <= events.size and notes_in(events[..result]).size == note_count
+  claim result == events.size or events[result].note is not none
+
+  var seen = 0
+  for index, event in events {
+    invariant seen == notes_in(events[..index]).size and seen <= note_count
+
+    if event.note is none { continue }
+    if seen == note_count { return index }
+    seen += 1
+  }
+
+  events.size
 }
