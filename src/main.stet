@@ -33,6 +33,10 @@ Options is cli.Cli {
   verse as "VERSE", out as "-o --out FOLDER", key as "--key KEY", meter as "--meter METER"
 }
 
+// The verse's file is never overwritten: only `save` changes files, and it knows which was read.
+claim never uses files except [files.read, save]
+claim before save(_, source, _, _) { last io.read_text(source) returned _ }
+
 // The ways that a run can fail. Each holds what to tell the user.
 type Failure =
   | bad_verse(List<Text>)
@@ -65,7 +69,7 @@ fn stem(path: Str) -> Str {
 }
 
 fn save(piece: Performance, source: Path, folder: Path, name: Str) {
-  // The verse's file is never overwritten.
+  claim never uses files except [files.read, io.make_folders, io.save, io.save_with]
   claim before io.save(path, _) { io.is_same_file(source, path) returned false }
   claim before io.save_with(path, _, _) { io.is_same_file(source, path) returned false }
 

@@ -28,6 +28,30 @@ printf 'tip-toe\n' > unfit.txt
 expect_exit 1 "$PROGRAM" unfit.txt
 expect_text err 'line 1 is unfit'
 
+# The verse isn't overwritten under another name either.
+cp tidy.txt kept
+for output in tidy.wav tidy.svg; do
+  for link in 'ln -s' ln; do
+    rm -f "$output"
+    $link tidy.txt "$output"
+    expect_exit 2 "$PROGRAM" tidy.txt
+    expect_text err 'would overwrite the verse'
+    cmp tidy.txt kept
+    rm "$output"
+  done
+done
+
+# The limits in package.stet refuse any link that leads out of the folder.
+mkdir linked
+ln -s ../tidy.txt linked/tidy.wav
+expect_exit 3 "$PROGRAM" tidy.txt --out linked
+cmp tidy.txt kept
+
+# A folder that isn't there yet can't hide the verse from that check.
+cp kept verse.svg
+expect_exit 3 "$PROGRAM" verse.svg --out new/..
+cmp verse.svg kept
+
 expect_exit 2 "$PROGRAM" missing
 expect_text err 'no such file or folder'
 
