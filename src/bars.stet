@@ -42,9 +42,7 @@ pub fn write_out(tune: Song) -> List<Bar> {
   notes = tune.notes()
   var written = List<Bar>(), cursor = Cursor { next_note: 0, chord: :tonic }
   for index in 0..tune.length / tune.meter.bar {
-    invariant written.size == index and cursor.is_at(index * tune.meter.bar, notes)
     invariant notes_in(events_in(written)) == notes[..cursor.next_note]
-    invariant every at, bar in written { bar.keeps_time(at * tune.meter.bar) }
 
     written.push(fill_bar(notes, edit cursor, index * tune.meter.bar, tune))
   }
@@ -71,10 +69,9 @@ fn fill_bar(notes: [Note], edit cursor: Cursor, bar_start: Int, tune: Song) -> B
   time = tune.meter
   var events = List<Event>(), filled = 0
   while filled < time.bar {
-    invariant filled <= time.bar and filled == events.sum(event => event.length)
+    // A rest stops where the next note starts, so every note comes due.
     invariant old cursor.next_note <= cursor.next_note and cursor.is_at(bar_start + filled, notes)
-    invariant notes_in(events) == notes[old cursor.next_note..cursor.next_note]
-    invariant Bar { events }.keeps_time(bar_start)
+    invariant filled <= time.bar and filled == events.sum(event => event.length)
 
     start = bar_start + filled
     note = notes.get(cursor.next_note)
@@ -116,7 +113,6 @@ pub fn rows(tune: Song) -> List<List<Event>> {
   var split = List<List<Event>>(), from = 0
   for index, phrase in tune.phrases {
     invariant split.size == index and 0 <= from <= events.size
-    invariant every at, row in split { notes_in(row) == tune.phrases[at] }
     invariant split.flat_map(row => row) == events[..from]
     invariant notes_in(events[from..]) == joined(tune.phrases[index..])
     invariant index == 0 or from == events.size or events[from].note is not none

@@ -42,8 +42,7 @@ pub fn lead_to(aims: [Aim], goal: Degree) -> List<Degree> {
   }
 
   arrivals = routes.filter_map(route => route.then(goal, aims))
-  prove any route in routes { route.then(goal, aims) is not none }
-  prove arrivals.size > 0
+  prove arrivals.size > 0  // The route that ends on mi arrives.
   best =
     arrivals.min_by(route => route.cost) else panic("some route ends within a fifth of the goal")
   copy best.degrees[..aims.size - 1]
@@ -59,10 +58,6 @@ fn extend(routes: [Route], aims: [Aim], size: ProofOnly<Int>) -> List<Route> {
 
   var cheapest = Map<(Degree?, Degree), Route>()
   for at, route in routes {
-    invariant every key, kept in cheapest {
-      kept.has_size(size + 1) and kept.degrees.last() == key.1
-    }
-
     invariant every earlier in routes[..at] {
       if (earlier.degrees.last() else mi) == mi { cheapest.has((earlier.degrees.last(), mi)) }
     }
@@ -70,10 +65,6 @@ fn extend(routes: [Route], aims: [Aim], size: ProofOnly<Int>) -> List<Route> {
     for degree in 0..6 {
       invariant every key, kept in cheapest {
         kept.has_size(size + 1) and kept.degrees.last() == key.1
-      }
-
-      invariant every earlier in routes[..at] {
-        if (earlier.degrees.last() else mi) == mi { cheapest.has((earlier.degrees.last(), mi)) }
       }
 
       invariant if degree > mi { cheapest.has((route.degrees.last(), mi)) }

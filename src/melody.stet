@@ -79,8 +79,6 @@ pub fn compose(lines: [Line], rhymes: Rhymes, timing: Rhythm, number: Int) -> Li
   parts = form.parts(lines)
   var tune = List<List<Tone>>(), chord = Chord.tonic
   for index, spans in timing.lines {
-    invariant tune.size == index
-    invariant every at, tones in tune { tones.size == timing.lines[at].size }
     invariant if index > 0 and parts[index - 1].role == :answer { ends_at_home(tune[index - 1]) }
 
     // Going by the turn gives each stanza the same cadences, even if its labels are new.

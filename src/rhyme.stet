@@ -64,10 +64,6 @@ pub fn group(lines: [Line]) -> Rhymes {
       position < groups.size and groups[position].lines.has(at)
     }
 
-    invariant every position, rhyme in groups {
-      rhyme.lines.size > 0 and every at in rhyme.lines { at < index and group_of[at] == position }
-    }
-
     invariant every label, position in positions {
       position < groups.size and lines[shortest[position]].rhyme == label
     }

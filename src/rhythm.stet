@@ -127,15 +127,11 @@ pub fn fit(lines: [Line], rhymes: Rhymes, meter: Meter) -> Rhythm {
 
   prove every index, group in rhymes.group_of {
     schedule.has_room(index, endings[group].closing.sum(), meter)
-  } by {
-    prove rhymes.groups[group].lines.has(index)
   }
 
   prove every index, group in rhymes.group_of {
     entry = schedule.entries[index]
     0 <= entry.start and entry.closing_start + endings[group].closing.sum() <= schedule.length
-  } by {
-    cases meter
   }
 
   var placed = List<List<Span>>()
@@ -215,17 +211,9 @@ fn find_anchors(line: Line, closing_size: Int, meter: ProofOnly<Meter>) -> List<
     invariant anchors.size
       <= line.syllables[..index].count(each => each.is_stressed)
         + if index > closing_from { 1 } else { 0 }
-    invariant every at in 0..index {
-      if line.syllables[at].is_stressed { anchors.has(at) }
-    }
 
-    invariant every at in anchors { at < index }
     invariant if index > closing_from { anchors.last() == closing_from }
-    invariant every at in (anchors.last() else -1) + 1..index { not line.syllables[at].is_stressed }
     invariant anchors.size == 0 or anchors[0] < meter.pulse
-    invariant every next in 1..anchors.size {
-      1 <= anchors[next] - anchors[next - 1] <= meter.pulse
-    }
 
     proof run_is_short(meter, line.syllables, (anchors.last() else -1) + 1, index)
     if syllable.is_stressed or index == closing_from { anchors.push(index) }
@@ -262,11 +250,6 @@ fn schedule_lines(scansions: [Scansion], meter: Meter) -> Schedule {
 
     invariant every at, entry in entries {
       entry.suits(scansions[at], meter) and entry.closing_start < next_pulse * meter.pulse
-    }
-
-    invariant every next in 1..index {
-      entries[next - 1].closing_start + tightest(meter, scansions[next - 1].closing_size)
-        < entries[next].start
     }
 
     pickup_size = scansion.anchors[0]

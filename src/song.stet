@@ -123,6 +123,7 @@ pub fn Song.notes(self) -> List<Note> {
 
   var notes = List<Note>()
   for index, phrase in @phrases {
+    // The rest between two lines keeps the next one's notes in order too.
     invariant notes == joined(@phrases[..index]) and @has_room_for(notes)
     invariant notes.last() == if index == 0 { none } else { @phrases[index - 1].last() }
 

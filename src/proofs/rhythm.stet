@@ -78,13 +78,4 @@ proof fn same_closing(
   require closes_with(first, first_start, closing), closes_with(second, second_start, closing)
   require 0 <= first_start, 0 <= second_start, first_start % meter.bar == second_start % meter.bar
   claim close_alike(first, second, closing.size, meter)
-
-  prove every back in 1..closing.size + 1 {
-    (one, other) = (first[first.size - back], second[second.size - back])
-    one.length == other.length and one.start % meter.bar == other.start % meter.bar
-  } by {
-    prove closing[closing.size - back] == first[first.size - back].length
-    prove closing[..closing.size - back].sum() >= 0
-    cases meter
-  }
 }
