@@ -41,6 +41,14 @@ test "the key, the meter, the tempo and the tune can be chosen" with scenarios {
   })
 }
 
+test "each meter has its own easy tempo" with scenarios {
+  (signature, tempo) = each(("4/4", 112), ("6/8", 76), ("3/4", 138))
+  with_verse("*Stop", () => {
+    sheet = run_command("verse.txt --meter {signature}").stdout
+    expect sheet.contains("{signature} time, {tempo} beats a minute\n")
+  })
+}
+
 test "a wrong option is refused" with scenarios {
   option = each("--key G", "--meter 5/4", "--tempo 29", "--tempo 241", "--tune one")
   with_verse(samples.cleanup, () => { expect run_command("verse.txt {option}").exit_code == 2 })

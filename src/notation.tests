@@ -1,5 +1,6 @@
 import ./bars
 import ./layout
+import ./meter { Feel, closings, foot }
 import ./song
 import ./verse
 
@@ -34,4 +35,13 @@ test "notes and rests have the shapes of their lengths" {
 test "a jig's three eighth notes share a beam" {
   picture = drawn("*Hick-o-ry *dick-o-ry *dock", :d, :jig)
   expect (picture.count("<path"), picture.count("#flag")) == (2, 0)
+}
+
+test "every length in a foot or a closing can be drawn as one note" {
+  time = each(Meter.all)
+  for count in 1..=time.pulse {
+    for length in foot(time, count, each(Feel.all)) + closings(time, count).flatten() {
+      expect note_head(Head { x: 0, y: 0, length }).xml().contains("<use ")
+    }
+  }
 }

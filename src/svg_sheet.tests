@@ -231,3 +231,23 @@ test "any song reads back from the staff" (
 ) {
   expect_picture_of(samples.song_of(first, [second], wanted, number), key)
 }
+
+test "just the closings of rhyming lines are shaded" {
+  var shaded = List<Text>()
+  for staff in staves_in(picture_of(samples.varied)) {
+    for box in staff.filter(element => element.text("rx") == "10") {
+      left = box.number("x")
+      for text in staff.filter(text => text.text("class") is "stressed" | "lyric") {
+        if left < text.number("x") < left + box.number("width") { shaded.push(text.content()) }
+      }
+    }
+  }
+
+  expect shaded == ["way,", "day.", "bas", "ket,", "ask", "it."]
+}
+
+test "only the last staff ends with a double bar" {
+  thick_lines = staves_in(picture_of(samples.cleanup))
+    .map(staff => staff.count(element => element.text("height") == "40"))
+  expect thick_lines == [0, 1]
+}
