@@ -35,4 +35,5 @@
 - Questions end on re or sol, and answers on do. They take turns, and every stanza ends with an
   answer. Rhyming lines end with the same melodic shape, and stanzas share their themes.
 - Each line starts a new staff with its pickup, so a bar can be split between two staves.
+- Saving fails if the WAV's or the SVG's name is a link that leads out of its folder.
 - A song that's too long for a WAV file (27 hours) is refused.

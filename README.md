@@ -51,21 +51,34 @@ It exits with 1 if the verse can't be set, 2 for a wrong option or file, and 3 i
 
 ## How sure it is
 
-**Proved,** for every song that's composed:
-- Every syllable gets exactly one note, in order.
-- Stressed syllables begin on strong beats. A verse is refused as unfit exactly when no meter that
-  may be used fits all of its lines.
-- Every bar adds up to its time signature.
+**Proved,** for every verse, once its marks have been read:
+- A verse gets a song exactly when a meter that may be used fits all of its lines. Composing it
+  always finishes, and can't crash unless memory runs out.
+- Otherwise the refusal holds every line that fits none of those meters, and no other line.
+- Every syllable gets exactly one note, in order, and stressed ones begin on strong beats.
+- Rhyming lines close with notes of the same lengths, at the same places in the bar, for as many
+  notes as the shortest of their endings has. An ending runs from the line's last stress.
+- There's a rest between each line and the next. No note overlaps another or crosses a bar line.
 - The last note is the key's home note, and every note is from middle C up to the D a ninth above.
-- The WAV and the SVG are each saved only after a check that it isn't the verse's own file.
+- Every bar adds up to its time signature. The bars last as long as the song, and hold each of its
+  notes once, in order and at its time. Each row of a sheet has just its own line's notes.
 
-**Checked on every run,** before anything is saved, and tested on generated verses:
-- Rhyming lines close with notes of the same lengths, at the same places in the bar.
-- There's a rest between each line and the next.
+It's also proved that the WAV and the SVG are each saved only after a check that it isn't the file
+that the verse was read from, and that no other file is changed. That doesn't cover another program
+moving files between the check and the save.
 
-The checks that no note overlaps another or crosses a bar line also run every time, as the bars are
-written out.
+The proofs about the music begin after the marks are read, and stop at the bars and rows, which the
+sheets and the sound are made from.
 
-**Only tested:** reading the marks, naming the unfit lines, choosing the meter, the questions, answers
-and chords, and that the bars, the sheets and the WAV have the song's notes at their times. Whether
-a tune is pretty is up to you, so try a few.
+**Only tested:**
+- Reading the marks, and wording and printing a refusal.
+- Which of the meters that fit is chosen, the questions and answers, the chords, and the leaps.
+- That both sheets show the song. The tests read them back, the staff as a musician would, and
+  compare each note's syllable, pitch, time and length, and the chords, bar lines and bells' colors.
+- That the WAV plays the song. The tests compare every note of the melody, the bass and the chords
+  with a separate score, and listen for pitches in the samples.
+
+**Checked on every run:** that each note and rest has a symbol, and that no sample is too loud. That
+those checks pass is only tested.
+
+Whether a tune is pretty is up to you, so try a few.
