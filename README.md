@@ -63,9 +63,9 @@ It exits with 1 if the verse can't be set, 2 for a wrong option or file, and 3 i
 - Every bar adds up to its time signature. The bars last as long as the song, and hold each of its
   notes once, in order and at its time. Each row of a sheet has just its own line's notes.
 
-It's also proved that the WAV and the SVG are each saved only after a check that it isn't the file
-that the verse was read from, and that no other file is changed. That doesn't cover another program
-moving files between the check and the save.
+It's also proved that a file is only saved after a check that it isn't the one that the verse was
+read from, and that the program changes the disk only by saving files and making folders. That
+doesn't cover another program moving files between the check and the save.
 
 The proofs about the music begin after the marks are read, and stop at the bars and rows, which the
 sheets and the sound are made from.
