@@ -25,6 +25,12 @@ test "the first heading is the title, and a blank line starts a stanza" {
   expect verse.lines.map(line => line.rhyme else "none") == ["none", "B", "none"]
 }
 
+test "a line separator after the title doesn't hide the first line" {
+  verse = read("# Tidy Up\u{2028}*one\n*two")
+  expect verse.title == "Tidy Up"
+  expect verse.lines.map(line => line.syllables[0].text) == ["one", "two"]
+}
+
 test "punctuation gets no syllable of its own" {
   expect texts("« *Viens i-*ci ! »") == ["« Viens", "i", "ci ! »"]
   expect texts("\"*Stop—*now - *please*\"") == ["\"Stop—", "now -", "please\""]
