@@ -87,6 +87,41 @@ test "a whole verse is read with its lines, labels and stanzas" (
   expect read(text).lines == expected
 }
 
+table LineEnd | text: Str {
+  unix        | "\n"
+  windows     | "\r\n"
+  line        | "\u{2028}"
+  paragraph   | "\u{2029}"
+}
+
+type Written = sung | comment | blank
+
+test "every line that an editor shows is read as a line" (shown: List<(LineEnd, Written)>) {
+  var text = "# Title", expected = List<(Int, Text, Bool)>(), starts_stanza = true
+  for index, (end, written) in shown + [(LineEnd.unix, Written.sung)] {
+    text.add(end.text)
+    match written {
+      :comment => text.add("# *not sung")
+      :blank => starts_stanza = true
+      :sung => {
+        text.add("*w{index}")
+        expected.push((index + 2, "w{index}", starts_stanza))
+        starts_stanza = false
+      }
+    }
+  }
+
+  verse = read(text)
+  expect verse.title == "Title"
+  expect verse.lines.map(line => (line.number, line.syllables[0].text, line.starts_stanza))
+    == expected
+}
+
+test "Unicode's other line breaks are refused, so they can't hide a line either" {
+  text = "{each("# Title", "*one")}{each("\r", "\u{b}", "\u{c}", "\u{85}")}*two"
+  expect read(text) fails ReadError.mistake(1, :control_char)
+}
+
 test "any text is read or refused, without a panic" (text: Text) {
   _ = read(text) catch _ { return }
 }
