@@ -22,6 +22,7 @@
 
 ## Other rules
 - Labels ignore case, and hold across stanzas. A line with no label rhymes with nothing.
+- A verse has to be UTF-8. A line ends with LF, CR LF, or Unicode's line or paragraph separator.
 - `#` lines after the title are comments.
 - Only text with a letter or a digit is sung, so a lone `&` or `!` joins the syllable beside it.
 - A mistake in the marks stops the run at its line, before any line is judged unfit.

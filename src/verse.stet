@@ -34,7 +34,7 @@ pub type ReadError = empty | mistake(line_number: Int, Mistake)
 
 pub fn read(text: Str) -> Verse {
   var title: Text? = none, lines = List<Line>(), starts_stanza = true
-  for index, untrimmed in text.trim_prefix("\u{feff}").lines() {
+  for index, untrimmed in shown_lines(text) {
     number = index + 1
     written = unicode.trim(untrimmed).replace("\t", " ")
     if written.char_list().any(is_control) { fail ReadError.mistake(number, :control_char) }
@@ -53,6 +53,11 @@ pub fn read(text: Str) -> Verse {
   }
 
   Verse { title, lines: Lines.of(lines) else fail ReadError.empty }
+}
+
+// Some editors end a line with Unicode's line or paragraph separator.
+fn shown_lines(text: Str) -> List<Text> {
+  text.replace("\u{2028}", "\n").replace("\u{2029}", "\n").lines().map(line => copy line)
 }
 
 // These characters could garble a terminal, or aren't allowed in an SVG file.
