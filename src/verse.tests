@@ -37,6 +37,11 @@ test "punctuation gets no syllable of its own" {
   expect texts("*ni\u{2011}ño") == ["ni", "ño"]
 }
 
+test "words with only punctuation between them each get a note" {
+  expect texts("*Wait...now,*go") == ["Wait...", "now,", "go"]
+  expect texts("*Shh…it's *time") == ["Shh…", "it's", "time"]
+}
+
 test "a mistake is reported with its line" {
   expect read("*ok\na--*way") fails ReadError.mistake(2, :stray_hyphen)
   expect read(each("*clean- up", "-*up", "« -*up")) fails ReadError.mistake(1, :stray_hyphen)
