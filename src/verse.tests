@@ -60,17 +60,54 @@ table Sound | text: Str {
   accented  | "né"
   quoted    | "\"we'll"
   paused    | "up,"
+  curly     | "it’s"
+  bracketed | "toy(s)"
+  number    | "2"
 }
 
-test "what's written is what's read" (marks: List<(Sound, Bool, Bool)>) {
+// What can come between one syllable and the next.
+table Gap     | written: Str | shown: Str | ends_word: Bool {
+  hyphen      | "-"          | ""         | false
+  space       | " "          | ""         | true
+  comma       | ","          | ","        | true
+  semicolon   | ";"          | ";"        | true
+  colon       | ":"          | ":"        | true
+  period      | "."          | "."        | true
+  dots        | "..."        | "..."      | true
+  ellipsis    | "…"          | "…"        | true
+  surprise    | "?!"         | "?!"       | true
+  exclamation | "!"          | "!"        | true
+  question    | "?"          | "?"        | true
+  en_dash     | "–"          | "–"        | true
+  em_dash     | "—"          | "—"        | true
+  long_dash   | "―"          | "―"        | true
+  figure_dash | "‒"          | "‒"        | true
+  minus       | "−"          | "−"        | true
+  middle_dot  | "·"          | "·"        | true
+  slash       | "/"          | "/"        | true
+  ampersand   | "&"          | "&"        | true
+  plus        | "+"          | "+"        | true
+}
+
+fn expect_read_as_written(marks: [(Sound, Bool, Gap)]) {
   var written = "", expected = List<Syllable>()
-  for (sound, is_stressed, ends_word) in marks + [(Sound.plain, true, true)] {
-    written.add("{if is_stressed { "*" } else { "" }}{sound.text}")
-    written.add(if ends_word { " " } else { "-" })
-    expected.push(Syllable { text: sound.text, is_stressed, ends_word })
+  for (sound, is_stressed, gap) in marks + [(Sound.plain, true, Gap.space)] {
+    written.add("{if is_stressed { "*" } else { "" }}{sound.text}{gap.written}")
+    expected.push(Syllable { text: sound.text + gap.shown, is_stressed, ends_word: gap.ends_word })
   }
 
   expect first_line(written).syllables == expected
+}
+
+test "what's written is what's read" (marks: List<(Sound, Bool, Gap)>) {
+  expect_read_as_written(marks)
+}
+
+test "each gap parts any two syllables" {
+  expect_read_as_written([
+    (each(Sound.all), each(true, false), each(Gap.all)),
+    (each(Sound.all), each(true, false), Gap.space),
+  ])
 }
 
 test "a whole verse is read with its lines, labels and stanzas" (
