@@ -25,6 +25,8 @@
 - A verse has to be UTF-8. A line ends with LF, CR LF, or Unicode's line or paragraph separator.
 - `#` lines after the title are comments.
 - Only text with a letter or a digit is sung, so a lone `&` or `!` joins the syllable beside it.
+- Punctuation such as `,`, `...`, `/` or a dash ends a word even with no space after it, and between
+  digits too. An apostrophe, a quote or a bracket doesn't.
 - A mistake in the marks stops the run at its line, before any line is judged unfit.
 - If rhyming endings differ in size, the first shared syllable is sung on a strong beat even where
   it isn't stressed, as in *hap-pi-LY*.

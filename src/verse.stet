@@ -83,16 +83,19 @@ fn split_label(written: Str) -> (Str, Text?) {
 }
 
 fn read_words(written: Str) -> List<Syllable> {
-  // A word processor may swap in its own hyphens, and a dash often has no space after it.
-  plain =
-    written.replace("\u{2010}", "-").replace("\u{2011}", "-").replace("–", "– ").replace("—", "— ")
+  // A word processor may swap in its own hyphens.
+  plain = written.replace("\u{2010}", "-").replace("\u{2011}", "-")
   var syllables = List<Syllable>(), opening = ""
   for word in unicode.words(plain) {
     if has_sound(word) {
       parts = word.split('-').list()
       for index, part in parts {
-        syllables.push(read_syllable(opening + part, ends_word: index == parts.size - 1))
-        opening.clear()
+        pieces = split_at_punctuation(part)
+        for at, piece in pieces {
+          ends_word = at < pieces.size - 1 or index == parts.size - 1
+          syllables.push(read_syllable(opening + piece, ends_word))
+          opening.clear()
+        }
       }
     } else if word.has('*') {
       fail Mistake.stray_star
@@ -104,6 +107,32 @@ fn read_words(written: Str) -> List<Syllable> {
   }
 
   syllables
+}
+
+// Punctuation may have no space after it, so "wait...*now" is split into "wait..." and "*now".
+fn split_at_punctuation(written: Str) -> List<Str> {
+  var pieces = List<Str>(), from = 0, is_after_sound = false
+  var word_end: Int? = none
+  for (at, c) in unicode.char_indices(written) {
+    if is_sung(c) {
+      if word_end.take() is some(to) {
+        pieces.push(written[from..to])
+        from = to
+      }
+
+      is_after_sound = true
+    } else if is_after_sound and parts_words(c) {
+      word_end = at + c.utf8_size()
+    }
+  }
+
+  pieces.push(written[from..])
+  pieces
+}
+
+// Apostrophes and brackets don't, since they can be inside a syllable, as in "we'll" and "toy(s)".
+fn parts_words(c: Char) -> Bool {
+  is_pause(c) or c is '/' | '&' | '+' | '−' | '·' or unicode.category(c) == :dash_punctuation
 }
 
 fn read_syllable(written: Str, ends_word: Bool) -> Syllable {
@@ -119,7 +148,7 @@ fn is_sung(c: Char) -> Bool { unicode.is_letter(c) or unicode.is_digit(c) }
 
 fn has_sound(text: Str) -> Bool { text.char_list().any(is_sung) }
 
+fn is_pause(c: Char) -> Bool { c is ',' | ';' | ':' | '.' | '!' | '?' | '–' | '—' | '…' }
+
 // Whether a speaker would pause after this syllable.
-pub fn Syllable.has_pause(self) -> Bool {
-  [",", ";", ":", ".", "!", "?", "–", "—", "…"].any(mark => @text.ends_with(mark))
-}
+pub fn Syllable.has_pause(self) -> Bool { @text.char_list().last() is some(c) and is_pause(c) }

@@ -40,6 +40,7 @@ test "punctuation gets no syllable of its own" {
 test "words with only punctuation between them each get a note" {
   expect texts("*Wait...now,*go") == ["Wait...", "now,", "go"]
   expect texts("*Shh…it's *time") == ["Shh…", "it's", "time"]
+  expect texts("\"*Stop!*\"—we ...*said—\"") == ["\"Stop!\"—", "we", "...said—\""]
 }
 
 test "a mistake is reported with its line" {
