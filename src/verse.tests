@@ -43,6 +43,10 @@ test "words with only punctuation between them each get a note" {
   expect texts("\"*Stop!*\"—we ...*said—\"") == ["\"Stop!\"—", "we", "...said—\""]
 }
 
+test "a star on the wrong side of a hyphen doesn't stress the wrong syllable" {
+  expect read("*toys a*-way") fails ReadError.mistake(1, :stray_star)
+}
+
 test "a mistake is reported with its line" {
   expect read("*ok\na--*way") fails ReadError.mistake(2, :stray_hyphen)
   expect read(each("*clean- up", "-*up", "« -*up")) fails ReadError.mistake(1, :stray_hyphen)
