@@ -115,6 +115,26 @@ test "each gap parts any two syllables" {
   ])
 }
 
+test "wherever a lone star is put, it stresses the syllable that it leads or is reported" {
+  sound = each(Sound.all)
+  chars = (sound.text + each(Gap.all).written).char_list()
+  for star_at in 0..chars.size {
+    var written = "la "
+    for at, c in chars {
+      written.add(if at == star_at { "*{c}" } else { "{c}" })
+    }
+
+    written.add("la")
+
+    if star_at == 0 or (sound == :quoted and star_at == 1) {
+      expect first_line(written).syllables.map(syllable => syllable.is_stressed)
+        == [false, true, false]
+    } else {
+      expect read(written) fails ReadError.mistake(1, :stray_star)
+    }
+  }
+}
+
 test "a whole verse is read with its lines, labels and stanzas" (
   first: Pattern,
   rest: List<Pattern>,
