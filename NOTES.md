@@ -27,6 +27,7 @@
 - Only text with a letter or a digit is sung, so a lone `&` or `!` joins the syllable beside it.
 - Punctuation such as `,`, `...`, `/` or a dash ends a word even with no space after it, and between
   digits too. An apostrophe, a quote or a bracket doesn't.
+- A star after a syllable's letters is a mistake, unless there's one before them too: `*please*`.
 - A mistake in the marks stops the run at its line, before any line is judged unfit.
 - If rhyming endings differ in size, the first shared syllable is sung on a strong beat even where
   it isn't stressed, as in *hap-pi-LY*.

@@ -136,10 +136,14 @@ fn parts_words(c: Char) -> Bool {
 }
 
 fn read_syllable(written: Str, ends_word: Bool) -> Syllable {
-  // A star between letters most likely means that a hyphen was forgotten.
-  match written.split('*').list().count(piece => has_sound(piece)) {
+  // A star after a letter most likely means that a hyphen was forgotten or misplaced, unless it's
+  // the second of a pair, as in "*please*".
+  pieces = written.split('*').list()
+  is_stressed = pieces.size > 1
+  match pieces.count(piece => has_sound(piece)) {
     0 => fail Mistake.stray_hyphen
-    1 => Syllable { text: written.replace("*", ""), is_stressed: written.has('*'), ends_word }
+    1 if is_stressed and has_sound(pieces[0]) => fail Mistake.stray_star
+    1 => Syllable { text: written.replace("*", ""), is_stressed, ends_word }
     else => fail Mistake.stray_star
   }
 }

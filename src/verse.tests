@@ -50,7 +50,7 @@ test "a star on the wrong side of a hyphen doesn't stress the wrong syllable" {
 test "a mistake is reported with its line" {
   expect read("*ok\na--*way") fails ReadError.mistake(2, :stray_hyphen)
   expect read(each("*clean- up", "-*up", "« -*up")) fails ReadError.mistake(1, :stray_hyphen)
-  expect read(each("a*way", "* way")) fails ReadError.mistake(1, :stray_star)
+  expect read(each("a*way", "* way", "*a*way")) fails ReadError.mistake(1, :stray_star)
   expect read(each("[A] *go", "*go [A", "*go A]", "*go []", "*go [A] [B]")) fails ReadError.mistake(
     1,
     :stray_bracket,
