@@ -50,6 +50,12 @@ test "the verse's text can't become markup" {
   expect picture.contains("<title>Me &amp; &lt;you&gt;</title>") and not picture.contains("<b>")
 }
 
+// A browser shrinks a picture that has no size of its own until all of it is in the window.
+test "a long verse's sheet has its own size" {
+  opening_tag = picture_of("*Time to *put the *toys a-*way\n".repeat(16)).cut('>').0
+  expect opening_tag.contains(`width="1000" height="3410"`)
+}
+
 // The rest of this file reads the picture as a musician would, and compares that with the song.
 
 data Element { source: Text }
