@@ -257,3 +257,25 @@ test "only the last staff ends with a double bar" {
     .map(staff => staff.count(element => element.text("height") == "40"))
   expect thick_lines == [0, 1]
 }
+
+test "a sheet of any length is shown at full size, with every staff on it" (
+  first: Pattern,
+  rest: List<Pattern>,
+  wanted: Meter,
+  key: Key,
+) {
+  picture = render(Performance { song: samples.song_of(first, rest, wanted), key, tempo: 100 })
+  page = Element { source: picture.cut('>').0.replace("\"", "'") }
+  (width, height) = (page.number("width"), page.number("height"))
+  expect page.text("viewBox") == "0 0 {width} {height}"
+
+  for drawn in picture.split_text("<g transform='translate(")[1..] {
+    [left, top] = drawn.cut(')').0.words().filter_map(number => number.to_int())
+      else panic("a staff has a place")
+    for element in drawn.split('<').map(source => Element { source }) {
+      if element.text("class") is "stressed" | "lyric" | "letter" | "chord" | "rhyme" {
+        expect 0 < left + element.number("x") < width and 0 < top + element.number("y") < height
+      }
+    }
+  }
+}
