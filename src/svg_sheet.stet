@@ -51,7 +51,8 @@ pub fn render(piece: Performance) -> Text {
 
   height = y - margin
   page: Html = """
-    <svg xmlns="http://www.w3.org/2000/svg" viewBox="0 0 {width} {height}" fill="#222">
+    <svg xmlns="http://www.w3.org/2000/svg" width="{width}" height="{height}"
+      viewBox="0 0 {width} {height}" fill="#222">
     <title>{piece.title()}</title>
     {notation.symbols}<rect width="{width}" height="{height}" fill="#fff"/>
     <text class="title" x="{width / 2}" y="62">{piece.title()}</text>

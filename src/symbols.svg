@@ -11,6 +11,8 @@
   .letter { font-size: 13px; font-weight: bold }
   .staff { stroke: #666; stroke-width: 1 }
   .ink { stroke: #222; stroke-width: 1.3; fill: none }
+  /* Print on one page, since a page break could cut a staff in two. */
+  @media print { svg:root { width: 100%; height: 100% } }
 </style>
 <defs>
   <g id="clef">
