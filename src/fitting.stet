@@ -8,6 +8,19 @@ pub data UnfitLine { line: Line, misfit: Misfit }
 
 pub data Unfit { meter: Meter, lines: List<UnfitLine> }
 
+// It has every line that doesn't fit, and no line that fits a meter that may be used.
+pub spec fn Unfit.names_just_the_unfit(self, lines: [Line], wanted: Meter?) -> Bool {
+  (wanted is none or wanted == @meter)
+    and (every line in lines {
+      @meter.fits(line.syllables) or any named in @lines { named.line == line }
+    })
+    and every named in @lines {
+      lines.has(named.line) and every candidate in Meter.all {
+        if wanted is none or wanted == candidate { not candidate.fits(named.line.syllables) }
+      }
+    }
+}
+
 // Fits the verse to the meter that's wanted, or else to the least awkward one.
 pub fn best_rhythm(lines: [Line], wanted: Meter?) -> Rhythm {
   claim never panics
@@ -19,18 +32,7 @@ pub fn best_rhythm(lines: [Line], wanted: Meter?) -> Rhythm {
 
   claim if succeeds { result.is_in_order() and result.closes_rhymes_alike(lines) }
 
-  // Then I'm told of every line that doesn't fit, and of no others.
-  claim if fails Unfit(unfit) {
-    (wanted is none or wanted == unfit.meter)
-      and (every line in lines {
-        unfit.meter.fits(line.syllables) or any named in unfit.lines { named.line == line }
-      })
-      and every named in unfit.lines {
-        lines.has(named.line) and every candidate in Meter.all {
-          if wanted is none or wanted == candidate { not candidate.fits(named.line.syllables) }
-        }
-      }
-  }
+  claim if fails Unfit(unfit) { unfit.names_just_the_unfit(lines, wanted) }
 
   // A verse is refused exactly when no meter that may be used fits all of its lines.
   claim succeeds == Meter.all.any(candidate => {

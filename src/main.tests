@@ -60,6 +60,10 @@ test "a verse that can't be set is explained, and exits with 1" with scenarios {
     ("", "rhyme-tune: the verse has no lines to sing\n"),
     ("*go\na*way", "rhyme-tune: line 2: a star goes just before its syllable, as in a-*way\n"),
     ("one\n*two\nthree", "rhyme-tune: line 1 {no_stress}\nrhyme-tune: line 3 {no_stress}\n"),
+    (
+      "la\n".repeat(12),
+      List.filled_by(12, at => "rhyme-tune: line {at + 1} {no_stress}\n").join(""),
+    ),
   )
   with_verse(text, () => {
     expect run_command("verse.txt") == CommandResult { exit_code: 1, stderr }

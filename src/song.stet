@@ -1,5 +1,5 @@
 // Sets a verse to music, and is the only place where a Song is made.
-import ./fitting
+import ./fitting { Unfit }
 import ./melody { Tone }
 import ./meter { Length, Meter }
 import ./rhyme { are_rhyming, shares_ending_of }
@@ -96,6 +96,9 @@ pub fn compose(words: Verse, wanted: Meter?, number: Int) -> Song {
     (wanted is none or wanted == candidate)
       and words.lines.all(line => candidate.fits(line.syllables))
   })
+
+  // Then I'm told of every line that doesn't fit, and of no others.
+  claim if fails Unfit(unfit) { unfit.names_just_the_unfit(words.lines, wanted) }
 
   timing = fitting.best_rhythm(words.lines, wanted)
   tune = melody.compose(words.lines, rhyme.group(words.lines), timing, number)
