@@ -125,3 +125,26 @@ test "a folder that can't be made exits with 3" with scenarios {
     expect outcome.exit_code == 3 and outcome.stdout == ""
   })
 }
+
+test "whatever fails, each file is whole, and a run that lost one says so" with scenarios {
+  command = "verse.txt --meter 6/8 --tempo 240"
+  with_verse("*Stop", () => {
+    expect run_command("{command} --out expected").exit_code == 0
+    for name in ["verse.wav", "verse.svg"] { write_file(name, "old") }
+
+    outcome = simulate(() => run_command(command))
+    expect read_file("verse.txt") == "*Stop"
+    for name in ["verse.wav", "verse.svg"] {
+      is_new = read_file_bytes(name) == read_file_bytes("expected/{name}")
+      expect is_new or (outcome.exit_code != 0 and read_file(name) == "old")
+    }
+  })
+}
+
+test "a sheet that can't be saved exits with 3" with scenarios {
+  with_verse(samples.cleanup, () => {
+    write_file("verse.svg/inside", "")
+    expect run_command("verse.txt")
+      == CommandResult { exit_code: 3, stderr: "rhyme-tune: \"./verse.svg\": it's a folder\n" }
+  })
+}

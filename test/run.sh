@@ -24,6 +24,12 @@ expect_text out 'Line 2: answer, rhyme A'
 expect_text tidy.wav WAVEfmt
 expect_text tidy.svg '>toys</text>'
 
+# A printed sheet that was lost isn't a success.
+code=0
+"$PROGRAM" tidy.txt >&- 2> err || code=$?
+test "$code" = 3
+expect_text err 'the printed sheet is incomplete'
+
 printf 'tip-toe\n' > unfit.txt
 expect_exit 1 "$PROGRAM" unfit.txt
 expect_text err 'line 1 is unfit'
@@ -46,6 +52,12 @@ mkdir linked
 ln -s ../tidy.txt linked/tidy.wav
 expect_exit 3 "$PROGRAM" tidy.txt --out linked
 cmp tidy.txt kept
+
+# Nor is a link followed to another file in the folder.
+cp kept linked/other
+ln -sf other linked/tidy.wav
+expect_exit 3 "$PROGRAM" tidy.txt --out linked
+cmp linked/other kept
 
 # A folder that isn't there yet can't hide the verse from that check.
 cp kept verse.svg
