@@ -6,6 +6,11 @@ fn closing_size(line: Line) -> Int {
     + 1
 }
 
+fn shortest_ending(words: Verse, line: Line) -> Int {
+  words.lines.filter(other => other.rhyme == line.rhyme).map(other => closing_size(other)).min()
+    else panic("a line rhymes with itself")
+}
+
 // The spec's rules, worked out from the verse and the finished notes alone.
 fn expect_rules(words: Verse, made: Song) {
   expect made.phrases.map(notes => notes.map(note => note.syllable))
@@ -36,16 +41,62 @@ fn expect_rules(words: Verse, made: Song) {
 
   for index, line in words.lines {
     if line.rhyme is none { continue }
-    shared = words.lines
-        .filter(other => other.rhyme == line.rhyme)
-        .map(other => closing_size(other))
-        .min()
-      else panic("a line rhymes with itself")
+    shared = shortest_ending(words, line)
     first = words.lines.find_where(other => other.rhyme == line.rhyme) else panic("as above")
     expect closing_of(made, index, shared) == closing_of(made, first, shared)
   }
 
   expect made.phrases.join([]).last()?.degree == 0
+  expect_matching_endings(words, made)
+  expect_questions_and_answers(words, made)
+}
+
+fn expect_matching_endings(words: Verse, made: Song) {
+  for second, line in words.lines {
+    if line.rhyme is none { continue }
+    shared = shortest_ending(words, line)
+    for first, other in words.lines[..second] {
+      if other.rhyme != line.rhyme { continue }
+
+      // The shape includes the move into the closing, if both lines have a note before it.
+      size = min(shared + 1, min(line.syllables.size, other.syllables.size))
+      expect shape_of(made, first, size) == shape_of(made, second, size)
+
+      // A third line's shorter ending doesn't stop these two from sharing all of theirs.
+      ending = closing_size(line)
+      if ending == closing_size(other) {
+        expect closing_of(made, first, ending) == closing_of(made, second, ending)
+      }
+    }
+  }
+}
+
+// Returns how far each of a line's last notes is above its very last.
+fn shape_of(made: Song, line: Int, size: Int) -> List<Int> {
+  ending = made.phrases[line].last_items(size)
+  ending.map(note => note.degree - ending[size - 1].degree)
+}
+
+fn expect_questions_and_answers(words: Verse, made: Song) {
+  var endings = ""
+  for index, line in words.lines {
+    if line.starts_stanza { endings.add(" ") }
+    endings.add(match made.phrases[index].last()?.degree {
+      some(0) => "a"
+      some(1) | some(4) => "q"
+      else => "neither"
+    })
+  }
+
+  for stanza in endings.words() {
+    expected = match stanza.size {
+      1 => "a"
+      size if size % 2 == 0 => "qa".repeat(size / 2)
+      size => "qa".repeat(size / 2 - 1) + "qqa"
+    }
+
+    expect stanza == expected
+  }
 }
 
 fn closing_of(made: Song, line: Int, size: Int) -> List<(Int, Int)> {
