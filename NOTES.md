@@ -4,11 +4,20 @@
 - **What is a line's "closing rhythm"?** It's taken to be the notes from the last stress to the end
   of the line: their lengths, and their places in the bar. If rhyming lines have different numbers
   of syllables there, as *me* and *hap-pi-ly* do, all the lines with that label share as many
-  notes as the shortest of those endings has.
+  notes as the shortest of those endings has. So with those two, *tid-y* and *hap-pi-ly* share one
+  note, though the pair could share two.
+- **Should labels start afresh in each stanza?** They hold across stanzas, so that a refrain can
+  rhyme with an earlier line. But if each stanza reuses `[A]` for a new rhyme, *way* in one makes
+  *bas-ket* in the next be sung as *bas-KET*. New labels avoid that.
 - **When is a line unfit?** The spec doesn't say. Here it's unfit if it has no stress, more stresses
   than a child can sing in one breath (8), or more unstressed syllables in a row than fit between
   two strong beats. One unfit line means no tune, since a tune without it would drop syllables.
 - **What is a child's range?** It's taken to be middle C up to the D a ninth above.
+- **Should a long sheet be split into pages?** It prints on one, since a browser's page breaks would
+  cut through staves. On letter paper, the words are about 8 points high with 8 staves, and 4 with
+  16. The alternative is an SVG file for each page.
+- **Should the WAV and the SVG be saved together or not at all?** Each is replaced whole, the WAV
+  first. So a run that fails or is killed between them leaves the new sound beside the old sheet.
 
 ## Rules that must always hold
 1. Every syllable that I wrote gets exactly one note, in the order that I wrote them.
@@ -35,9 +44,11 @@
   before it would otherwise have no breath.
 - No note is shorter than an eighth, or tied over a bar line.
 - A tune uses do to la, and never leaps more than a fifth within a line. `--key` only transposes it,
-  and `--tune` changes its pitches and chords but not its rhythm.
+  and `--tune` changes its pitches and chords but not its rhythm. Two numbers can give the same
+  tune, and often do for a very short verse.
 - Questions end on re or sol, and answers on do. They take turns, and every stanza ends with an
-  answer. Rhyming lines end with the same melodic shape, and stanzas share their themes.
+  answer, so one with an odd number of lines asks its last question twice. Rhyming lines end with
+  the same melodic shape, and stanzas share their themes.
 - Each line starts a new staff with its pickup, so a bar can be split between two staves.
-- Saving fails if the WAV's or the SVG's name is a link that leads out of its folder.
+- Saving fails if the WAV's or the SVG's name is a symbolic link, wherever it leads.
 - A song that's too long for a WAV file (27 hours) is refused.

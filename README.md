@@ -23,8 +23,8 @@ the title.
 
 The first run saves two files, replacing any that have those names:
 - **tmp/cleanup.wav** is the melody over simple chords, after a short introduction.
-- **tmp/cleanup.svg** is the sheet music, which a browser can show or print. Each syllable is under
-  its note, with the note's letter in the color of a classroom bell.
+- **tmp/cleanup.svg** is the sheet music, which a browser can show, or print on one page. Each
+  syllable is under its note, with the note's letter in the color of a classroom bell.
 
 It also prints the sheet as text, which has a table like this for each line:
 
@@ -47,7 +47,8 @@ A line is **unfit** if it has no stress, more than 8, or too many unstressed syl
 than 2 in 6/8, 3 in 4/4 or 5 in 3/4. Each unfit line is reported with a way to mend it, and nothing
 is saved.
 
-It exits with 1 if the verse can't be set, 2 for a wrong option or file, and 3 if saving fails.
+It exits with 1 if the verse can't be set, 2 for a wrong option or file, and 3 if saving or
+printing fails.
 
 ## How sure it is
 
@@ -72,7 +73,9 @@ sheets and the sound are made from.
 
 **Only tested:**
 - Reading the marks, and wording and printing a refusal.
-- Which of the meters that fit is chosen, the questions and answers, the chords, and the leaps.
+- Which of the meters that fit is chosen, the questions and answers, the chords, the leaps, and
+  that rhyming lines end with the same melodic shape.
+- That each file is saved whole or not at all, and that a run which fails to save one says so.
 - That both sheets show the song. The tests read them back, the staff as a musician would, and
   compare each note's syllable, pitch, time and length, and the chords, bar lines and bells' colors.
 - That the WAV plays the song. The tests compare every note of the melody, the bass and the chords

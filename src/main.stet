@@ -23,7 +23,7 @@ import ./wav
 data Options {
   verse: cli.File,
   out: cli.File?,  // where to save, if not in the current folder
-  tune: Int = 1,   // each number gives its own melody
+  tune: Int = 1,   // try another number for another melody
   key: Key = :d,   // C, D, Eb, E or F major, from lowest to highest
   meter: Meter?,   // 4/4, 3/4 or 6/8, in place of the one that suits the verse
   tempo: Tempo?,   // beats a minute

@@ -83,7 +83,7 @@ pub spec fn sound_alike(first: [Note], second: [Note], back: Int, time: Meter) -
     and one.start % time.bar == other.start % time.bar
 }
 
-// Uses the meter that's wanted, or else chooses one. Each number gives its own tune.
+// Uses the meter that's wanted, or else chooses one. The number picks the tune.
 pub fn compose(words: Verse, wanted: Meter?, number: Int) -> Song {
   claim never panics
   claim terminates
