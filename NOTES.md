@@ -18,6 +18,9 @@
   16. The alternative is an SVG file for each page.
 - **Should the WAV and the SVG be saved together or not at all?** Each is replaced whole, the WAV
   first. So a run that fails or is killed between them leaves the new sound beside the old sheet.
+- **Does rule 7 have to hold while files are being moved?** A verse that's renamed to its own
+  NAME.svg during a run is replaced, like any file of that name. Refusing to replace files would
+  stop that, but then each `--tune` would need a new name or folder.
 
 ## Rules that must always hold
 1. Every syllable that I wrote gets exactly one note, in the order that I wrote them.
