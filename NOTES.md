@@ -1,39 +1,30 @@
 # Notes
 
 ## Open questions
-- **What is a line's "closing rhythm"?** It's taken to be the notes from the last stress to the end
-  of the line: their lengths, and their places in the bar. If rhyming lines have different numbers
-  of syllables there, as *me* and *hap-pi-ly* do, all the lines with that label share as many
-  notes as the shortest of those endings has. So with those two, *tid-y* and *hap-pi-ly* share one
-  note, though the pair could share two.
-- **Should labels start afresh in each stanza?** They hold across stanzas, so that a refrain can
-  rhyme with an earlier line. But if each stanza reuses `[A]` for a new rhyme, *way* in one makes
-  *bas-ket* in the next be sung as *bas-KET*. New labels avoid that.
-- **When is a line unfit?** The spec doesn't say. Here it's unfit if it has no stress, more stresses
-  than a child can sing in one breath (8), or more unstressed syllables in a row than fit between
-  two strong beats. One unfit line means no tune, since a tune without it would drop syllables.
-- **What is a child's range?** It's taken to be middle C up to the D a ninth above.
-- **Should a long sheet be split into pages?** It prints on one, since a browser's page breaks would
-  cut through staves. On letter paper, the words are about 8 points high with 8 staves, and 4 with
-  16. The alternative is an SVG file for each page.
-- **Should the WAV and the SVG be saved together or not at all?** Each is replaced whole, the WAV
-  first. So a run that fails or is killed between them leaves the new sound beside the old sheet.
-- **Does rule 7 have to hold while files are being moved?** A verse that's renamed to its own
-  NAME.svg during a run is replaced, like any file of that name. Refusing to replace files would
-  stop that, but then each `--tune` would need a new name or folder.
+- **Does a line of more than 8 staves start a new page?** It's taken to, as a stanza of more than 8
+  does. So lines of 2 and 9 staves in one stanza give pages of 2, 8 and 1, and not of 8 and 3.
 
 ## Rules that must always hold
 1. Every syllable that I wrote gets exactly one note, in the order that I wrote them.
 2. Every bar adds up.
 3. My stressed syllables begin on strong beats, or I'm told which lines are unfit.
-4. Lines that I marked as rhyming end with the same rhythm.
+4. Lines that I gave one label end with the same rhythm, or they're in different stanzas and I'm
+   told of a new rhyme.
 5. The last note is the key's home note.
 6. The children can sing it: no note is out of their range, and there's a rest between each line
    and the next. The last line needs none, so it may be held to the end of the song.
-7. My verse's file is never overwritten.
+7. My verse's file is never overwritten. This doesn't cover a verse that's moved during a run.
+8. The pages hold every staff of the whole sheet exactly once, in order.
 
 ## Other rules
-- Labels ignore case, and hold across stanzas. A line with no label rhymes with nothing.
+- Labels ignore case, and are shown in capitals. A line with no label rhymes with nothing.
+- A line's closing rhythm is the lengths of its notes from the last stress on, and their places in
+  the bar. All the lines of a rhyme share as many notes as the shortest of their endings has. So
+  beside *me*, *tid-y* and *hap-pi-ly* share one note, though the pair could share two.
+- A label's size in a stanza is the number of syllables in its shortest ending there. Lines rhyme
+  if they have the same label and size. Each other size is sung and shaded as if it had a label of
+  its own, and is told of once, even if it has just one line.
+- New rhymes are told of just before the first file is saved, so a run that's refused tells of none.
 - A verse has to be UTF-8. A line ends with LF, CR LF, or Unicode's line or paragraph separator.
 - `#` lines after the title are comments.
 - Only text with a letter or a digit is sung, so a lone `&` or `!` joins the syllable beside it.
@@ -41,8 +32,11 @@
   digits too. An apostrophe, a quote or a bracket doesn't.
 - A star after a syllable's letters is a mistake, unless there's one before them too: `*please*`.
 - A mistake in the marks stops the run at its line, before any line is judged unfit.
-- If rhyming endings differ in size, the first shared syllable is sung on a strong beat even where
-  it isn't stressed, as in *hap-pi-LY*.
+- A line is unfit if it has no stress, more stresses than a child can sing in one breath (8), or
+  more unstressed syllables in a row than fit between two strong beats. One unfit line means no tune.
+- A child's range is middle C up to the D a ninth above.
+- If rhyming endings in a stanza differ in size, the first shared syllable is sung on a strong beat
+  even where it isn't stressed, as in *hap-pi-LY*.
 - A line may wait one strong beat so as to close where its rhyme does, and two more if the line
   before it would otherwise have no breath.
 - No note is shorter than an eighth, or tied over a bar line.
@@ -53,5 +47,11 @@
   answer, so one with an odd number of lines asks its last question twice. Rhyming lines end with
   the same melodic shape, and stanzas share their themes.
 - Each line starts a new staff with its pickup, so a bar can be split between two staves.
-- Saving fails if the WAV's or the SVG's name is a symbolic link, wherever it leads.
+- A sheet of more than 8 staves is also saved in pages of at most 8, which are filled in order. A
+  stanza that doesn't fit on the current page starts a new one. Only a stanza of more than 8 staves
+  is split, between lines, and only a line of more than 8 is itself split.
+- Every page is as tall as a full one, so that a short page prints at the same size, from the top.
+- Files are saved one by one, each whole or not at all: the WAV, the whole sheet, and then the pages
+  in order. So a run that fails or is killed can leave new files beside old ones.
+- Saving fails if the name of a file to be saved is a symbolic link, wherever it leads.
 - A song that's too long for a WAV file (27 hours) is refused.
