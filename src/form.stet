@@ -18,7 +18,7 @@ pub fn parts(lines: [Line]) -> List<Part> {
 
   var assigned = List<Part>(), stanza_start = 0
   for index, line in lines {
-    if line.starts_stanza { stanza_start = index }
+    if line.stanza != lines[stanza_start].stanza { stanza_start = index }
     position = index - stanza_start
     turn = if ends_stanza(lines, index) {
       if position % 2 == 1 { position } else { max(position - 1, 1) }
@@ -35,5 +35,5 @@ pub fn parts(lines: [Line]) -> List<Part> {
 }
 
 fn ends_stanza(lines: [Line], index: Int) -> Bool {
-  index + 1 == lines.size or lines[index + 1].starts_stanza
+  index + 1 == lines.size or lines[index + 1].stanza != lines[index].stanza
 }

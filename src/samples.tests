@@ -25,8 +25,9 @@ pub data Pattern {
 // Returns a verse with no more than `max_run` unstressed syllables in a row. No two of its
 // syllables are spelled alike.
 pub fn verse_of(first: Pattern, rest: [Pattern], max_run: Int) -> Verse {
-  var lines = List<Line>()
+  var lines = List<Line>(), stanza = 0
   for index, pattern in [first] + rest {
+    if index == 0 or pattern.starts_stanza { stanza += 1 }
     var stresses = List.filled(pattern.pickup % (max_run + 1), false)
     for run in pattern.feet[..=pattern.last_foot] {
       stresses.push(true)
@@ -43,7 +44,7 @@ pub fn verse_of(first: Pattern, rest: [Pattern], max_run: Int) -> Verse {
       number: index + 1,
       syllables,
       rhyme: pattern.label.map(label => "{label}"),
-      starts_stanza: index == 0 or pattern.starts_stanza,
+      stanza,
     })
   }
 

@@ -80,7 +80,7 @@ fn shape_of(made: Song, line: Int, size: Int) -> List<Int> {
 fn expect_questions_and_answers(words: Verse, made: Song) {
   var endings = ""
   for index, line in words.lines {
-    if line.starts_stanza { endings.add(" ") }
+    if index > 0 and line.stanza != words.lines[index - 1].stanza { endings.add(" ") }
     endings.add(match made.phrases[index].last()?.degree {
       some(0) => "a"
       some(1) | some(4) => "q"

@@ -15,7 +15,7 @@ pub data Line {
   number: Int,  // Counts every line of the file, from 1.
   syllables: Syllables,
   rhyme: Text?,
-  starts_stanza: Bool,
+  stanza: Int,  // Counts from 1.
 }
 
 pub type Lines = List<Line> where it.size > 0
@@ -33,7 +33,7 @@ pub table Mistake | message: Str {
 pub type ReadError = empty | mistake(line_number: Int, Mistake)
 
 pub fn read(text: Str) -> Verse {
-  var title: Text? = none, lines = List<Line>(), starts_stanza = true
+  var title: Text? = none, lines = List<Line>(), stanza = 0, starts_stanza = true
   for index, untrimmed in shown_lines(text) {
     number = index + 1
     written = unicode.trim(untrimmed).replace("\t", " ")
@@ -44,7 +44,8 @@ pub fn read(text: Str) -> Verse {
     } else if written.strip_prefix("#") is some(heading) {
       if title is none and not heading.is_blank() { title = unicode.trim(heading) }
     } else {
-      lines.push(read_line(written, number, starts_stanza) catch mistake {
+      if starts_stanza { stanza += 1 }
+      lines.push(read_line(written, number, stanza) catch mistake {
         fail ReadError.mistake(number, mistake)
       })
 
@@ -65,10 +66,10 @@ fn is_control(c: Char) -> Bool {
   c is '\u{0}'..='\u{1f}' | '\u{7f}'..='\u{9f}' | '\u{fffe}' | '\u{ffff}'
 }
 
-fn read_line(written: Str, number: Int, starts_stanza: Bool) -> Line {
+fn read_line(written: Str, number: Int, stanza: Int) -> Line {
   (words, rhyme) = split_label(written)
   syllables = Syllables.of(read_words(words)) else fail Mistake.nothing_to_sing
-  Line { number, syllables, rhyme, starts_stanza }
+  Line { number, syllables, rhyme, stanza }
 }
 
 fn split_label(written: Str) -> (Str, Text?) {

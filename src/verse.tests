@@ -13,15 +13,14 @@ test "hyphens split words, and stars mark stresses" {
       Syllable { text: "way!", is_stressed: true, ends_word: true },
     ],
     rhyme: "A",
-    starts_stanza: true,
+    stanza: 1,
   }
 }
 
 test "the first heading is the title, and a blank line starts a stanza" {
   verse = read("\u{feff}# Tidy Up\r\n*one\r\n# a comment\r\n*two [B]\r\n\r\n\t*three\r\n")
   expect verse.title == "Tidy Up"
-  expect verse.lines.map(line => (line.number, line.starts_stanza))
-    == [(2, true), (4, false), (6, true)]
+  expect verse.lines.map(line => (line.number, line.stanza)) == [(2, 1), (4, 1), (6, 2)]
   expect verse.lines.map(line => line.rhyme else "none") == ["none", "B", "none"]
 }
 
@@ -141,7 +140,7 @@ test "a whole verse is read with its lines, labels and stanzas" (
 ) {
   var text = "", expected = List<Line>()
   for line in samples.verse_of(first, rest, 5).lines {
-    if line.starts_stanza { text.add("\n") }
+    if line.stanza != expected.last()?.stanza { text.add("\n") }
     for syllable in line.syllables {
       text.add(samples.written(syllable) + if syllable.ends_word { " " } else { "" })
     }
@@ -164,7 +163,7 @@ table LineEnd | text: Str {
 type Written = sung | comment | blank
 
 test "every line that an editor shows is read as a line" (shown: List<(LineEnd, Written)>) {
-  var text = "# Title", expected = List<(Int, Text, Bool)>(), starts_stanza = true
+  var text = "# Title", expected = List<(Int, Text, Int)>(), starts_stanza = true
   for index, (end, written) in shown + [(LineEnd.unix, Written.sung)] {
     text.add(end.text)
     match written {
@@ -172,7 +171,8 @@ test "every line that an editor shows is read as a line" (shown: List<(LineEnd, 
       :blank => starts_stanza = true
       :sung => {
         text.add("*w{index}")
-        expected.push((index + 2, "w{index}", starts_stanza))
+        stanza = (expected.last()?.2 else 0) + if starts_stanza { 1 } else { 0 }
+        expected.push((index + 2, "w{index}", stanza))
         starts_stanza = false
       }
     }
@@ -180,8 +180,7 @@ test "every line that an editor shows is read as a line" (shown: List<(LineEnd, 
 
   verse = read(text)
   expect verse.title == "Title"
-  expect verse.lines.map(line => (line.number, line.syllables[0].text, line.starts_stanza))
-    == expected
+  expect verse.lines.map(line => (line.number, line.syllables[0].text, line.stanza)) == expected
 }
 
 test "Unicode's other line breaks are refused, so they can't hide a line either" {
