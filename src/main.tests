@@ -1,5 +1,6 @@
 // These tests run the real main on a simulated machine.
 import server/scenarios { CommandResult, read_file, read_file_bytes, run_command, write_file }
+import ./examples
 import ./samples
 
 fn with_verse(text: Str, scene: fn()) {
@@ -146,5 +147,12 @@ test "a sheet that can't be saved exits with 3" with scenarios {
     write_file("verse.svg/inside", "")
     expect run_command("verse.txt")
       == CommandResult { exit_code: 3, stderr: "rhyme-tune: \"./verse.svg\": it's a folder\n" }
+  })
+}
+
+test "a label that's reused for a longer ending keeps its stresses" with scenarios {
+  with_verse(examples.reused_label.verse, () => {
+    outcome = run_command("verse.txt")
+    expect outcome.exit_code == 0 and outcome.stdout == examples.reused_label.sheet
   })
 }
