@@ -31,6 +31,20 @@ pub spec fn has_ending_of(line: Line, size: Int) -> Bool {
     }
 }
 
+// How many syllables the line has from its last stress on.
+pub spec fn ending_size(line: Line) -> Int {
+  line.syllables.size - (line.syllables.find_last_where(syllable => syllable.is_stressed) else 0)
+}
+
+// The shortest ending among the lines that have this line's label in its stanza.
+pub spec fn label_size(lines: [Line], line: Line) -> Int {
+  lines
+      .filter(other => other.rhyme == line.rhyme and other.stanza == line.stanza)
+      .map(other => ending_size(other))
+      .min()
+    else 0
+}
+
 // Whether every line that rhymes with this one has an ending of at least this size.
 pub spec fn shares_ending_of(lines: [Line], line: Line, size: Int) -> Bool {
   every other in lines {
@@ -55,6 +69,12 @@ pub fn group(lines: [Line]) -> Rhymes {
   proved require every line in lines { line.syllables.any(syllable => syllable.is_stressed) }
   claim never panics
   claim result.suit(lines)
+
+  // No other stanza has a say in which syllable begins a line's closing, and so gets a strong beat.
+  claim every index, line in lines {
+    line.rhyme is none
+      or result.groups[result.group_of[index]].closing_size == label_size(lines, line)
+  }
 
   var groups = List<Rhyme>(), group_of = List<Size>(), positions = Map<Text, Size>()
   spec var shortest = List<Int>()

@@ -51,6 +51,25 @@ pub fn verse_of(first: Pattern, rest: [Pattern], max_run: Int) -> Verse {
   Verse { title: none, lines }
 }
 
+pub fn closing_size(line: Line) -> Int {
+  (line.syllables.reversed().find_where(syllable => syllable.is_stressed) else panic("no stress"))
+    + 1
+}
+
+// Gives each size of a label a label of its own, so that [A] becomes [A#1] or [A#2].
+pub fn relabeled(words: Verse) -> Verse {
+  lines = words.lines.map(line => {
+    size = words.lines
+        .filter(other => other.stanza == line.stanza and other.rhyme == line.rhyme)
+        .map(other => closing_size(other))
+        .min()
+      else panic("a line is in its own stanza")
+    Line { ..line, rhyme: line.rhyme.map(label => "{label}#{size}") }
+  })
+
+  Verse { ..words, lines }
+}
+
 // Between them, its lines have every size of foot that fits a jig, with and without a pickup.
 pub const varied = """
   *Time to *put the *toys a-*way, [A]

@@ -1,10 +1,5 @@
-import ./samples { Pattern }
+import ./samples { Pattern, closing_size }
 import ./verse
-
-fn closing_size(line: Line) -> Int {
-  (line.syllables.reversed().find_where(syllable => syllable.is_stressed) else panic("no stress"))
-    + 1
-}
 
 fn shortest_ending(words: Verse, line: Line) -> Int {
   words.lines.filter(other => other.rhyme == line.rhyme).map(other => closing_size(other)).min()
@@ -112,6 +107,17 @@ test "any verse that fits a meter is set by the rules" (
 ) {
   words = samples.verse_of(first, rest, roomiest.pulse - 1)
   expect_rules(words, compose(words, if is_wanted { roomiest } else { none }, number))
+}
+
+test "each size of a label is sung as if it had a label of its own" (
+  first: Pattern,
+  rest: List<Pattern>,
+  roomiest: Meter,
+  number: Int,
+) {
+  words = samples.verse_of(first, rest, roomiest.pulse - 1)
+  (made, expected) = (compose(words, none, number), compose(samples.relabeled(words), none, number))
+  expect made.meter == expected.meter and made.phrases == expected.phrases
 }
 
 test "every way for one line to meet the next is set by the rules" {

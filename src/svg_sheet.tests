@@ -1,11 +1,13 @@
 import ./meter { Meter }
 import ./samples { Pattern }
 import ./song { Song }
-import ./verse
+import ./verse { Verse }
 
-fn picture_of(text: Str) -> Text {
-  render(Performance { song: song.compose(verse.read(text), none, 1), key: :d, tempo: 100 })
+fn piece_of(words: Verse) -> Performance {
+  Performance { song: song.compose(words, none, 1), key: :d, tempo: 100 }
 }
+
+fn picture_of(text: Str) -> Text { render(piece_of(verse.read(text))) }
 
 // Returns the x and the content of each text element that has one of these classes.
 fn texts(picture: Str, classes: [Str]) -> List<(Text, Text)> {
@@ -250,6 +252,21 @@ test "just the closings of rhyming lines are shaded" {
   }
 
   expect shaded == ["way,", "day.", "bas", "ket,", "ask", "it."]
+}
+
+test "each size of a label is shaded as if it had a label of its own" (
+  first: Pattern,
+  rest: List<Pattern>,
+) {
+  words = samples.verse_of(first, rest, 2)
+  var expected = render(piece_of(samples.relabeled(words)))
+  for label in ["a", "b", "c"] {
+    for size in 1..=3 {
+      expected = expected.replace("rhyme {label}#{size}", "rhyme {label}")
+    }
+  }
+
+  expect render(piece_of(words)) == expected
 }
 
 test "only the last staff ends with a double bar" {
