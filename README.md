@@ -15,6 +15,13 @@ Split words into syllables with hyphens, and put a star before each stressed one
 rhyme with the same label in brackets. A blank line starts a new stanza, and the first `#` line is
 the title.
 
+You can use a label again in another stanza. A line's *ending* runs from its last stress, and in
+each stanza a label's *size* is the number of syllables in the shortest ending that has it there.
+Lines rhyme when they have the same label and the same size, however far apart their stanzas are.
+Each other size is a new rhyme, as if it had a label of its own, so *bas-ket* isn't bent to match
+*a-way*. The limit is that to rhyme "me" with "hap-pi-ly" in another stanza, you must stress "ly":
+`*hap-pi-*ly`.
+
 ## Running it
 
     stet build -o tmp/rhyme-tune
@@ -58,7 +65,7 @@ printing fails.
 - Otherwise the refusal holds every line that fits none of those meters, and no other line.
 - Every syllable gets exactly one note, in order, and stressed ones begin on strong beats.
 - Rhyming lines close with notes of the same lengths, at the same places in the bar, for as many
-  notes as the shortest of their endings has. An ending runs from the line's last stress.
+  notes as their label's size.
 - There's a rest between each line and the next. No note overlaps another or crosses a bar line.
 - The last note is the key's home note, and every note is from middle C up to the D a ninth above.
 - Every bar adds up to its time signature. The bars last as long as the song, and hold each of its

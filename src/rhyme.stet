@@ -19,10 +19,6 @@ pub type Rhymes {
       and every index in rhyme.lines { index < @group_of.size and @group_of[index] == position }
   }
 
-pub spec fn are_rhyming(first: Line, second: Line) -> Bool {
-  first.rhyme is not none and first.rhyme == second.rhyme
-}
-
 // Whether the line has at least this many syllables from its last stress on.
 pub spec fn has_ending_of(line: Line, size: Int) -> Bool {
   1 <= size <= line.syllables.size
@@ -45,73 +41,55 @@ pub spec fn label_size(lines: [Line], line: Line) -> Int {
     else 0
 }
 
-// Whether every line that rhymes with this one has an ending of at least this size.
-pub spec fn shares_ending_of(lines: [Line], line: Line, size: Int) -> Bool {
-  every other in lines {
-    if are_rhyming(line, other) { has_ending_of(other, size) }
-  }
+// Lines rhyme if they have the same label, and it has the same size in their stanzas.
+pub spec fn are_rhyming(lines: [Line], first: Line, second: Line) -> Bool {
+  first.rhyme is not none
+    and first.rhyme == second.rhyme
+    and label_size(lines, first) == label_size(lines, second)
 }
 
-// Rhyming lines are in one group, whose closing is as long as all of their endings allow.
+// Rhyming lines are in one group, whose closing has their label's size.
 pub spec fn Rhymes.suit(self, lines: [Line]) -> Bool {
   @group_of.size == lines.size and every index, line in lines {
     closing_size = @groups[@group_of[index]].closing_size
     has_ending_of(line, closing_size)
-      and (line.rhyme is none or not shares_ending_of(lines, line, closing_size + 1))
+      // No other stanza has a say in which syllable begins the closing, and gets a strong beat.
+      and (line.rhyme is none or closing_size == label_size(lines, line))
       and every at, other in lines {
-        if are_rhyming(line, other) { @group_of[at] == @group_of[index] }
+        if are_rhyming(lines, line, other) { @group_of[at] == @group_of[index] }
       }
   }
 }
 
-// A line with no label has a group to itself.
+// The groups are in the order of their first lines. A line with no label has a group to itself.
 pub fn group(lines: [Line]) -> Rhymes {
   proved require every line in lines { line.syllables.any(syllable => syllable.is_stressed) }
   claim never panics
   claim result.suit(lines)
 
-  // No other stanza has a say in which syllable begins a line's closing, and so gets a strong beat.
-  claim every index, line in lines {
-    line.rhyme is none
-      or result.groups[result.group_of[index]].closing_size == label_size(lines, line)
-  }
-
-  var groups = List<Rhyme>(), group_of = List<Size>(), positions = Map<Text, Size>()
-  spec var shortest = List<Int>()
+  sizes = closing_sizes(lines)
+  var groups = List<Rhyme>(), group_of = List<Size>(), positions = Map<(Text, Int), Size>()
   for index, line in lines {
-    invariant group_of.size == index and shortest.size == groups.size
+    invariant group_of.size == index
     invariant every at, position in group_of {
       position < groups.size and groups[position].lines.has(at)
     }
 
-    invariant every label, position in positions {
-      position < groups.size and lines[shortest[position]].rhyme == label
-    }
-
-    invariant every position, at in shortest {
-      0 <= at < index and not has_ending_of(lines[at], groups[position].closing_size + 1)
+    invariant every key, position in positions {
+      position < groups.size and groups[position].closing_size == key.1
     }
 
     invariant every at, position in group_of {
-      has_ending_of(lines[at], groups[position].closing_size)
-        and if lines[at].rhyme is some(label) { positions.get(label) == position }
+      groups[position].closing_size == sizes[at]
+        and if lines[at].rhyme is some(label) { positions.get((label, sizes[at])) == position }
     }
 
-    size = last_foot_size(line)
-    if line.rhyme is some(label) and positions.get(label) is some(position) {
-      spec shortest[position] = if size < groups[position].closing_size {
-        index
-      } else {
-        shortest[position]
-      }
-
+    size = sizes[index]
+    if line.rhyme is some(label) and positions.get((label, size)) is some(position) {
       group_of.push(position)
-      edit rhyme = groups[position]
-      rhyme.lines.push(index)
-      rhyme.closing_size = min(rhyme.closing_size, size)
+      groups[position].lines.push(index)
     } else {
-      spec shortest += [index]
-      if line.rhyme is some(label) { positions[label] = groups.size }
+      if line.rhyme is some(label) { positions[(label, size)] = groups.size }
       group_of.push(groups.size)
       groups.push(Rhyme { lines: [index], closing_size: size })
     }
@@ -120,8 +98,47 @@ pub fn group(lines: [Line]) -> Rhymes {
   Rhymes { groups, group_of }
 }
 
+// Returns the size of each line's label, or of its own ending if it has no label.
+fn closing_sizes(lines: [Line]) -> List<Int> {
+  proved require every line in lines { line.syllables.any(syllable => syllable.is_stressed) }
+  claim never panics
+  claim result.size == lines.size and every index, line in lines {
+    has_ending_of(line, result[index])
+      and (line.rhyme is none or result[index] == label_size(lines, line))
+  }
+
+  var shortest = Map<(Int, Text), Int>()
+  for index, line in lines {
+    // Each size is that of one ending, and no ending so far is shorter.
+    invariant every key, least in shortest {
+      least >= 1 and any other in lines {
+        other.stanza == key.0 and other.rhyme == key.1 and ending_size(other) == least
+      }
+    }
+
+    invariant every other in lines[..index] {
+      if other.rhyme is some(name) {
+        shortest.get((other.stanza, name)) is some(least) and least <= ending_size(other)
+      }
+    }
+
+    label = line.rhyme else continue
+    size = last_foot_size(line)
+    shortest[(line.stanza, label)] = min(size, shortest.get((line.stanza, label)) else size)
+  }
+
+  prove every line in lines {
+    if line.rhyme is some(label) { shortest.get((line.stanza, label)) == label_size(lines, line) }
+  }
+
+  lines.map(line => {
+    label = line.rhyme else return last_foot_size(line)
+    shortest.get((line.stanza, label)) else panic("every label was measured")
+  })
+}
+
 fn last_foot_size(line: Line) -> Int {
-  claim has_ending_of(line, result) and not has_ending_of(line, result + 1)
+  claim has_ending_of(line, result) and result == ending_size(line)
 
   last_stress = line.syllables.find_last_where(syllable => syllable.is_stressed)
     else panic("a line with no stress is unfit")

@@ -1,6 +1,6 @@
 import ./verse
 
-test "lines rhyme if they have the same label, in any stanza" {
+test "lines rhyme if they have the same label and size, in any stanza" {
   expect group(
     verse.read("*cat [A]\n*dog\n*mit-ten [B]\n*fish\n\n*hat [a]\n*kit-ten [B]").lines
   ).groups
@@ -15,4 +15,10 @@ test "lines rhyme if they have the same label, in any stanza" {
 test "endings of different sizes share the shortest" {
   expect group(verse.read("*hap-pi-ly [A]\n*sing with *me [A]\n*tid-y [A]").lines).groups
     == [Rhyme { lines: [0, 1, 2], closing_size: 1 }]
+}
+
+test "each size of a label is a rhyme of its own, however far apart its stanzas are" {
+  text = "*way [A]\n\n*bas-ket [A]\n*hap-pi-ly [A]\n\n*tid-y [A]\n*me [A]\n\n*ask it [a]"
+  expect group(verse.read(text).lines).groups
+    == [Rhyme { lines: [0, 3, 4], closing_size: 1 }, Rhyme { lines: [1, 2, 5], closing_size: 2 }]
 }

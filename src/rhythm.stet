@@ -5,7 +5,7 @@
 // fills a whole number of pairs of pulses, so that phrases are square, and the next line's pickup
 // comes out of that time.
 import ./meter { Feel, Length, Meter, closings, foot, run_is_short }
-import ./rhyme { Rhyme, Rhymes, are_rhyming, has_ending_of, shares_ending_of }
+import ./rhyme { Rhyme, Rhymes, are_rhyming, has_ending_of, label_size }
 import ./verse { Line, Syllable }
 
 part proofs/rhythm
@@ -91,10 +91,8 @@ pub spec fn close_alike(first: [Span], second: [Span], size: Int, meter: Meter) 
 pub spec fn Rhythm.closes_rhymes_alike(self, lines: [Line]) -> Bool {
   @lines.size == lines.size and every first, line in lines {
     every second, other in lines {
-      every size in 1..line.syllables.size + 1 {
-        if are_rhyming(line, other) and shares_ending_of(lines, line, size) {
-          close_alike(@lines[first], @lines[second], size, @meter)
-        }
+      if are_rhyming(lines, line, other) {
+        close_alike(@lines[first], @lines[second], label_size(lines, line), @meter)
       }
     }
   }

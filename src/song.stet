@@ -2,7 +2,7 @@
 import ./fitting { Unfit }
 import ./melody { Tone }
 import ./meter { Length, Meter }
-import ./rhyme { are_rhyming, shares_ending_of }
+import ./rhyme { are_rhyming, label_size }
 import ./rhythm { Span }
 import ./scale { Chord, Degree }
 import ./verse { Line, Syllable, Verse }
@@ -60,8 +60,8 @@ pub type Song {
   // Rhyming lines close alike, for as many notes as the shortest of their endings has.
   claim @phrases.size == @verse.lines.size and every first, line in @verse.lines {
     every second, other in @verse.lines {
-      every back in 1..line.syllables.size + 1 {
-        if are_rhyming(line, other) and shares_ending_of(@verse.lines, line, back) {
+      every back in 1..label_size(@verse.lines, line) + 1 {
+        if are_rhyming(@verse.lines, line, other) {
           sound_alike(@phrases[first], @phrases[second], back, @meter)
         }
       }

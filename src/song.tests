@@ -7,7 +7,8 @@ fn shortest_ending(words: Verse, line: Line) -> Int {
 }
 
 // The spec's rules, worked out from the verse and the finished notes alone.
-fn expect_rules(words: Verse, made: Song) {
+fn expect_rules(written: Verse, made: Song) {
+  words = samples.relabeled(written)
   expect made.phrases.map(notes => notes.map(note => note.syllable))
     == words.lines.map(line => copy line.syllables[..])
 

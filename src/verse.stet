@@ -1,5 +1,5 @@
 // Reads a verse that's marked like this, where a hyphen splits a word, a star marks a stress, and
-// lines with the same label rhyme:
+// a label in brackets marks a rhyme:
 //
 //     # Cleanup Time
 //     *Time to *put the *toys a-*way, [A]
