@@ -19,7 +19,11 @@ You can use a label again in another stanza. A line's *ending* runs from its las
 each stanza a label's *size* is the number of syllables in the shortest ending that has it there.
 Lines rhyme when they have the same label and the same size, however far apart their stanzas are.
 Each other size is a new rhyme, as if it had a label of its own, so *bas-ket* isn't bent to match
-*a-way*. The limit is that to rhyme "me" with "hap-pi-ly" in another stanza, you must stress "ly":
+*a-way*. The song is still made, and you're told of each new rhyme on standard error:
+
+    rhyme-tune: line 4: [A] ends differently from line 1, so it starts a new rhyme
+
+The limit is that to rhyme "me" with "hap-pi-ly" in another stanza, you must stress "ly", as in
 `*hap-pi-*ly`.
 
 ## Running it
@@ -66,6 +70,8 @@ printing fails.
 - Every syllable gets exactly one note, in order, and stressed ones begin on strong beats.
 - Rhyming lines close with notes of the same lengths, at the same places in the bar, for as many
   notes as their label's size.
+- Any two lines with one label close alike in that way, or else they're in different stanzas and a
+  new rhyme is found for that label.
 - There's a rest between each line and the next. No note overlaps another or crosses a bar line.
 - The last note is the key's home note, and every note is from middle C up to the D a ninth above.
 - Every bar adds up to its time signature. The bars last as long as the song, and hold each of its
@@ -80,6 +86,7 @@ sheets and the sound are made from.
 
 **Only tested:**
 - Reading the marks, and wording and printing a refusal.
+- That each new rhyme is told of once, in order and with the right lines, and that nothing else is.
 - Which of the meters that fit is chosen, the questions and answers, the chords, the leaps, and
   that rhyming lines end with the same melodic shape.
 - That each file is saved whole or not at all, and that a run which fails to save one says so.

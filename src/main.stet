@@ -81,6 +81,9 @@ fn save(piece: Performance, source: Path, folder: Path, name: Str) {
     fail Failure.would_overwrite("saving would overwrite the verse. Rename it to end in .txt")
   }
 
+  // This comes first, since a run that fails partway may still leave the song's sound.
+  _ = report(0, piece.song.new_rhymes().map(new => new.notice()))
+
   io.make_folders(folder)
   io.save_with(wav_path, add => {
     add(wav.header(sample_count))

@@ -150,9 +150,48 @@ test "a sheet that can't be saved exits with 3" with scenarios {
   })
 }
 
-test "a label that's reused for a longer ending keeps its stresses" with scenarios {
-  with_verse(examples.reused_label.verse, () => {
-    outcome = run_command("verse.txt")
-    expect outcome.exit_code == 0 and outcome.stdout == examples.reused_label.sheet
+fn notice(line: Int, label: Str, label_line: Int) -> Text {
+  "rhyme-tune: line {line}: [{label}] ends differently from line {label_line}, "
+    + "so it starts a new rhyme\n"
+}
+
+test "a reused label keeps its stresses, and a new rhyme is told of once" with scenarios {
+  (example, options, notices) = each(
+    (examples.reused_label, "", notice(4, "A", 1)),
+    (examples.same_size, "", ""),
+    (examples.size_returns, " --tune 3", notice(5, "A", 2)),
+    (examples.mixed_endings, "", ""),
+    (examples.new_size_twice, " --meter 4/4", notice(4, "A", 1)),
+  )
+  with_verse(example.verse, () => {
+    expect run_command("verse.txt{options}") == CommandResult {
+      stdout: example.sheet,
+      stderr: "{notices}Saved ./verse.wav and ./verse.svg\n",
+    }
+  })
+}
+
+test "new rhymes are told of in line order, each with its label's first line" with scenarios {
+  text = "*go [A]\n*up [é]\n\n*pup-py [É]\n*tid-y [a]\n\n*hap-pi-ly [A]\n*me [É]"
+  with_verse(text, () => {
+    expect run_command("verse.txt --tempo 240").stderr
+      == notice(4, "É", 2)
+        + notice(5, "A", 1)
+        + notice(7, "A", 1)
+        + "Saved ./verse.wav and ./verse.svg\n"
+  })
+}
+
+test "a new rhyme is told of if just the sound is saved, but not in a refusal" with scenarios {
+  text = "*go [A]\n\n*tid-y [A]"
+  with_verse(text, () => {
+    write_file("verse.svg/inside", "")
+    expect run_command("verse.txt").stderr.starts_with(notice(3, "A", 1))
+
+    write_file("tidy.svg", text)
+    write_file("unfit.txt", "{text}\nla")
+    for name in ["tidy.svg", "unfit.txt"] {
+      expect not run_command(name).stderr.contains("new rhyme")
+    }
   })
 }

@@ -61,11 +61,16 @@ pub spec fn Rhymes.suit(self, lines: [Line]) -> Bool {
   }
 }
 
+spec fn Rhymes.label_of(self, position: Int, lines: [Line]) -> Text? {
+  lines[@groups[position].lines[0]].rhyme
+}
+
 // The groups are in the order of their first lines. A line with no label has a group to itself.
 pub fn group(lines: [Line]) -> Rhymes {
   proved require every line in lines { line.syllables.any(syllable => syllable.is_stressed) }
   claim never panics
   claim result.suit(lines)
+  claim every index, line in lines { result.label_of(result.group_of[index], lines) == line.rhyme }
 
   sizes = closing_sizes(lines)
   var groups = List<Rhyme>(), group_of = List<Size>(), positions = Map<(Text, Int), Size>()
@@ -76,11 +81,14 @@ pub fn group(lines: [Line]) -> Rhymes {
     }
 
     invariant every key, position in positions {
-      position < groups.size and groups[position].closing_size == key.1
+      position < groups.size
+        and groups[position].closing_size == key.1
+        and lines[groups[position].lines[0]].rhyme == key.0
     }
 
     invariant every at, position in group_of {
       groups[position].closing_size == sizes[at]
+        and lines[groups[position].lines[0]].rhyme == lines[at].rhyme
         and if lines[at].rhyme is some(label) { positions.get((label, sizes[at])) == position }
     }
 
@@ -96,6 +104,49 @@ pub fn group(lines: [Line]) -> Rhymes {
   }
 
   Rhymes { groups, group_of }
+}
+
+// A label that has taken on a new size. The numbers are of the rhyme's first line and the label's.
+pub data NewRhyme { label: Text, line_number: Int, label_line_number: Int }
+
+pub fn NewRhyme.notice(self) -> Text {
+  "line {@line_number}: [{@label}] ends differently from line {@label_line_number}, "
+    + "so it starts a new rhyme"
+}
+
+// Returns each rhyme whose label an earlier rhyme has, in line order.
+pub fn new_rhymes(lines: [Line]) -> List<NewRhyme> {
+  proved require every line in lines { line.syllables.any(syllable => syllable.is_stressed) }
+  claim never panics
+  claim every line in lines {
+    every other in lines {
+      if line.rhyme is some(label) and other.rhyme == label {
+        are_rhyming(lines, line, other) or any new in result { new.label == label }
+      }
+    }
+  }
+
+  rhymes = group(lines)
+  var found = List<NewRhyme>(), first_numbers = Map<Text, Int>()
+  for position, rhyme in rhymes.groups {
+    invariant every later in 0..position {
+      if rhymes.label_of(later, lines) is some(name) {
+        first_numbers.has(name) and every earlier in 0..later {
+          rhymes.label_of(earlier, lines) != name or any new in found { new.label == name }
+        }
+      }
+    }
+
+    line = lines[rhyme.lines[0]]
+    label = line.rhyme else continue
+    if first_numbers.get(label) is some(label_line_number) {
+      found.push(NewRhyme { label, line_number: line.number, label_line_number })
+    } else {
+      first_numbers[label] = line.number
+    }
+  }
+
+  found
 }
 
 // Returns the size of each line's label, or of its own ending if it has no label.
@@ -128,7 +179,9 @@ fn closing_sizes(lines: [Line]) -> List<Int> {
   }
 
   prove every line in lines {
-    if line.rhyme is some(label) { shortest.get((line.stanza, label)) == label_size(lines, line) }
+    if line.rhyme is some(label) {
+      shortest.get((line.stanza, label)) == label_size(lines, line)
+    }
   }
 
   lines.map(line => {

@@ -1,3 +1,4 @@
+import ./samples { Pattern }
 import ./verse
 
 test "lines rhyme if they have the same label and size, in any stanza" {
@@ -21,4 +22,22 @@ test "each size of a label is a rhyme of its own, however far apart its stanzas 
   text = "*way [A]\n\n*bas-ket [A]\n*hap-pi-ly [A]\n\n*tid-y [A]\n*me [A]\n\n*ask it [a]"
   expect group(verse.read(text).lines).groups
     == [Rhyme { lines: [0, 3, 4], closing_size: 1 }, Rhyme { lines: [1, 2, 5], closing_size: 2 }]
+}
+
+test "a line starts a new rhyme if its label has come before, but never with its size" (
+  first: Pattern,
+  rest: List<Pattern>,
+) {
+  words = samples.verse_of(first, rest, 2)
+  sized = samples.relabeled(words).lines
+  var expected = List<NewRhyme>()
+  for index, line in words.lines {
+    label = line.rhyme else continue
+    earlier = words.lines[..index].first_where(other => other.rhyme == label) else continue
+    if sized[..index].all(other => other.rhyme != sized[index].rhyme) {
+      expected.push(NewRhyme { label, line_number: line.number, label_line_number: earlier.number })
+    }
+  }
+
+  expect new_rhymes(words.lines) == expected
 }

@@ -2,7 +2,7 @@
 import ./fitting { Unfit }
 import ./melody { Tone }
 import ./meter { Length, Meter }
-import ./rhyme { are_rhyming, label_size }
+import ./rhyme { NewRhyme, are_rhyming, label_size }
 import ./rhythm { Span }
 import ./scale { Chord, Degree }
 import ./verse { Line, Syllable, Verse }
@@ -108,6 +108,28 @@ pub fn compose(words: Verse, wanted: Meter?, number: Int) -> Song {
   }
 
   Song { verse: words, meter: timing.meter, phrases, length: timing.length }
+}
+
+pub fn Song.new_rhymes(self) -> List<NewRhyme> {
+  // Lines with one label end with the same rhythm, or else they're in different stanzas, and the
+  // label has a new rhyme to tell of.
+  claim every first, line in @verse.lines {
+    every second, other in @verse.lines {
+      if line.rhyme is some(label) and other.rhyme == label {
+        @ends_alike(first, second)
+          or (line.stanza != other.stanza and any new in result { new.label == label })
+      }
+    }
+  }
+
+  rhyme.new_rhymes(@verse.lines)
+}
+
+// The lines close alike for as many notes as the first's label has, which is at least one.
+pub spec fn Song.ends_alike(self, first: Int, second: Int) -> Bool {
+  size = label_size(@verse.lines, @verse.lines[first])
+  size >= 1
+    and every back in 1..size + 1 { sound_alike(@phrases[first], @phrases[second], back, @meter) }
 }
 
 pub spec fn joined(phrases: [List<Note>]) -> [Note] { phrases.flat_map(phrase => phrase) }
