@@ -255,3 +255,129 @@ pub const new_size_twice = Example {
 
     """,
 }
+
+// Its stanzas have 4, 4 and 6 staves, and a refrain that keeps its label.
+pub const three_stanzas = Example {
+  verse: """
+    # Tidy Up
+    *Pick up the *blocks and *put them a-*way, [A]
+    *We'll build a *tow-er an-*oth-er *day. [A]
+    *Ti-dy *up, *ti-dy *up, [R]
+    *Ev-ery-one *ti-dy *up! [R]
+
+    The *cray-ons go *back in the *box on the *shelf, [B]
+    And *I can *do it *all by my-*self. [B]
+    *Ti-dy *up, *ti-dy *up, [R]
+    *Ev-ery-one *ti-dy *up! [R]
+
+    *Books in the *bas-ket, *dolls in *bed, [C]
+    *Trucks in the *cor-ner, the *blue and the *red, [C]
+    *Paints by the *sink and *caps on the *glue, [D]
+    *I can *help and *so can *you. [D]
+    *Ti-dy *up, *ti-dy *up, [R]
+    *Ev-ery-one *ti-dy *up! [R]
+    """,
+  sheet: """
+    Tidy Up
+    D major, 6/8 time, 76 beats a minute
+
+    Line 2: question, rhyme A
+    chord  D                                                         A7
+    sing         |  *Pick  up  the  *blocks  and  |  *put  them  a-  *way,        |
+    note   rest  |  F♯     E   F♯   A        B    |  A     G     F♯  E      rest  |
+                 |  mi     re  mi   sol      la   |  sol   fa    mi  re           |
+    beats  2     |  ⅓      ⅓   ⅓    ⅔        ⅓    |  ⅓     ⅓     ⅓   ⅔      ⅓     |
+
+    Line 3: answer, rhyme A
+    chord  D                                     A7         D
+    sing   *We'll  build  a   *tow-  er  an-  |  *oth-  er  *day.        |
+    note   F♯      E      F♯  A      F♯  A    |  G      E   D      rest  |
+           mi      re     mi  sol    mi  sol  |  fa     re  do           |
+    beats  ⅓       ⅓      ⅓   ⅓      ⅓   ⅓    |  ⅔      ⅓   ⅔      ⅓     |
+
+    Line 4: question, rhyme R
+    chord  G         D        G         A7
+    sing   *Ti-  dy  *up,  |  *ti-  dy  *up,        |
+    note   G     G   F♯    |  G     G   E     rest  |  rest
+           fa    fa  mi    |  fa    fa  re          |
+    beats  ⅔     ⅓   1     |  ⅔     ⅓   ⅔     ⅓     |  1
+
+    Line 5: answer, rhyme R
+    chord  A7                            D
+    sing   *Ev-  ery-  one  |  *ti-  dy  *up!        |
+    note   E     E     F♯   |  G     F♯  D     rest  |  rest  rest  rest
+           re    re    mi   |  fa    mi  do          |
+    beats  ⅓     ⅓     ⅓    |  ⅔     ⅓   ⅔     ⅓     |  1     ⅓     ⅓
+
+    Line 7: question, rhyme B
+    chord  D                                                          A7
+    sing   The  |  *cray-  ons  go  *back  in  the  |  *box  on  the  *shelf,
+    note   A    |  F♯      E    F♯  A      G   A    |  A     G   F♯   E        rest
+           sol  |  mi      re   mi  sol    fa  sol  |  sol   fa  mi   re
+    beats  ⅓    |  ⅓       ⅓    ⅓   ⅓      ⅓   ⅓    |  ⅓     ⅓   ⅓    ⅓        ⅓
+
+    Line 8: answer, rhyme B
+    chord  A7      D                     A7             D
+    sing   And  |  *I  can  *do  it   |  *all  by  my-  *self.              |
+    note   E    |  F♯  F♯   A    A    |  G     E   E    D       rest  rest  |
+           re   |  mi  mi   sol  sol  |  fa    re  re   do                  |
+    beats  ⅓    |  ⅔   ⅓    ⅔    ⅓    |  ⅓     ⅓   ⅓    ⅓       ⅓     ⅓     |
+
+    Line 9: question, rhyme R
+    chord  G         D        G         A7
+    sing   *Ti-  dy  *up,  |  *ti-  dy  *up,        |
+    note   G     G   F♯    |  G     G   E     rest  |  rest
+           fa    fa  mi    |  fa    fa  re          |
+    beats  ⅔     ⅓   1     |  ⅔     ⅓   ⅔     ⅓     |  1
+
+    Line 10: answer, rhyme R
+    chord  A7                            D
+    sing   *Ev-  ery-  one  |  *ti-  dy  *up!        |
+    note   E     E     F♯   |  G     F♯  D     rest  |
+           re    re    mi   |  fa    mi  do          |
+    beats  ⅓     ⅓     ⅓    |  ⅔     ⅓   ⅔     ⅓     |
+
+    Line 12: question, rhyme C
+    chord  D                                            A7
+    sing   *Books  in  the  *bas-  ket,  |  *dolls  in  *bed,        |
+    note   F♯      E   F♯   A      B     |  A       F♯  E      rest  |
+           mi      re  mi   sol    la    |  sol     mi  re           |
+    beats  ⅓       ⅓   ⅓    ⅔      ⅓     |  ⅔       ⅓   ⅔      ⅓     |
+
+    Line 13: answer, rhyme C
+    chord  D                                      A7               D
+    sing   *Trucks  in  the  *cor-  ner,  the  |  *blue  and  the  *red,        |
+    note   F♯       E   F♯   A      G     A    |  A      G    E    D      rest  |
+           mi       re  mi   sol    fa    sol  |  sol    fa   re   do           |
+    beats  ⅓        ⅓   ⅓    ⅓      ⅓     ⅓    |  ⅓      ⅓    ⅓    ⅔      ⅓     |
+
+    Line 14: question, rhyme D
+    chord  G                 D              G               A7
+    sing   *Paints  by  the  *sink  and  |  *caps  on  the  *glue,        |
+    note   G        F♯  G    F♯     A    |  G      F♯  G    E       rest  |
+           fa       mi  fa   mi     sol  |  fa     mi  fa   re            |
+    beats  ⅓        ⅓   ⅓    ⅔      ⅓    |  ⅓      ⅓   ⅓    ⅔       ⅓     |
+
+    Line 15: answer, rhyme D
+    chord  A7       D              A7        D
+    sing   *I  can  *help  and  |  *so  can  *you.        |
+    note   E   G    F♯     A    |  G    F♯   D      rest  |
+           re  fa   mi     sol  |  fa   mi   do           |
+    beats  ⅔   ⅓    ⅔      ⅓    |  ⅔    ⅓    ⅔      ⅓     |
+
+    Line 16: question, rhyme R
+    chord  D                  G         A7
+    sing   *Ti-  dy  *up,  |  *ti-  dy  *up,        |
+    note   F♯    F♯  A     |  G     G   E     rest  |  rest
+           mi    mi  sol   |  fa    fa  re          |
+    beats  ⅔     ⅓   1     |  ⅔     ⅓   ⅔     ⅓     |  1
+
+    Line 17: answer, rhyme R
+    chord  D                   A7        D
+    sing   *Ev-  ery-  one  |  *ti-  dy  *up!        |
+    note   F♯    E     F♯   |  G     F♯  D     rest  |
+           mi    re    mi   |  fa    mi  do          |
+    beats  ⅓     ⅓     ⅓    |  ⅔     ⅓   ⅔     ⅓     |
+
+    """,
+}

@@ -5,6 +5,7 @@ import ./bars
 import ./form
 import ./layout { Placed, Staff }
 import ./notation
+import ./pages { DrawnStaff }
 import ./performance { Performance }
 import ./rhyme
 import ./scale { Chord, Key }
@@ -26,12 +27,30 @@ const rhyme_colors: List<Text> = ["#fff3d1", "#dff1ff", "#e6f7dc", "#fbe4f2", "#
 data Shading { from: Int, to: Int, label: Text, color: Text }
 
 pub fn render(piece: Performance) -> Text {
+  staves = draw_staves(piece)
+  frame(piece, staves, room: staves.size, footer: none)
+}
+
+// Returns the sheet in numbered pages for printing, or no pages if all of it fits on one.
+pub fn render_pages(piece: Performance) -> List<Text> {
+  split = pages.split(draw_staves(piece))
+  if split.size == 1 { return [] }
+
+  // A short page is as tall as a full one, so that it prints at the same size, and from the top.
+  List.filled_by(split.size, index => {
+    frame(piece, split[index], room: pages.max_staves, footer: "Page {index + 1} of {split.size}")
+  })
+}
+
+fn staff_x(key: Key) -> Int { margin + notation.opening_width(key) }
+
+fn draw_staves(piece: Performance) -> List<DrawnStaff> {
   time = piece.song.meter
-  left = margin + notation.opening_width(piece.key)
-  parts = form.parts(piece.song.verse.lines)
+  left = staff_x(piece.key)
+  lines = piece.song.verse.lines
+  parts = form.parts(lines)
   shadings = shade_rhymes(piece)
-  var drawn = List<Html>(), y = first_staff_y
-  var width = max(page_width, layout.text_width(piece.title(), title_size) + 2 * margin)
+  var drawn = List<DrawnStaff>()
   for line, row in bars.rows(piece.song) {
     for index, staff in layout.staves(row, time.bar, page_width - margin - left) {
       is_last = staff.events[staff.events.size - 1].event.end() == piece.song.length
@@ -43,13 +62,30 @@ pub fn render(piece: Performance) -> Text {
 
       layers.push(notation.draw(staff, piece.key, time, is_first: drawn.is_empty(), is_last))
       layers.append(chord_names(staff, piece.key, time.pulse) + lyrics(staff, piece.key))
-      drawn.push("<g transform='translate({left} {y})'>{layers}</g>\n")
-      width = max(width, left + staff.width + margin)
-      y += staff_spacing
+      stanza = lines[line].stanza
+      drawn.push(DrawnStaff { picture: "{layers}", width: staff.width, stanza, line })
     }
   }
 
-  height = y - margin
+  drawn
+}
+
+// Puts the staves under the song's heading, in a picture that has room for this many.
+fn frame(piece: Performance, staves: [DrawnStaff], room: Int, footer: Str?) -> Text {
+  left = staff_x(piece.key)
+  var drawn = List<Html>()
+  var width = max(page_width, layout.text_width(piece.title(), title_size) + 2 * margin)
+  for index, staff in staves {
+    y = first_staff_y + index * staff_spacing
+    drawn.push("<g transform='translate({left} {y})'>{staff.picture}</g>\n")
+    width = max(width, left + staff.width + margin)
+  }
+
+  height = first_staff_y + room * staff_spacing - margin
+  if footer is some(text) {
+    drawn.push("<text class='summary' x='{width / 2}' y='{height - 10}'>{text}</text>\n")
+  }
+
   page: Html = """
     <svg xmlns="http://www.w3.org/2000/svg" width="{width}" height="{height}"
       viewBox="0 0 {width} {height}" fill="#222">

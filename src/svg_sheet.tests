@@ -1,3 +1,4 @@
+import ./examples
 import ./meter { Meter }
 import ./samples { Pattern }
 import ./song { Song }
@@ -281,7 +282,14 @@ test "a sheet of any length is shown at full size, with every staff on it" (
   wanted: Meter,
   key: Key,
 ) {
-  picture = render(Performance { song: samples.song_of(first, rest, wanted), key, tempo: 100 })
+  expect_full_size(render(Performance {
+    song: samples.song_of(first, rest, wanted),
+    key,
+    tempo: 100,
+  }))
+}
+
+fn expect_full_size(picture: Str) {
   page = Element { source: picture.cut('>').0.replace("\"", "'") }
   (width, height) = (page.number("width"), page.number("height"))
   expect page.text("viewBox") == "0 0 {width} {height}"
@@ -294,5 +302,56 @@ test "a sheet of any length is shown at full size, with every staff on it" (
         expect 0 < left + element.number("x") < width and 0 < top + element.number("y") < height
       }
     }
+  }
+}
+
+// Returns all that's drawn for each staff, without its place on the page.
+fn drawings_in(picture: Str) -> List<Text> {
+  picture.split_text("<g transform=")[1..].map(staff => {
+    copy (staff.cut('>').1 else panic("a staff has a tag")).cut_text("</g>").0
+  })
+}
+
+fn places_in(picture: Str) -> List<Text> {
+  picture.split_text("<g transform=")[1..].map(staff => copy staff.cut('>').0)
+}
+
+fn staff_counts(text: Str) -> List<Int> {
+  render_pages(piece_of(verse.read(text))).map(page => staves_in(page).size)
+}
+
+test "only a sheet of more than 8 staves has pages" {
+  expect staff_counts("*go\n".repeat(8)) == []
+  expect staff_counts("*go\n".repeat(9)) == [8, 1]
+}
+
+test "pages keep stanzas together" {
+  expect staff_counts(examples.three_stanzas.verse) == [8, 6]
+  expect staff_counts([2, 10, 2].map(size => "*go\n".repeat(size)).join("\n")) == [2, 8, 4]
+}
+
+test "pages keep a line's staves together, unless it has more than 8" {
+  line = "*strength-ened-straight-through-scratched-stretched "
+  expect staff_counts("*go\n{line.repeat(4)}\n{line.repeat(4)}") == [6, 4]
+  expect staff_counts("*go\n{"scratched ".repeat(5)}{line.repeat(8)}") == [1, 8, 1]
+}
+
+test "the pages hold every staff of the whole sheet once, in order, under its heading" (
+  first: Pattern,
+  rest: List<Pattern>,
+  wanted: Meter,
+  key: Key,
+) {
+  piece = Performance { song: samples.song_of(first, rest, wanted), key, tempo: 100 }
+  (sheet, printed) = (render(piece), render_pages(piece))
+  whole = drawings_in(sheet)
+  expect printed.flat_map(page => drawings_in(page)) == if whole.size > 8 { whole } else { [] }
+
+  for index, page in printed {
+    expect 1 <= staves_in(page).size <= 8 and page.cut('>').0.contains(`height="1770"`)
+    expect page.contains(">{piece.title()}</text>") and page.contains(">{piece.summary()}</text>")
+    expect contents(page, "summary") == ["Page {index + 1} of {printed.size}"]
+    expect places_in(sheet).first_items(staves_in(page).size) == places_in(page)
+    expect_full_size(page)
   }
 }
