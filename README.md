@@ -37,6 +37,11 @@ The first run saves two files, replacing any that have those names:
 - **tmp/cleanup.svg** is the sheet music, which a browser can show, or print on one page. Each
   syllable is under its note, with the note's letter in the color of a classroom bell.
 
+A sheet of more than 8 staves would print too small, so it's also saved as **NAME-page-1.svg**,
+**NAME-page-2.svg** and so on. Each has up to 8 staves, and prints on one piece of letter or A4
+paper. A stanza stays on one page unless it has more than 8 staves. Nothing is ever deleted, so
+pages from an earlier, longer version stay. The "Saved" message names this run's first and last.
+
 It also prints the sheet as text, which has a table like this for each line:
 
     Line 3: answer, rhyme A
@@ -76,6 +81,7 @@ printing fails.
 - The last note is the key's home note, and every note is from middle C up to the D a ninth above.
 - Every bar adds up to its time signature. The bars last as long as the song, and hold each of its
   notes once, in order and at its time. Each row of a sheet has just its own line's notes.
+- Splitting a sheet's staves into pages keeps each exactly once, in order, with 1 to 8 on a page.
 
 It's also proved that a file is only saved after a check that it isn't the one that the verse was
 read from, and that the program changes the disk only by saving files and making folders. That
@@ -92,6 +98,7 @@ sheets and the sound are made from.
 - That each file is saved whole or not at all, and that a run which fails to save one says so.
 - That both sheets show the song. The tests read them back, the staff as a musician would, and
   compare each note's syllable, pitch, time and length, and the chords, bar lines and bells' colors.
+- Where the pages break, and that the saved pages show the same staves as the whole sheet.
 - That the WAV plays the song. The tests compare every note of the melody, the bass and the chords
   with a separate score, and listen for pitches in the samples.
 

@@ -13,7 +13,8 @@ import ./verse
 import ./wav
 
 // Sets a verse to a tune, and prints each syllable with its note. For a verse in NAME.txt, it saves
-// the sound as NAME.wav, and the sheet music as NAME.svg.
+// the sound as NAME.wav, and the sheet music as NAME.svg. A sheet of more than 8 staves is also
+// saved in pages for printing, from NAME-page-1.svg on.
 //
 // In the verse, split words with hyphens, put a star before each stressed syllable, and end lines
 // that rhyme with the same label:
@@ -77,8 +78,15 @@ fn save(piece: Performance, source: Path, folder: Path, name: Str) {
     else fail Failure.bad_verse(["the song is longer than the 27 hours that a WAV file can hold"])
   wav_path: Path = "{folder}/{name}.wav"
   svg_path: Path = "{folder}/{name}.svg"
-  if io.is_same_file(source, wav_path) or io.is_same_file(source, svg_path) {
-    fail Failure.would_overwrite("saving would overwrite the verse. Rename it to end in .txt")
+  pages = svg_sheet.render_pages(piece)
+  page_paths = List<Path>.filled_by(pages.size, index => "{folder}/{name}-page-{index + 1}.svg")
+  paths = [wav_path, svg_path] + page_paths
+  for index, path in paths {
+    invariant every at in 0..index { io.is_same_file(source, paths[at]) returned false }
+
+    if io.is_same_file(source, path) {
+      fail Failure.would_overwrite("saving would overwrite the verse. Rename it to end in .txt")
+    }
   }
 
   // This comes first, since a run that fails partway may still leave the song's sound.
@@ -91,7 +99,14 @@ fn save(piece: Performance, source: Path, folder: Path, name: Str) {
   })
 
   io.save(svg_path, svg_sheet.render(piece))
-  io.print_error("Saved {wav_path.display()} and {svg_path.display()}")
+  for index, page in pages { io.save(page_paths[index], page) }
+
+  (sound_name, sheet_name) = (wav_path.display(), svg_path.display())
+  if page_paths is [first, .., last] {
+    io.print_error("Saved {sound_name}, {sheet_name} and {first.display()} to {last.display()}")
+  } else {
+    io.print_error("Saved {sound_name} and {sheet_name}")
+  }
 }
 
 fn run(options: Options) {

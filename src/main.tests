@@ -129,13 +129,15 @@ test "a folder that can't be made exits with 3" with scenarios {
 
 test "whatever fails, each file is whole, and a run that lost one says so" with scenarios {
   command = "verse.txt --meter 6/8 --tempo 240"
-  with_verse("*Stop", () => {
+  text = "*Stop\n".repeat(9)
+  names = ["verse.wav", "verse.svg", "verse-page-1.svg", "verse-page-2.svg"]
+  with_verse(text, () => {
     expect run_command("{command} --out expected").exit_code == 0
-    for name in ["verse.wav", "verse.svg"] { write_file(name, "old") }
+    for name in names { write_file(name, "old") }
 
     outcome = simulate(() => run_command(command))
-    expect read_file("verse.txt") == "*Stop"
-    for name in ["verse.wav", "verse.svg"] {
+    expect read_file("verse.txt") == text
+    for name in names {
       is_new = read_file_bytes(name) == read_file_bytes("expected/{name}")
       expect is_new or (outcome.exit_code != 0 and read_file(name) == "old")
     }
@@ -192,6 +194,46 @@ test "a new rhyme is told of if just the sound is saved, but not in a refusal" w
     write_file("unfit.txt", "{text}\nla")
     for name in ["tidy.svg", "unfit.txt"] {
       expect not run_command(name).stderr.contains("new rhyme")
+    }
+  })
+}
+
+test "a long song is also saved in pages" with scenarios {
+  example = examples.three_stanzas
+  piece = Performance { song: song.compose(verse.read(example.verse), none, 1), key: :d, tempo: 76 }
+  with_verse(example.verse, () => {
+    expect run_command("verse.txt") == CommandResult {
+      stdout: example.sheet,
+      stderr: "Saved ./verse.wav, ./verse.svg and ./verse-page-1.svg to ./verse-page-2.svg\n",
+    }
+
+    expect read_file("verse.svg") == svg_sheet.render(piece)
+    expect [1, 2, 3].filter_map(number => read_file("verse-page-{number}.svg"))
+      == svg_sheet.render_pages(piece)
+  })
+}
+
+test "a page that can't be saved exits with 3" with scenarios {
+  with_verse(examples.three_stanzas.verse, () => {
+    write_file("verse-page-2.svg/keep.txt", "A folder has the second page's name.\n")
+    expect run_command("verse.txt") == CommandResult {
+      exit_code: 3,
+      stderr: "rhyme-tune: \"./verse-page-2.svg\": it's a folder\n",
+    }
+  })
+}
+
+test "pages from an earlier, longer version stay" with scenarios {
+  command = "verse.txt --out songs --tempo 240"
+  with_verse("*go\n".repeat(17), () => {
+    expect run_command(command).stderr
+      .ends_with("songs/verse-page-1.svg to songs/verse-page-3.svg\n")
+    for line_count in [9, 8] {
+      write_file("verse.txt", "*go\n".repeat(line_count))
+      expect run_command(command).exit_code == 0
+      for number, footer in ["Page 1 of 2", "Page 2 of 2", "Page 3 of 3"] {
+        expect read_file("songs/verse-page-{number + 1}.svg")?.contains(footer) == true
+      }
     }
   })
 }

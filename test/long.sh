@@ -16,6 +16,13 @@ long_verse 300 > long.txt
 test "$(grep -c '^Line ' sheet)" = 300
 test "$(grep -o '>eight</text>' long.svg | wc -l)" -eq 300
 
+# Its pages have the same staves, apart from where they're put.
+staves() { sed -n "s/^<g transform='[^']*'>//p" "$@"; }
+page_count=$(ls long-page-*.svg | wc -l)
+for page in $(seq "$page_count"); do staves "long-page-$page.svg"; done > paged
+test "$(wc -l < paged)" -ge 300
+staves long.svg | cmp - paged
+
 # The WAV file is as long as its header says.
 test "$(od -An -tu4 -j40 -N4 long.wav)" -eq "$(($(wc -c < long.wav) - 44))"
 
@@ -27,3 +34,4 @@ test "$code" = 1
 grep -q 'longer than the 27 hours' err
 test ! -e endless.wav
 test ! -e endless.svg
+test ! -e endless-page-1.svg

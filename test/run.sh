@@ -47,6 +47,20 @@ for output in tidy.wav tidy.svg; do
   done
 done
 
+# Nor under a page's name, and then nothing is saved.
+for line in 1 2 3 4 5 6 7 8 9; do echo "*go $line"; done > nine
+for page in long-page-1.svg long-page-2.svg; do
+  for link in 'ln -s' ln; do
+    cp nine "$page"
+    $link "$page" long.txt
+    expect_exit 2 "$PROGRAM" long.txt
+    expect_text err 'would overwrite the verse'
+    cmp "$page" nine
+    rm "$page" long.txt
+    test -z "$(ls | grep '^long')"
+  done
+done
+
 # The limits in package.stet refuse any link that leads out of the folder.
 mkdir linked
 ln -s ../tidy.txt linked/tidy.wav
@@ -63,6 +77,11 @@ cmp linked/other kept
 cp kept verse.svg
 expect_exit 3 "$PROGRAM" verse.svg --out new/..
 cmp verse.svg kept
+
+cp nine long-page-2.svg
+ln -s long-page-2.svg long.txt
+expect_exit 3 "$PROGRAM" long.txt --out new/..
+cmp long-page-2.svg nine
 
 expect_exit 2 "$PROGRAM" missing
 expect_text err 'no such file or folder'
