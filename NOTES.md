@@ -21,10 +21,9 @@
 - A line's closing rhythm is the lengths of its notes from the last stress on, and their places in
   the bar. All the lines of a rhyme share as many notes as the shortest of their endings has. So
   beside *me*, *tid-y* and *hap-pi-ly* share one note, though the pair could share two.
-- A label's size in a stanza is the number of syllables in its shortest ending there. Lines rhyme
-  if they have the same label and size. Each other size is sung and shaded as if it had a label of
-  its own, and is told of once, even if it has just one line.
-- New rhymes are told of just before the first file is saved, so a run that's refused tells of none.
+- A new rhyme is shaded as if it had a label of its own, but the sheets show the one that I wrote.
+- Each new rhyme is told of once, in line order, even if it has just one line. That's done just
+  before the first file is saved, so a run that's refused tells of none.
 - A verse has to be UTF-8. A line ends with LF, CR LF, or Unicode's line or paragraph separator.
 - `#` lines after the title are comments.
 - Only text with a letter or a digit is sung, so a lone `&` or `!` joins the syllable beside it.
@@ -47,10 +46,13 @@
   answer, so one with an odd number of lines asks its last question twice. Rhyming lines end with
   the same melodic shape, and stanzas share their themes.
 - Each line starts a new staff with its pickup, so a bar can be split between two staves.
-- A sheet of more than 8 staves is also saved in pages of at most 8, which are filled in order. A
-  stanza that doesn't fit on the current page starts a new one. Only a stanza of more than 8 staves
-  is split, between lines, and only a line of more than 8 is itself split.
-- Every page is as tall as a full one, so that a short page prints at the same size, from the top.
+- Pages are filled in order. A stanza that doesn't fit on the current page starts a new one. One of
+  more than 8 staves is split between lines, and only a line of more than 8 is itself split.
+- Each page has the sheet's title and summary, and its number at the foot. It's as tall as a full
+  page, so that a short one prints at the same size, from the top.
+- A page is widened to hold its title on one line, so one of more than about 60 letters makes it
+  print smaller.
+- If any file to be saved is the verse's own, the run is refused before anything is saved.
 - Files are saved one by one, each whole or not at all: the WAV, the whole sheet, and then the pages
   in order. So a run that fails or is killed can leave new files beside old ones.
 - Saving fails if the name of a file to be saved is a symbolic link, wherever it leads.
