@@ -1,8 +1,9 @@
 # Notes
 
 ## Open questions
-- **Does a line of more than 8 staves start a new page?** It's taken to, as a stanza of more than 8
-  does. So lines of 2 and 9 staves in one stanza give pages of 2, 8 and 1, and not of 8 and 3.
+- **When the chorus's pickup is cut to eighth notes to match another singing, may the line before it
+  be held longer?** It's taken that it may, since a closing is always the longest that its rhyme has
+  room for. So it can be longer than if I'd written the chorus out.
 
 ## Rules that must always hold
 1. Every syllable that I wrote gets exactly one note, in the order that I wrote them.
@@ -15,6 +16,10 @@
    and the next. The last line needs none, so it may be held to the end of the song.
 7. My verse's file is never overwritten. This doesn't cover a verse that's moved during a run.
 8. The pages hold every staff of the whole sheet exactly once, in order.
+9. Every time the chorus is sung, each of its syllables has the same pitch, length, chord and place
+   in the bar.
+10. `--tune` never changes a note of the chorus, and `--chorus-tune` never changes any other note.
+11. Every rule that holds for a song holds with a chorus too, at each singing.
 
 ## Other rules
 - Labels ignore case, and are shown in capitals. A line with no label rhymes with nothing.
@@ -25,12 +30,23 @@
 - Each new rhyme is told of once, in line order, even if it has just one line. That's done just
   before the first file is saved, so a run that's refused tells of none.
 - A verse has to be UTF-8. A line ends with LF, CR LF, or Unicode's line or paragraph separator.
-- `#` lines after the title are comments.
+- `#` lines after the title are comments. They don't part a chorus's mark from the lines under it.
 - Only text with a letter or a digit is sung, so a lone `&` or `!` joins the syllable beside it.
 - Punctuation such as `,`, `...`, `/` or a dash ends a word even with no space after it, and between
   digits too. An apostrophe, a quote or a bracket doesn't.
 - A star after a syllable's letters is a mistake, unless there's one before them too: `*please*`.
-- A mistake in the marks stops the run at its line, before any line is judged unfit.
+- A mistake in the marks stops the run at its line, before any line is judged unfit. A first chorus
+  mark with no lines, a later one with lines, and the 101st are mistakes at the mark's line.
+- `--chorus-tune` for a verse with no chorus is refused after the marks are read, and before any
+  line is judged unfit.
+- A song with a chorus is what I'd get by writing it out as a stanza at each mark, except that:
+  - A chorus line with no label closes as if it had a label of its own.
+  - If a chorus line's pickup has to be sung in eighth notes anywhere, it is every time.
+  - The chorus has the pitches and chords that it would have if `--chorus-tune` were the `--tune`.
+  - A rhyme that's both in the chorus and outside it may have another melodic shape in each.
+  - An unfit line in the chorus, or a new rhyme that starts there, is told of once.
+  - A line isn't shaded just for rhyming with its own repeats.
+- The text sheet and the messages give a chorus line the number of the line where I wrote it.
 - A line is unfit if it has no stress, more stresses than a child can sing in one breath (8), or
   more unstressed syllables in a row than fit between two strong beats. One unfit line means no tune.
 - A child's range is middle C up to the D a ninth above.
@@ -47,7 +63,8 @@
   the same melodic shape, and stanzas share their themes.
 - Each line starts a new staff with its pickup, so a bar can be split between two staves.
 - Pages are filled in order. A stanza that doesn't fit on the current page starts a new one. One of
-  more than 8 staves is split between lines, and only a line of more than 8 is itself split.
+  more than 8 staves is split between lines. A line of more than 8 starts a new page too, and only
+  such a line is itself split. Each singing of the chorus is a stanza.
 - Each page has the sheet's title and summary, and its number at the foot. It's as tall as a full
   page, so that a short one prints at the same size, from the top.
 - A page is widened to hold its title on one line, so one of more than about 60 letters makes it
