@@ -237,3 +237,26 @@ test "pages from an earlier, longer version stay" with scenarios {
     }
   })
 }
+
+test "a mistake in the chorus's marks is told with the mark's line number" with scenarios {
+  couplet = "*Time to *put the *toys a-*way, [A]\nWe'll *play with *them an-*oth-er *day. [A]"
+  (text, message) = each(
+    (
+      "{couplet}\n\nChorus:\n\n*Ti-dy *up, *ti-dy *up!\n",
+      "line 4: the chorus has no lines. Put them right under this one",
+    ),
+    (
+      "Chorus:\n*Ti-dy *up, *ti-dy *up!\n\n{couplet}\n\nChorus:\n*Put the *ted-dy *in the *bas-ket.\n",
+      "line 7: the chorus already has its lines. To sing it again, leave a blank line after this one",
+    ),
+    (
+      "Chorus:\n*Ti-dy *up!\n{"Chorus:\n".repeat(100)}",
+      "line 102: the chorus can be sung at most 100 times",
+    ),
+  )
+  with_verse(text, () => {
+    expect run_command("verse.txt")
+      == CommandResult { exit_code: 1, stderr: "rhyme-tune: {message}\n" }
+    expect read_file_bytes("verse.wav") is none and read_file("verse.svg") is none
+  })
+}

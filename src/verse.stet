@@ -4,6 +4,9 @@
 //     # Cleanup Time
 //     *Time to *put the *toys a-*way, [A]
 //     *We'll have *more an-*oth-er *day. [A]
+//
+// A line with only "Chorus:" is a mark. The first has the chorus under it, and at each of them the
+// chorus is written out as a stanza.
 import unicode
 
 // The text is what the sheet shows, so it keeps its punctuation but not its marks.
@@ -15,12 +18,16 @@ pub data Line {
   number: Int,  // Counts every line of the file, from 1.
   syllables: Syllables,
   rhyme: Text?,
-  stanza: Int,  // Counts from 1.
+  stanza: Int,                    // Counts from 1.
+  place_in_chorus: Size? = none,  // Counts from 0 in each singing.
 }
 
 pub type Lines = List<Line> where it.size > 0
 
+// The lines are in the order that they're sung, so the chorus's are there once for each singing.
 pub data Verse { title: Text?, lines: Lines }
+
+const max_singings = 100
 
 pub table Mistake | message: Str {
   control_char    | "it has a control character"
@@ -28,32 +35,72 @@ pub table Mistake | message: Str {
   stray_star      | "a star goes just before its syllable, as in a-*way"
   stray_bracket   | "a rhyme's label is one word in brackets at the end of the line, as in [A]"
   nothing_to_sing | "it has no syllables"
+  empty_chorus    | "the chorus has no lines. Put them right under this one"
+  second_chorus   | "the chorus already has its lines. To sing it again, leave a blank line after this one"
+  too_many_marks  | "the chorus can be sung at most 100 times"
 }
 
 pub type ReadError = empty | mistake(line_number: Int, Mistake)
 
 pub fn read(text: Str) -> Verse {
-  var title: Text? = none, lines = List<Line>(), stanza = 0, starts_stanza = true
+  var title: Text? = none, draft = Draft {}
   for index, untrimmed in shown_lines(text) {
     number = index + 1
     written = unicode.trim(untrimmed).replace("\t", " ")
     if written.char_list().any(is_control) { fail ReadError.mistake(number, :control_char) }
 
     if written.is_empty() {
-      starts_stanza = true
+      draft.end_stanza()
     } else if written.strip_prefix("#") is some(heading) {
       if title is none and not heading.is_blank() { title = unicode.trim(heading) }
+    } else if written.trim_suffix(":").equals_no_case_ascii("chorus") {
+      draft.add_mark(number)
     } else {
-      if starts_stanza { stanza += 1 }
-      lines.push(read_line(written, number, stanza) catch mistake {
-        fail ReadError.mistake(number, mistake)
-      })
-
-      starts_stanza = false
+      draft.add_line(written, number)
     }
   }
 
-  Verse { title, lines: Lines.of(lines) else fail ReadError.empty }
+  draft.end_stanza()
+  Verse { title, lines: Lines.of(draft.lines) else fail ReadError.empty }
+}
+
+// A verse that has been read as far as some line.
+data Draft {
+  lines: List<Line> = [],
+  stanza: Int = 1,
+  mark: Int? = none,  // The line number of this stanza's mark, if it has one.
+  mark_count: Int = 0,
+  chorus: List<Line> = [],
+}
+
+fn Draft.add_mark(edit self, number: Int) {
+  @end_stanza()
+  if @mark_count == max_singings { fail ReadError.mistake(number, :too_many_marks) }
+
+  @mark_count += 1
+  @mark = number
+}
+
+fn Draft.add_line(edit self, written: Str, number: Int) {
+  if @mark is some(mark) and @mark_count > 1 { fail ReadError.mistake(mark, :second_chorus) }
+
+  line = read_line(written, number, @stanza) catch mistake {
+    fail ReadError.mistake(number, mistake)
+  }
+
+  if @mark is none { @lines.push(line) } else { @chorus.push(line) }
+}
+
+fn Draft.end_stanza(edit self) {
+  if @mark.take() is some(mark) {
+    if @chorus.is_empty() { fail ReadError.mistake(mark, :empty_chorus) }
+
+    for place, line in @chorus {
+      @lines.push(Line { ..line, stanza: @stanza, place_in_chorus: place })
+    }
+  }
+
+  if @lines.last()?.stanza == @stanza { @stanza += 1 }
 }
 
 // Some editors end a line with Unicode's line or paragraph separator.

@@ -191,3 +191,84 @@ test "Unicode's other line breaks are refused, so they can't hide a line either"
 test "any text is read or refused, without a panic" (text: Text) {
   _ = read(text) catch _ { return }
 }
+
+// Returns each line's number, with a star if it's in the chorus, and a slash between stanzas.
+fn outline(text: Str) -> Text {
+  read(text).lines
+    .chunks_by(line => line.stanza)
+    .map(stanza => {
+      stanza
+        .map(line => "{line.number}{if line.place_in_chorus is none { "" } else { "*" }}")
+        .join(" ")
+    })
+    .join(" / ")
+}
+
+test "the chorus is sung as a stanza at each mark" {
+  mark = each("Chorus:", "Chorus", "CHORUS", "cHoRuS:", " \tchorus:\u{a0}")
+  expect outline("*a\n{mark}\n*b\n*c\n{mark}\n\n*d\n{mark}\n{mark}")
+    == "1 / 3* 4* / 3* 4* / 7 / 3* 4* / 3* 4*"
+  expect outline("\u{feff}{mark}\r\n*a\r\n") == "2*"
+}
+
+test "a line with anything else on it isn't a mark" {
+  line =
+    each("*Chorus", "Chorus::", "Chorus :", "Chorus 2:", "Cho-rus", "Chorus: *go", "Chorus [A]")
+  expect outline("*a\n{line}\n*b") == "1 2 3"
+  expect outline("*a\n# Chorus:\n*b") == "1 3"
+}
+
+test "a mistake in the chorus is reported before a later one" {
+  expect read("Chorus:\n\na*way") fails ReadError.mistake(1, :empty_chorus)
+  expect read("Chorus:\na*way\nChorus:\n*go") fails ReadError.mistake(2, :stray_star)
+  expect read("Chorus:\n*go\nChorus:\na*way") fails ReadError.mistake(3, :second_chorus)
+}
+
+test "the chorus can be sung 100 times" {
+  text = "Chorus:\n*go\n{"Chorus:\n".repeat(99)}"
+  expect read(text).lines.size == 100
+  expect read("{text}Chorus:\n{each("", "*go")}") fails ReadError.mistake(102, :too_many_marks)
+}
+
+table Row | text: Str {
+  words   | "*go"
+  mark    | "Chorus:"
+  remark  | "# *not sung"
+  space   | ""
+}
+
+// A slow model, which looks up and down from each row.
+fn expect_read_by_the_rules(rows: [Row]) {
+  text = rows.map(row => "{row.text}\n").join("")
+  shown = List.filled_by(rows.size, at => (at + 1, rows[at])).filter(row => row.1 != :remark)
+  var stanzas = List<Text>(), chorus: Text? = none
+  for at, (number, row) in shown {
+    below = shown[at + 1..]
+    under = below[..below.find_where(next => next.1 != :words) else below.size].map(next => next.0)
+    if row == :words and (at == 0 or shown[at - 1].1 == :space) {
+      stanzas.push("{number}" + under.map(next => " {next}").join(""))
+    } else if row == :mark {
+      if (chorus is none) == under.is_empty() {
+        mistake: Mistake = if chorus is none { :empty_chorus } else { :second_chorus }
+        expect read(text) fails ReadError.mistake(number, mistake)
+        return
+      }
+
+      sung = chorus else under.map(next => "{next}*").join(" ")
+      stanzas.push(sung)
+      chorus = sung
+    }
+  }
+
+  if stanzas.is_empty() {
+    expect read(text) fails ReadError.empty
+  } else {
+    expect outline(text) == stanzas.join(" / ")
+  }
+}
+
+test "every order of six words, marks, comments and blank lines is read by the rules" {
+  for code in 0..4.pow(6) {
+    expect_read_by_the_rules(List.filled_by(6, at => Row.all[code / 4.pow(at) % 4]))
+  }
+}
