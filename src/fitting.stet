@@ -101,9 +101,12 @@ fn awkwardness(lines: [Line], candidate: Rhythm) -> Int {
   cost
 }
 
-// Returns a sentence for each unfit line, which says how to mend it.
+// Returns a sentence for each unfit line, which says how to mend it. A chorus's line gets just one.
 pub fn Unfit.explanations(self) -> List<Text> {
-  @lines.map(unfit => "line {unfit.line.number} is unfit: {explain(unfit, @meter)}")
+  var told = Set<Int>()
+  @lines
+    .filter(unfit => told.add(unfit.line.number))
+    .map(unfit => "line {unfit.line.number} is unfit: {explain(unfit, @meter)}")
 }
 
 fn explain(unfit: UnfitLine, tried: Meter) -> Text {

@@ -54,3 +54,9 @@ test "a line is unfit for the meter that's asked for, even if another would do" 
       + "Stress one of them",
   ]
 }
+
+test "an unfit line in the chorus is reported once, where it's written" {
+  expect complaints("la\nChorus:\nla\n*go\nla\nChorus:\n\nla\nChorus:")
+      .map(sentence => copy sentence.cut(':').0)
+    == ["line 1 is unfit", "line 3 is unfit", "line 5 is unfit", "line 8 is unfit"]
+}

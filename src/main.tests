@@ -260,3 +260,10 @@ test "a mistake in the chorus's marks is told with the mark's line number" with 
     expect read_file_bytes("verse.wav") is none and read_file("verse.svg") is none
   })
 }
+
+test "a new rhyme that starts in the chorus is told of once, where it's written" with scenarios {
+  with_verse("*go [A]\nChorus:\n*up\n*tid-y [A]\nChorus:\nChorus:", () => {
+    expect run_command("verse.txt --tempo 240").stderr
+      == notice(4, "A", 1) + "Saved ./verse.wav and ./verse.svg\n"
+  })
+}
