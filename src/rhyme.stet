@@ -65,7 +65,14 @@ spec fn Rhymes.label_of(self, position: Int, lines: [Line]) -> Text? {
   lines[@groups[position].lines[0]].rhyme
 }
 
-// The groups are in the order of their first lines. A line with no label has a group to itself.
+// What ties a line to others. A chorus's line with no label closes as if it had one of its own.
+type Tie = label(Text) | repeat(place_in_chorus: Size)
+
+fn tie_of(line: Line) -> Tie? {
+  if line.rhyme is some(label) { :label(label) } else { :repeat(try line.place_in_chorus) }
+}
+
+// The groups are in the order of their first lines. A line with no tie has a group to itself.
 pub fn group(lines: [Line]) -> Rhymes {
   proved require every line in lines { line.syllables.any(syllable => syllable.is_stressed) }
   claim never panics
@@ -73,7 +80,7 @@ pub fn group(lines: [Line]) -> Rhymes {
   claim every index, line in lines { result.label_of(result.group_of[index], lines) == line.rhyme }
 
   sizes = closing_sizes(lines)
-  var groups = List<Rhyme>(), group_of = List<Size>(), positions = Map<(Text, Int), Size>()
+  var groups = List<Rhyme>(), group_of = List<Size>(), positions = Map<(Tie, Int), Size>()
   for index, line in lines {
     invariant group_of.size == index
     invariant every at, position in group_of {
@@ -83,21 +90,22 @@ pub fn group(lines: [Line]) -> Rhymes {
     invariant every key, position in positions {
       position < groups.size
         and groups[position].closing_size == key.1
-        and lines[groups[position].lines[0]].rhyme == key.0
+        and tie_of(lines[groups[position].lines[0]]) == key.0
     }
 
     invariant every at, position in group_of {
       groups[position].closing_size == sizes[at]
         and lines[groups[position].lines[0]].rhyme == lines[at].rhyme
-        and if lines[at].rhyme is some(label) { positions.get((label, sizes[at])) == position }
+        and if tie_of(lines[at]) is some(tie) { positions.get((tie, sizes[at])) == position }
     }
 
     size = sizes[index]
-    if line.rhyme is some(label) and positions.get((label, size)) is some(position) {
+    key = tie_of(line).map(tie => (tie, size))
+    if key is some(known) and positions.get(known) is some(position) {
       group_of.push(position)
       groups[position].lines.push(index)
     } else {
-      if line.rhyme is some(label) { positions[(label, size)] = groups.size }
+      if key is some(new) { positions[new] = groups.size }
       group_of.push(groups.size)
       groups.push(Rhyme { lines: [index], closing_size: size })
     }

@@ -1,4 +1,4 @@
-import ./samples { Pattern }
+import ./samples { Pattern, WithChorus }
 import ./verse
 
 test "lines rhyme if they have the same label and size, in any stanza" {
@@ -40,4 +40,11 @@ test "a line starts a new rhyme if its label has come before, but never with its
   }
 
   expect new_rhymes(words.lines) == expected
+}
+
+test "a chorus's line with no label is grouped as if it had one of its own" (drawn: WithChorus) {
+  words = drawn.verse(2)
+  plain = samples.written_out(words)
+  expect group(words.lines).groups == group(plain.lines).groups
+  expect new_rhymes(words.lines) == new_rhymes(plain.lines)
 }

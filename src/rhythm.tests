@@ -72,3 +72,9 @@ test "the rhythm follows the words" {
 test "rhyming lines lead into their closings alike" {
   expect drawn("*toys a-*way [A]\n*end of the *day [A]", :march) == "........|X--xX--.|X-xxX--."
 }
+
+test "a chorus's line with no label closes alike each time" {
+  expect drawn("*cat\n\nand a big *hat\n\n*cat", :march) == "........|X---.xxx|X-----..|X-----.."
+  expect drawn("Chorus:\n*cat\n\nand a big *hat\nChorus:", :march)
+    == "........|X---.xxx|X-----..|X---...."
+}

@@ -51,6 +51,39 @@ pub fn verse_of(first: Pattern, rest: [Pattern], max_run: Int) -> Verse {
   Verse { title: none, lines }
 }
 
+// A verse in which one stanza is the chorus. It's sung again after the last stanza, and maybe after
+// each of the others from its own on.
+pub data WithChorus {
+  first: Pattern,
+  rest: List<Pattern> where it.size <= 8,
+  chorus_stanza: Int where 0 <= it <= 8,
+  repeats_after: [Bool; 4],
+}
+
+pub fn WithChorus.verse(self, max_run: Int) -> Verse {
+  lines = verse_of(@first, @rest, max_run).lines
+  stanzas = lines.chunks_by(line => line.stanza)
+  chorus = @chorus_stanza % stanzas.size
+  var text = ""
+  for index, stanza in stanzas {
+    text.add(if index == chorus { "Chorus:\n" } else { "\n" })
+    for line in stanza { text.add(written_line(line)) }
+    if index >= chorus and @repeats_after[index % 4] { text.add("Chorus:\n") }
+  }
+
+  verse.read("{text}Chorus:") catch _ { panic("its marks are right") }
+}
+
+// Makes each singing an ordinary stanza, in which a line that had no label has one of its own.
+pub fn written_out(words: Verse) -> Verse {
+  lines = words.lines.map(line => {
+    if line.place_in_chorus is none { return line }
+    Line { ..line, rhyme: line.rhyme else "{line.number}", place_in_chorus: none }
+  })
+
+  Verse { ..words, lines }
+}
+
 pub fn closing_size(line: Line) -> Int {
   (line.syllables.reversed().find_where(syllable => syllable.is_stressed) else panic("no stress"))
     + 1
@@ -98,4 +131,11 @@ pub fn written(syllable: Syllable) -> Text {
   if syllable.is_stressed { text.insert(0, "*") }
   if not syllable.ends_word { text.add("-") }
   text
+}
+
+pub fn written_line(line: Line) -> Text {
+  line.syllables
+      .map(syllable => written(syllable) + if syllable.ends_word { " " } else { "" })
+      .join("")
+    + if line.rhyme is some(label) { "[{label}]\n" } else { "\n" }
 }

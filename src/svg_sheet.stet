@@ -99,11 +99,15 @@ fn frame(piece: Performance, staves: [DrawnStaff], room: Int, footer: Str?) -> T
   page.xml()
 }
 
-// Returns each line's closing, unless the line rhymes with no other.
+// Returns each line's closing, unless the line rhymes with nothing but its own repeats.
 fn shade_rhymes(piece: Performance) -> List<Shading?> {
   lines = piece.song.verse.lines
   var shadings = List<Shading?>.filled(lines.size, none)
-  for number, group in rhyme.group(lines).groups.filter(group => group.lines.size > 1) {
+  shaded = rhyme.group(lines).groups.filter(group => {
+    group.lines.any(index => lines[index].number != lines[group.lines[0]].number)
+  })
+
+  for number, group in shaded {
     for index in group.lines {
       closing = piece.song.phrases[index].last_items(group.closing_size)
       shadings[index] = Shading {

@@ -355,3 +355,11 @@ test "the pages hold every staff of the whole sheet once, in order, under its he
     expect_full_size(page)
   }
 }
+
+test "a line isn't shaded just for rhyming with its own repeats" {
+  picture =
+    picture_of("Chorus:\n*one\n*two [A]\n*three [B]\n*four [C]\n*five [C]\n\n*six [B]\nChorus:")
+  expect contents(picture, "rhyme")
+    == ["B", "C", "C", "B", "B", "C", "C"].map(label => "rhyme {label}")
+  expect rhyme_colors.map(color => picture.count(color)) == [3, 4, 0, 0, 0]
+}

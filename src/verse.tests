@@ -141,11 +141,7 @@ test "a whole verse is read with its lines, labels and stanzas" (
   var text = "", expected = List<Line>()
   for line in samples.verse_of(first, rest, 5).lines {
     if line.stanza != expected.last()?.stanza { text.add("\n") }
-    for syllable in line.syllables {
-      text.add(samples.written(syllable) + if syllable.ends_word { " " } else { "" })
-    }
-
-    text.add(if line.rhyme is some(label) { "[{label}]\n" } else { "\n" })
+    text.add(samples.written_line(line))
     rhyme = line.rhyme.map(label => label.upper_ascii())
     expected.push(Line { ..line, number: text.count("\n"), rhyme })
   }
