@@ -106,7 +106,7 @@ pub fn fit(lines: [Line], rhymes: Rhymes, meter: Meter) -> Rhythm {
   claim result.closes_rhymes_alike(lines)
 
   scansions = scan(lines, rhymes, proof_only(meter))
-  schedule = schedule_lines(scansions, meter)
+  schedule = match_pickups(schedule_lines(scansions, meter), lines, scansions)
   var endings = List<Ending>()
   for group, rhyme in rhymes.groups {
     invariant endings.size == group
@@ -277,6 +277,27 @@ fn schedule_lines(scansions: [Scansion], meter: Meter) -> Schedule {
   }
 
   Schedule { entries, length: next_pulse * meter.pulse, added_pulses }
+}
+
+// A chorus's pickup that has to be sung in eighth notes anywhere is sung that way every time. It
+// still leads to the same beat, so no other line moves.
+fn match_pickups(schedule: Schedule, lines: [Line], scansions: [Scansion]) -> Schedule {
+  var hurried = Set<Size>()
+  for index, entry in schedule.entries {
+    if entry.pickup_length == 1 and lines[index].place_in_chorus is some(at) { hurried.add(at) }
+  }
+
+  entries = List.filled_by(lines.size, index => {
+    entry = schedule.entries[index]
+    if lines[index].place_in_chorus is some(at) and hurried.has(at) {
+      saved = scansions[index].anchors[0] * (entry.pickup_length - 1)
+      Entry { ..entry, start: entry.start + saved, pickup_length: 1 }
+    } else {
+      entry
+    }
+  })
+
+  Schedule { ..schedule, entries }
 }
 
 // Returns how long the tightest closing of this size lasts.

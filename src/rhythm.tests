@@ -1,4 +1,5 @@
 import ./rhyme
+import ./samples { WithChorus }
 import ./verse
 
 // Draws a rhythm with a character for each eighth note: X starts a stressed syllable, x starts
@@ -77,4 +78,44 @@ test "a chorus's line with no label closes alike each time" {
   expect drawn("*cat\n\nand a big *hat\n\n*cat", :march) == "........|X---.xxx|X-----..|X-----.."
   expect drawn("Chorus:\n*cat\n\nand a big *hat\nChorus:", :march)
     == "........|X---.xxx|X-----..|X---...."
+}
+
+test "a chorus's pickup is sung in eighth notes every time if it has to be once" {
+  expect drawn("Chorus:\nwe *sing\n\n*go\nChorus:", :march) == "......x-|X-----..|X---..x-|X-----.."
+  expect drawn("Chorus:\nwe *sing\n\n*go *home\nChorus:", :march)
+    == ".......x|X-----..|X---X-.x|X-----.."
+  expect drawn("*go *home\nChorus:\nwe *sing\n\n*go\nChorus:", :march)
+    == "........|X---X-.x|X-----..|X-----.x|X-----.."
+}
+
+test "stresses fall where they would if the chorus were written out, and its pickups match" (
+  song: WithChorus,
+  meter: Meter,
+) {
+  words = song.verse(meter.pulse - 1)
+  (lines, plain_lines) = (words.lines, samples.written_out(words).lines)
+  made = fit(lines, rhyme.group(lines), meter)
+  plain = fit(plain_lines, rhyme.group(plain_lines), meter)
+  expect made.length == plain.length and made.added_pulses == plain.added_pulses
+
+  for index, line in lines {
+    for at, syllable in line.syllables {
+      if syllable.is_stressed {
+        expect made.lines[index][at].start == plain.lines[index][at].start
+      }
+    }
+
+    if line.syllables[0].is_stressed { continue }
+    var shortest = plain.lines[index][0].length
+    for at, other in lines {
+      if other.number == line.number { shortest = min(shortest, plain.lines[at][0].length) }
+    }
+
+    expect made.lines[index][0].length == shortest
+  }
+
+  // Only a pickup that was cut short makes any difference.
+  if made.lines.map(spans => spans[0].start) == plain.lines.map(spans => spans[0].start) {
+    expect made == plain
+  }
 }
