@@ -21,13 +21,24 @@ import ./wav
 //
 //     *Time to *put the *toys a-*way, [A]
 //     We'll *play with *them an-*oth-er *day. [A]
+//
+// For a chorus, put its lines right under a line with only "Chorus:". To sing it again, write just
+// "Chorus:", with a blank line after it:
+//
+//     Chorus:
+//     *Ti-dy *up, *ti-dy *up!
+//
+//     *Books in the *bas-ket, *dolls in *bed.
+//
+//     Chorus:
 data Options {
   verse: cli.File,
-  out: cli.File?,  // where to save, if not in the current folder
-  tune: Int = 1,   // try another number for another melody
-  key: Key = :d,   // C, D, Eb, E or F major, from lowest to highest
-  meter: Meter?,   // 4/4, 3/4 or 6/8, in place of the one that suits the verse
-  tempo: Tempo?,   // beats a minute
+  out: cli.File?,     // where to save, if not in the current folder
+  tune: Int = 1,      // try another number for another melody
+  chorus_tune: Int?,  // the same, for just the chorus (100 by default)
+  key: Key = :d,      // C, D, Eb, E or F major, from lowest to highest
+  meter: Meter?,      // 4/4, 3/4 or 6/8, in place of the one that suits the verse
+  tempo: Tempo?,      // beats a minute
 }
 
 Options is cli.Cli {
@@ -41,6 +52,7 @@ claim before save(_, source, _, _) { last io.read_text(source) returned _ }
 // The ways that a run can fail. Each holds what to tell the user.
 type Failure =
   | bad_verse(List<Text>)
+  | wrong_option(Text)
   | read_failed(Text)
   | would_overwrite(Text)
   | write_failed(Text)
@@ -55,7 +67,14 @@ fn perform(text: Str, options: Options) -> Performance {
     ])
   }
 
-  tune = song.compose(words, options.meter, options.tune) catch unfit {
+  if options.chorus_tune is not none and not words.has_chorus() {
+    fail Failure.wrong_option(
+      "--chorus-tune needs a chorus. Mark one with a line that has only Chorus:"
+    )
+  }
+
+  chorus_tune = options.chorus_tune else song.default_chorus_number
+  tune = song.compose(words, options.meter, options.tune, chorus_tune) catch unfit {
     fail Failure.bad_verse(unfit.explanations())
   }
 
@@ -136,7 +155,8 @@ fn main() -> u8 {
   run(options) catch failure {
     return match failure {
       :bad_verse(messages) => report(1, messages)
-      :read_failed(message) | :would_overwrite(message) => report(2, [message])
+      :wrong_option(message) | :read_failed(message) | :would_overwrite(message) =>
+        report(2, [message])
       :write_failed(message) => report(3, [message])
     }
   }

@@ -267,3 +267,33 @@ test "a new rhyme that starts in the chorus is told of once, where it's written"
       == notice(4, "A", 1) + "Saved ./verse.wav and ./verse.svg\n"
   })
 }
+
+test "--chorus-tune picks the chorus's melody, and is 100 by default" with scenarios {
+  with_verse("Chorus:\n*Ti-dy *up, *ti-dy *up, *ti-dy *up!", () => {
+    command = "verse.txt --tempo 240"
+    sheet = run_command(command).stdout
+    expect run_command("{command} --chorus-tune 100 --tune 6").stdout == sheet
+    other = run_command("{command} --chorus-tune 6")
+    expect other.exit_code == 0 and other.stdout != sheet
+  })
+}
+
+test "--chorus-tune for a verse with no chorus exits with 2, and saves nothing" with scenarios {
+  text = "{samples.cleanup}\n\n{each("# Chorus", "Chorus 1:")}\n*Ti-dy *up, *ti-dy *up!\n"
+  number = each(2, 100)
+  with_verse(text, () => {
+    expect run_command("verse.txt --chorus-tune {number}") == CommandResult {
+      exit_code: 2,
+      stderr: "rhyme-tune: --chorus-tune needs a chorus. Mark one with a line that has only Chorus:\n",
+    }
+
+    expect read_file_bytes("verse.wav") is none and read_file("verse.svg") is none
+  })
+}
+
+test "--help shows how to write a chorus" with scenarios {
+  with_verse("", () => {
+    help = run_command("--help").stdout
+    expect help.contains("Chorus:\n*Ti-dy *up") and help.contains("--chorus-tune N")
+  })
+}

@@ -66,8 +66,15 @@ pub spec fn ends_at_home(tones: [Tone]) -> Bool {
   tones.size > 0 and tones[tones.size - 1].degree == do
 }
 
-// Returns a tone for each syllable of each line. The same number always gives the same tune.
-pub fn compose(lines: [Line], rhymes: Rhymes, timing: Rhythm, number: Int) -> List<List<Tone>> {
+// Returns a tone for each syllable of each line. `chorus_number` picks the chorus's tune, and
+// `number` the rest's. The same number always gives the same tune.
+pub fn compose(
+  lines: [Line],
+  rhymes: Rhymes,
+  timing: Rhythm,
+  number: Int,
+  chorus_number: Int,
+) -> List<List<Tone>> {
   require timing.lines.size == lines.size
   proved require rhymes.suit(lines), timing.suits(lines), timing.is_in_order()
   claim never panics
@@ -75,11 +82,13 @@ pub fn compose(lines: [Line], rhymes: Rhymes, timing: Rhythm, number: Int) -> Li
   claim result.size == lines.size
   claim if result.last() is some(tones) { ends_at_home(tones) }
 
-  style = Style(number)
+  (verse_style, chorus_style) = (Style(number), Style(chorus_number))
   parts = form.parts(lines)
   var tune = List<List<Tone>>(), chord = Chord.tonic
   for index, spans in timing.lines {
     invariant if index > 0 and parts[index - 1].role == :answer { ends_at_home(tune[index - 1]) }
+
+    style = if lines[index].place_in_chorus is none { verse_style } else { chorus_style }
 
     // Going by the turn gives each stanza the same cadences, even if its labels are new.
     rhyme = rhymes.groups[rhymes.group_of[index]]

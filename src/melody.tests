@@ -11,7 +11,7 @@ const couplets = """
 
 fn tune(text: Str, number: Int) -> List<List<Tone>> {
   lines = verse.read(text).lines
-  compose(lines, rhyme.group(lines), fitting.best_rhythm(lines, none), number)
+  compose(lines, rhyme.group(lines), fitting.best_rhythm(lines, none), number, 100)
 }
 
 fn last_moves(tones: [Tone], count: Int) -> List<Int> {

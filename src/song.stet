@@ -83,8 +83,15 @@ pub spec fn sound_alike(first: [Note], second: [Note], back: Int, time: Meter) -
     and one.start % time.bar == other.start % time.bar
 }
 
-// Uses the meter that's wanted, or else chooses one. The number picks the tune.
-pub fn compose(words: Verse, wanted: Meter?, number: Int) -> Song {
+pub const default_chorus_number = 100
+
+// Uses the meter that's wanted, or else chooses one. The numbers pick the tune and the chorus's.
+pub fn compose(
+  words: Verse,
+  wanted: Meter?,
+  number: Int,
+  chorus_number: Int = default_chorus_number,
+) -> Song {
   claim never panics
   claim terminates
   claim if succeeds {
@@ -101,7 +108,7 @@ pub fn compose(words: Verse, wanted: Meter?, number: Int) -> Song {
   claim if fails Unfit(unfit) { unfit.names_just_the_unfit(words.lines, wanted) }
 
   timing = fitting.best_rhythm(words.lines, wanted)
-  tune = melody.compose(words.lines, rhyme.group(words.lines), timing, number)
+  tune = melody.compose(words.lines, rhyme.group(words.lines), timing, number, chorus_number)
   var phrases = List<List<Note>>()
   for index, line in words.lines {
     phrases.push(pair_up(line.syllables, timing.lines[index], tune[index]))

@@ -1,4 +1,4 @@
-import ./samples { Pattern, closing_size }
+import ./samples { Pattern, WithChorus, closing_size }
 import ./verse
 
 fn shortest_ending(words: Verse, line: Line) -> Int {
@@ -56,7 +56,9 @@ fn expect_matching_endings(words: Verse, made: Song) {
 
       // The shape includes the move into the closing, if both lines have a note before it.
       size = min(shared + 1, min(line.syllables.size, other.syllables.size))
-      expect shape_of(made, first, size) == shape_of(made, second, size)
+      if is_in_chorus(made, first) == is_in_chorus(made, second) {
+        expect shape_of(made, first, size) == shape_of(made, second, size)
+      }
 
       // A third line's shorter ending doesn't stop these two from sharing all of theirs.
       ending = closing_size(line)
@@ -65,6 +67,10 @@ fn expect_matching_endings(words: Verse, made: Song) {
       }
     }
   }
+}
+
+fn is_in_chorus(made: Song, line: Int) -> Bool {
+  made.verse.lines[line].place_in_chorus is not none
 }
 
 // Returns how far each of a line's last notes is above its very last.
@@ -138,4 +144,71 @@ test "every way for one line to meet the next is set by the rules" {
       }
     }
   }
+}
+
+test "a song with a chorus is set by the rules, and the chorus is the same every time" (
+  drawn: WithChorus,
+  roomiest: Meter,
+  is_wanted: Bool,
+  number: Int,
+  chorus_number: Int,
+) {
+  words = drawn.verse(roomiest.pulse - 1)
+  made = compose(words, if is_wanted { roomiest } else { none }, number, chorus_number)
+  expect_rules(samples.written_out(words), made)
+  expect_same_each_time(made)
+}
+
+fn expect_same_each_time(made: Song) {
+  in_bars = made.phrases.map(notes => notes.map(note => Note {
+    ..note,
+    start: note.start % made.meter.bar,
+  }))
+
+  for index, line in made.verse.lines {
+    first =
+      made.verse.lines.find_where(other => other.number == line.number) else panic("it's there")
+    expect in_bars[index] == in_bars[first]
+  }
+}
+
+test "the chorus is the same however it meets the lines around it" {
+  wanted = each(Meter.all)
+  label = each("[A]", "")
+  for feet in 1..=2 {
+    for pickup in 0..wanted.pulse {
+      for tail in 0..wanted.pulse {
+        chorus = "{"la ".repeat(pickup)}*go *go {"la ".repeat(tail)}{label}"
+        other = "{"la ".repeat(tail)}{"*go ".repeat(feet)}{"la ".repeat(pickup)}[A]"
+        words = verse.read("Chorus:\n{chorus}\n\n{other}\nChorus:\nChorus:")
+        made = compose(words, wanted, tail + pickup)
+        expect_rules(samples.written_out(words), made)
+        expect_same_each_time(made)
+      }
+    }
+  }
+}
+
+test "the chorus and the rest each have the notes that their own number gives the whole song" (
+  drawn: WithChorus,
+  number: Int,
+  chorus_number: Int,
+) {
+  words = drawn.verse(3)
+  made = compose(words, none, number, chorus_number)
+  as_verse = compose(words, none, number, number)
+  as_chorus = compose(words, none, chorus_number, chorus_number)
+  for index, notes in made.phrases {
+    expect notes == (if is_in_chorus(made, index) { as_chorus } else { as_verse }).phrases[index]
+  }
+}
+
+test "with one number for both, a song is what writing its chorus out gives" (
+  drawn: WithChorus,
+  number: Int,
+) {
+  // A jig's pickups are all eighth notes, so none has to be cut short.
+  words = drawn.verse(2)
+  expect compose(words, Meter.jig, number, number).phrases
+    == compose(samples.written_out(words), Meter.jig, number).phrases
 }

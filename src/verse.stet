@@ -27,6 +27,8 @@ pub type Lines = List<Line> where it.size > 0
 // The lines are in the order that they're sung, so the chorus's are there once for each singing.
 pub data Verse { title: Text?, lines: Lines }
 
+pub fn Verse.has_chorus(self) -> Bool { @lines.any(line => line.place_in_chorus is not none) }
+
 const max_singings = 100
 
 pub table Mistake | message: Str {
