@@ -381,3 +381,311 @@ pub const three_stanzas = Example {
 
     """,
 }
+
+// The chorus is sung three times, after stanzas that end in different ways.
+pub const tidy_up = Example {
+  verse: """
+    # Tidy Up
+    *Pick up the *blocks and *put them a-*way, [A]
+    *We'll build a *tow-er an-*oth-er *day. [A]
+
+    Chorus:
+    *Ti-dy *up, *ti-dy *up, [R]
+    *Ev-ery-one *ti-dy *up! [R]
+
+    The *cray-ons go *back in the *box on the *shelf, [B]
+    And *I can *do it *all by my-*self. [B]
+    Chorus:
+
+    *Books in the *bas-ket, *dolls in *bed, [C]
+    *Trucks in the *cor-ner, the *blue and the *red, [C]
+    *Paints by the *sink and *caps on the *glue, [D]
+    *I can *help and *so can *you. [D]
+
+    Chorus:
+    """,
+  sheet: """
+    Tidy Up
+    D major, 6/8 time, 76 beats a minute
+
+    Line 2: question, rhyme A
+    chord  D                                                         A7
+    sing         |  *Pick  up  the  *blocks  and  |  *put  them  a-  *way,        |
+    note   rest  |  F♯     E   F♯   A        B    |  A     G     F♯  E      rest  |
+                 |  mi     re  mi   sol      la   |  sol   fa    mi  re           |
+    beats  2     |  ⅓      ⅓   ⅓    ⅔        ⅓    |  ⅓     ⅓     ⅓   ⅔      ⅓     |
+
+    Line 3: answer, rhyme A
+    chord  D                                     A7         D
+    sing   *We'll  build  a   *tow-  er  an-  |  *oth-  er  *day.        |
+    note   F♯      E      F♯  A      F♯  A    |  G      E   D      rest  |
+           mi      re     mi  sol    mi  sol  |  fa     re  do           |
+    beats  ⅓       ⅓      ⅓   ⅓      ⅓   ⅓    |  ⅔      ⅓   ⅔      ⅓     |
+
+    Line 6: chorus, question, rhyme R
+    chord  D                  G         A7
+    sing   *Ti-  dy  *up,  |  *ti-  dy  *up,        |
+    note   D     D   F♯    |  G     B   A     rest  |  rest
+           do    do  mi    |  fa    la  sol         |
+    beats  ⅔     ⅓   1     |  ⅔     ⅓   ⅔     ⅓     |  1
+
+    Line 7: chorus, answer, rhyme R
+    chord  G                   A7        D
+    sing   *Ev-  ery-  one  |  *ti-  dy  *up!        |
+    note   B     G     F♯   |  E     E   D     rest  |  rest  rest  rest
+           la    fa    mi   |  re    re  do          |
+    beats  ⅓     ⅓     ⅓    |  ⅔     ⅓   ⅔     ⅓     |  1     ⅓     ⅓
+
+    Line 9: question, rhyme B
+    chord  D                                                          A7
+    sing   The  |  *cray-  ons  go  *back  in  the  |  *box  on  the  *shelf,
+    note   A    |  F♯      E    F♯  A      G   A    |  A     G   F♯   E        rest
+           sol  |  mi      re   mi  sol    fa  sol  |  sol   fa  mi   re
+    beats  ⅓    |  ⅓       ⅓    ⅓   ⅓      ⅓   ⅓    |  ⅓     ⅓   ⅓    ⅓        ⅓
+
+    Line 10: answer, rhyme B
+    chord  A7      D                     A7             D
+    sing   And  |  *I  can  *do  it   |  *all  by  my-  *self.              |
+    note   E    |  F♯  F♯   A    A    |  G     E   E    D       rest  rest  |
+           re   |  mi  mi   sol  sol  |  fa    re  re   do                  |
+    beats  ⅓    |  ⅔   ⅓    ⅔    ⅓    |  ⅓     ⅓   ⅓    ⅓       ⅓     ⅓     |
+
+    Line 6: chorus, question, rhyme R
+    chord  D                  G         A7
+    sing   *Ti-  dy  *up,  |  *ti-  dy  *up,        |
+    note   D     D   F♯    |  G     B   A     rest  |  rest
+           do    do  mi    |  fa    la  sol         |
+    beats  ⅔     ⅓   1     |  ⅔     ⅓   ⅔     ⅓     |  1
+
+    Line 7: chorus, answer, rhyme R
+    chord  G                   A7        D
+    sing   *Ev-  ery-  one  |  *ti-  dy  *up!        |
+    note   B     G     F♯   |  E     E   D     rest  |
+           la    fa    mi   |  re    re  do          |
+    beats  ⅓     ⅓     ⅓    |  ⅔     ⅓   ⅔     ⅓     |
+
+    Line 13: question, rhyme C
+    chord  D                                            A7
+    sing   *Books  in  the  *bas-  ket,  |  *dolls  in  *bed,        |
+    note   F♯      E   F♯   A      B     |  A       F♯  E      rest  |
+           mi      re  mi   sol    la    |  sol     mi  re           |
+    beats  ⅓       ⅓   ⅓    ⅔      ⅓     |  ⅔       ⅓   ⅔      ⅓     |
+
+    Line 14: answer, rhyme C
+    chord  D                                      A7               D
+    sing   *Trucks  in  the  *cor-  ner,  the  |  *blue  and  the  *red,        |
+    note   F♯       E   F♯   A      G     A    |  A      G    E    D      rest  |
+           mi       re  mi   sol    fa    sol  |  sol    fa   re   do           |
+    beats  ⅓        ⅓   ⅓    ⅓      ⅓     ⅓    |  ⅓      ⅓    ⅓    ⅔      ⅓     |
+
+    Line 15: question, rhyme D
+    chord  G                 D              G               A7
+    sing   *Paints  by  the  *sink  and  |  *caps  on  the  *glue,        |
+    note   G        F♯  G    F♯     A    |  G      F♯  G    E       rest  |
+           fa       mi  fa   mi     sol  |  fa     mi  fa   re            |
+    beats  ⅓        ⅓   ⅓    ⅔      ⅓    |  ⅓      ⅓   ⅓    ⅔       ⅓     |
+
+    Line 16: answer, rhyme D
+    chord  A7       D              A7        D
+    sing   *I  can  *help  and  |  *so  can  *you.        |
+    note   E   G    F♯     A    |  G    F♯   D      rest  |
+           re  fa   mi     sol  |  fa   mi   do           |
+    beats  ⅔   ⅓    ⅔      ⅓    |  ⅔    ⅓    ⅔      ⅓     |
+
+    Line 6: chorus, question, rhyme R
+    chord  D                  G         A7
+    sing   *Ti-  dy  *up,  |  *ti-  dy  *up,        |
+    note   D     D   F♯    |  G     B   A     rest  |  rest
+           do    do  mi    |  fa    la  sol         |
+    beats  ⅔     ⅓   1     |  ⅔     ⅓   ⅔     ⅓     |  1
+
+    Line 7: chorus, answer, rhyme R
+    chord  G                   A7        D
+    sing   *Ev-  ery-  one  |  *ti-  dy  *up!        |
+    note   B     G     F♯   |  E     E   D     rest  |
+           la    fa    mi   |  re    re  do          |
+    beats  ⅓     ⅓     ⅓    |  ⅔     ⅓   ⅔     ⅓     |
+
+    """,
+}
+
+// [A] is both in the chorus and outside it. This is with --key F --tune 3 --chorus-tune 6.
+pub const shared_rhyme = Example {
+  verse: """
+    *Time to *put the *toys a-*way, [A]
+    We'll *play with *them an-*oth-er *day. [A]
+    CHORUS
+    *Hip, hip, *hip hoo-*ray! [A]
+    *All to-*geth-er *now!
+    chorus:
+    """,
+  sheet: """
+    A Tune for Your Rhyme
+    F major, 4/4 time, 112 beats a minute
+
+    Line 1: question, rhyme A
+    chord  F                                 B♭         C7
+    sing         |  *Time  to  *put  the  |  *toys  a-  *way,
+    note   rest  |  A      B♭  C     A    |  B♭     D   C      rest
+                 |  mi     fa  sol   mi   |  fa     la  sol
+    beats  4     |  1      1   1     1    |  1      1   1      ½
+
+    Line 2: answer, rhyme A
+    chord  C7                     F              C7         F
+    sing   We'll  |  *play  with  *them  an-  |  *oth-  er  *day.        |
+    note   G      |  G      B♭    A      A    |  B♭     G   F      rest  |  rest
+           re     |  re     fa    mi     mi   |  fa     re  do           |
+    beats  ½      |  1      1     1      1    |  1      1   1      1     |  2
+
+    Line 4: chorus, question, rhyme A
+    chord  F                           C7
+    sing   *Hip,  hip,  |  *hip  hoo-  *ray!        |
+    note   C      B♭    |  A     A     G      rest  |
+           sol    fa    |  mi    mi    re           |
+    beats  1½     ½     |  1     1     1      1     |
+
+    Line 5: chorus, answer
+    chord  F          C7             F
+    sing   *All  to-  *geth-  er  |  *now!        |
+    note   C     C    B♭      G   |  F      rest  |  rest
+           sol   sol  fa      re  |  do           |
+    beats  1     1    1       1   |  3      1     |  2
+
+    Line 4: chorus, question, rhyme A
+    chord  F                           C7
+    sing   *Hip,  hip,  |  *hip  hoo-  *ray!        |
+    note   C      B♭    |  A     A     G      rest  |
+           sol    fa    |  mi    mi    re           |
+    beats  1½     ½     |  1     1     1      1     |
+
+    Line 5: chorus, answer
+    chord  F          C7             F
+    sing   *All  to-  *geth-  er  |  *now!        |
+    note   C     C    B♭      G   |  F      rest  |
+           sol   sol  fa      re  |  do           |
+    beats  1     1    1       1   |  3      1     |
+
+    """,
+}
+
+// The chorus's lines have no labels.
+pub const unlabeled_chorus = Example {
+  verse: """
+    Chorus:
+    *Clap your *hands and *stamp your *feet,
+    *Keep the *room all *nice and *neat.
+
+    The *blocks go *on the *low-est *shelf, [A]
+    And *I can *do it *by my-*self. [A]
+
+    Chorus:
+    """,
+  sheet: """
+    A Tune for Your Rhyme
+    D major, 4/4 time, 112 beats a minute
+
+    Line 2: chorus, question
+    chord  D                                     G             A7
+    sing         |  *Clap  your  *hands  and  |  *stamp  your  *feet,        |
+    note   rest  |  D      D     F♯      A    |  G       B     A       rest  |
+                 |  do     do    mi      sol  |  fa      la    sol           |
+    beats  4     |  1      1     1       1    |  1       1     1½      ½     |
+
+    Line 3: chorus, answer
+    chord  G           D              A7          D
+    sing   *Keep  the  *room  all  |  *nice  and  *neat.
+    note   B      G    A      F♯   |  G      E    D       rest
+           la     fa   sol    mi   |  fa     re   do
+    beats  1      1    1      1    |  1      1    1       ½
+
+    Line 5: question, rhyme A
+    chord  D                                             A7
+    sing   The  |  *blocks  go  *on  the  |  *low-  est  *shelf,
+    note   D    |  F♯       F♯  A    B    |  A      F♯   E        rest
+           do   |  mi       mi  sol  la   |  sol    mi   re
+    beats  ½    |  1        1   1    1    |  1      1    1        ½
+
+    Line 6: answer, rhyme A
+    chord  A7      D                     A7        D
+    sing   And  |  *I  can  *do  it   |  *by  my-  *self.        |
+    note   E    |  F♯  F♯   A    A    |  G    E    D       rest  |
+           re   |  mi  mi   sol  sol  |  fa   re   do            |
+    beats  ½    |  1   1    1    1    |  1    1    1       1     |
+
+    Line 2: chorus, question
+    chord  D                            G             A7
+    sing   *Clap  your  *hands  and  |  *stamp  your  *feet,        |
+    note   D      D     F♯      A    |  G       B     A       rest  |
+           do     do    mi      sol  |  fa      la    sol           |
+    beats  1      1     1       1    |  1       1     1½      ½     |
+
+    Line 3: chorus, answer
+    chord  G           D              A7          D
+    sing   *Keep  the  *room  all  |  *nice  and  *neat.        |
+    note   B      G    A      F♯   |  G      E    D       rest  |
+           la     fa   sol    mi   |  fa     re   do            |
+    beats  1      1    1      1    |  1      1    1       1     |
+
+    """,
+}
+
+// The chorus's pickup has room for a quarter note only the first time. This is with --meter 4/4.
+pub const hurried_pickup = Example {
+  verse: """
+    Chorus:
+    We *sing, we *sing, we *sing a-*long, [A]
+    We *sing our *ti-dy *song. [A]
+
+    *Put the *ted-dy *in the *bas-ket, [B]
+    *Where's the *pup-py? *Go and *ask it! [B]
+
+    Chorus:
+    """,
+  sheet: """
+    A Tune for Your Rhyme
+    D major, 4/4 time, 112 beats a minute
+
+    Line 2: chorus, question, rhyme A
+    chord  D                                                    G          A7
+    sing                     We  |  *sing,  we  *sing,  we   |  *sing  a-  *long,        |
+    note   rest  rest  rest  E   |  D       D   F♯      A    |  G      B   A       rest  |  rest
+                             re  |  do      do  mi      sol  |  fa     la  sol           |
+    beats  2     1     ½     ½   |  1½      ½   1½      ½    |  1      1   1½      ½     |  1
+
+    Line 3: chorus, answer, rhyme A
+    chord  A7   G              A7        D
+    sing   We   *sing  our  |  *ti-  dy  *song.        |
+    note   A    B      G    |  E     E   D       rest  |
+           sol  la     fa   |  re    re  do            |
+    beats  1    1      1    |  1     1   1½      ½     |
+
+    Line 5: question, rhyme B
+    chord  D                                  A7
+    sing   *Put  the  *ted-  dy  |  *in  the  *bas-  ket,        |
+    note   F♯    F♯   A      B   |  A    F♯   G      E     rest  |
+           mi    mi   sol    la  |  sol  mi   fa     re          |
+    beats  1     1    1      1   |  1    1    ½      ½     1     |
+
+    Line 6: answer, rhyme B
+    chord  D                             A7        D
+    sing   *Where's  the  *pup-  py?  |  *Go  and  *ask  it!
+    note   F♯        F♯   A      A    |  G    E    F♯    D    rest
+           mi        mi   sol    sol  |  fa   re   mi    do
+    beats  1         1    1      1    |  1    1    ½     ½    ½
+
+    Line 2: chorus, question, rhyme A
+    chord  D                                  G          A7
+    sing   We  |  *sing,  we  *sing,  we   |  *sing  a-  *long,        |
+    note   E   |  D       D   F♯      A    |  G      B   A       rest  |  rest
+           re  |  do      do  mi      sol  |  fa     la  sol           |
+    beats  ½   |  1½      ½   1½      ½    |  1      1   1½      ½     |  1
+
+    Line 3: chorus, answer, rhyme A
+    chord  A7   G              A7        D
+    sing   We   *sing  our  |  *ti-  dy  *song.        |
+    note   A    B      G    |  E     E   D       rest  |
+           sol  la     fa   |  re    re  do            |
+    beats  1    1      1    |  1     1   1½      ½     |
+
+    """,
+}

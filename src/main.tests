@@ -297,3 +297,18 @@ test "--help shows how to write a chorus" with scenarios {
     expect help.contains("Chorus:\n*Ti-dy *up") and help.contains("--chorus-tune N")
   })
 }
+
+test "the chorus is printed in full each time, under the numbers where it's written"
+    with scenarios {
+  no_pages = "./verse.wav and ./verse.svg"
+  (example, options, saved) = each(
+    (examples.tidy_up, "", "./verse.wav, ./verse.svg and ./verse-page-1.svg to ./verse-page-2.svg"),
+    (examples.shared_rhyme, " --key F --tune 3 --chorus-tune 6", no_pages),
+    (examples.unlabeled_chorus, "", no_pages),
+    (examples.hurried_pickup, " --meter 4/4", no_pages),
+  )
+  with_verse(example.verse, () => {
+    expect run_command("verse.txt{options}")
+      == CommandResult { stdout: example.sheet, stderr: "Saved {saved}\n" }
+  })
+}

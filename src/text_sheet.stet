@@ -11,8 +11,10 @@ pub fn render(piece: Performance) -> Text {
   parts = form.parts(lines)
   var sheet = "{piece.title()}\n{piece.summary()}\n"
   for index, row in bars.rows(piece.song) {
-    rhyme = if lines[index].rhyme is some(label) { ", rhyme {label}" } else { "" }
-    sheet.add("\nLine {lines[index].number}: {parts[index].role}{rhyme}\n{table_of(row, piece)}")
+    line = lines[index]
+    chorus = if line.place_in_chorus is none { "" } else { "chorus, " }
+    rhyme = if line.rhyme is some(label) { ", rhyme {label}" } else { "" }
+    sheet.add("\nLine {line.number}: {chorus}{parts[index].role}{rhyme}\n{table_of(row, piece)}")
   }
 
   sheet
