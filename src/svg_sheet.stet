@@ -56,6 +56,10 @@ fn draw_staves(piece: Performance) -> List<DrawnStaff> {
       is_last = staff.events[staff.events.size - 1].event.end() == piece.song.length
       var layers = List<Html>()
       if shadings[line] is some(shading) { layers.append(shade(staff, shading)) }
+      if lines[line].place_in_chorus is some(place) {
+        layers.append(chorus_marks(margin - left, begins_singing: place == 0 and index == 0))
+      }
+
       if index == 0 {
         layers.push("<text class='role' x='{margin - left}' y='-32'>{parts[line].role.name}</text>")
       }
@@ -68,6 +72,22 @@ fn draw_staves(piece: Performance) -> List<DrawnStaff> {
   }
 
   drawn
+}
+
+// Draws a band in the margin, which ends at `edge`, and names the chorus above its first staff.
+// They carry their own styles, so that a sheet with no chorus has nothing of them.
+fn chorus_marks(edge: Int, begins_singing: Bool) -> List<Html> {
+  var marks: List<Html> = [
+    "<rect class='band' x='{edge - 22}' y='-66' width='10' height='198' fill='#8a3fb0'/>",
+  ]
+
+  if begins_singing {
+    marks.push(
+      "<text x='{edge}' y='-52' style='font-size: 17px; font-weight: bold; text-anchor: start'>Chorus</text>"
+    )
+  }
+
+  marks
 }
 
 // Puts the staves under the song's heading, in a picture that has room for this many.

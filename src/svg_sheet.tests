@@ -1,6 +1,6 @@
 import ./examples
 import ./meter { Meter }
-import ./samples { Pattern }
+import ./samples { Pattern, WithChorus }
 import ./song { Song }
 import ./verse { Verse }
 
@@ -362,4 +362,63 @@ test "a line isn't shaded just for rhyming with its own repeats" {
   expect contents(picture, "rhyme")
     == ["B", "C", "C", "B", "B", "C", "C"].map(label => "rhyme {label}")
   expect rhyme_colors.map(color => picture.count(color)) == [3, 4, 0, 0, 0]
+}
+
+// Returns a letter for each staff: C if it has the word and the band, and c for the band alone.
+fn chorus_marks_in(picture: Str) -> Text {
+  staves_in(picture)
+    .map(staff => {
+      words = staff.filter(element => element.content() == "Chorus")
+      match (words.size, staff.count(element => element.text("class") == "band")) {
+        (0, 0) => "."
+        (0, 1) => "c"
+        (1, 1) => "C"
+        else => "?"
+      }
+    })
+    .join("")
+}
+
+test "each singing begins with the word Chorus, and all of its staves have a band" {
+  // This takes three staves: one for each foot, and one for the rest after it.
+  long_line = "*strength-ened-straight-through-scratched-stretched ".repeat(2)
+  expect chorus_marks_in(picture_of("*go\nChorus:\n{long_line}\n*up\nChorus:\n\n*go\nChorus:"))
+    == ".CcccCccc.Cccc"
+  expect not picture_of(samples.varied).lower_ascii().contains("chorus")
+}
+
+test "each singing is a stanza when pages are filled" {
+  piece = piece_of(verse.read("*go\nChorus:\n{"*up\n".repeat(4)}Chorus:\nChorus:\nChorus:"))
+  expect render_pages(piece).map(page => chorus_marks_in(page)) == [".Cccc", "CcccCccc", "Cccc"]
+}
+
+test "a song with a chorus reads back from the staff, and its band is clear of all else" (
+  drawn: WithChorus,
+  key: Key,
+) {
+  piece = Performance { ..piece_of(drawn.verse(5)), key }
+  expect_picture_of(piece.song, key)
+
+  picture = render(piece)
+  left =
+    places_in(picture)[0].trim_prefix("'translate(").cut(' ').0.to_int() else panic("it has an x")
+  for staff in staves_in(picture) {
+    // No two written syllables are spelled alike, so any one says which line a staff belongs to.
+    sung = staff.first_where(text => text.text("class") is "stressed" | "lyric") else continue
+    line = piece.song.verse.lines.first_where(
+      line => line.syllables.any(each => each.text == sung.content())
+    ) else panic("it's in the verse")
+    band = staff.first_where(element => element.text("class") == "band")
+    expect (band is none) == (line.place_in_chorus is none)
+
+    if band is some(rect) {
+      right = rect.number("x") + rect.number("width")
+      expect left + rect.number("x") > 0
+      for element in staff.filter(element => element != rect) {
+        for name in ["x", "x1", "cx"] {
+          if element.text(name).to_int() is some(x) { expect right < x }
+        }
+      }
+    }
+  }
 }
