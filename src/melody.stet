@@ -49,7 +49,7 @@ table Cadence | question_end: Degree | lead: Int | first: Int {
 data Style { number: Int, themes: List<Shape>, form: [Size; 4], first_cadence: Int }
 
 spec fn Style.has_themes(self) -> Bool {
-  every theme in @form { theme < @themes.size <= 3 }
+  every theme in @form { theme < @themes.size <= 3 } and 0 <= @first_cadence < 4
 }
 
 fn Style.new(number: Int) -> Style {
@@ -64,6 +64,17 @@ fn Style.new(number: Int) -> Style {
 
 pub spec fn ends_at_home(tones: [Tone]) -> Bool {
   tones.size > 0 and tones[tones.size - 1].degree == do
+}
+
+// The tones that a line has in the tune with this number.
+pub spec fn tones_by(
+  number: Int,
+  index: Int,
+  lines: [Line],
+  rhymes: Rhymes,
+  timing: Rhythm,
+) -> [Tone] {
+  line_tones(index, form.parts(lines), rhymes, timing, Style(number))
 }
 
 // Returns a tone for each syllable of each line. `chorus_number` picks the chorus's tune, and
@@ -82,24 +93,43 @@ pub fn compose(
   claim result.size == lines.size
   claim if result.last() is some(tones) { ends_at_home(tones) }
 
-  (verse_style, chorus_style) = (Style(number), Style(chorus_number))
-  parts = form.parts(lines)
-  var tune = List<List<Tone>>(), chord = Chord.tonic
-  for index, spans in timing.lines {
-    invariant if index > 0 and parts[index - 1].role == :answer { ends_at_home(tune[index - 1]) }
-
-    style = if lines[index].place_in_chorus is none { verse_style } else { chorus_style }
-
-    // Going by the turn gives each stanza the same cadences, even if its labels are new.
-    rhyme = rhymes.groups[rhymes.group_of[index]]
-    turn = parts[rhyme.lines[0]].turn
-    cadence = Cadence.all[(style.first_cadence + turn / 2) % Cadence.all.size]
-    degrees = cadence.degrees(parts[index].role, rhyme.closing_size)
-    tune.push(phrase(spans, timing.meter.pulse, parts[index], degrees, chord, style))
-    chord = final_chord(parts[index].role)
+  // A line's tones come from just its own number.
+  claim every index, line in lines {
+    own = if line.place_in_chorus is none { number } else { chorus_number }
+    result[index] == tones_by(own, index, lines, rhymes, timing)
   }
 
-  tune
+  (verse_style, chorus_style) = (Style(number), Style(chorus_number))
+  parts = form.parts(lines)
+  List.filled_by(lines.size, index => {
+    style = if lines[index].place_in_chorus is none { verse_style } else { chorus_style }
+    line_tones(index, parts, rhymes, timing, style)
+  })
+}
+
+fn line_tones(
+  index: Size,
+  parts: [Part],
+  rhymes: Rhymes,
+  timing: Rhythm,
+  style: Style,
+) -> List<Tone> {
+  proved require index < parts.size,
+    parts.size == timing.lines.size,
+    parts.size == rhymes.group_of.size
+  proved require 1 <= rhymes.groups[rhymes.group_of[index]].closing_size <= timing.lines[index].size
+  proved require style.has_themes()
+  claim never panics
+  claim result.size == timing.lines[index].size
+  claim if parts[index].role == :answer { ends_at_home(result) }
+
+  // Going by the turn gives each stanza the same cadences, even if its labels are new.
+  rhyme = rhymes.groups[rhymes.group_of[index]]
+  turn = parts[rhyme.lines[0]].turn
+  cadence = Cadence.all[(style.first_cadence + turn / 2) % Cadence.all.size]
+  degrees = cadence.degrees(parts[index].role, rhyme.closing_size)
+  pickup_chord = if index == 0 { Chord.tonic } else { final_chord(parts[index - 1].role) }
+  phrase(timing.lines[index], timing.meter.pulse, parts[index], degrees, pickup_chord, style)
 }
 
 table final_chord(role: Role) -> Chord {

@@ -107,6 +107,17 @@ pub fn compose(
   // Then I'm told of every line that doesn't fit, and of no others.
   claim if fails Unfit(unfit) { unfit.names_just_the_unfit(words.lines, wanted) }
 
+  // A line's notes are worked out from just its own number. So `number` never changes a note of the
+  // chorus, and `chorus_number` never changes any other note.
+  claim if succeeds {
+    fitted = fitting.best_rhythm(words.lines, wanted)
+    every index, line in words.lines {
+      own = if line.place_in_chorus is none { number } else { chorus_number }
+      tones = melody.tones_by(own, index, words.lines, rhyme.group(words.lines), fitted)
+      result.phrases[index] == pair_up(line.syllables, fitted.lines[index], tones)
+    }
+  }
+
   timing = fitting.best_rhythm(words.lines, wanted)
   tune = melody.compose(words.lines, rhyme.group(words.lines), timing, number, chorus_number)
   var phrases = List<List<Note>>()
