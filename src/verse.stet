@@ -9,6 +9,8 @@
 // chorus is written out as a stanza.
 import unicode
 
+part proofs/verse
+
 // The text is what the sheet shows, so it keeps its punctuation but not its marks.
 pub data Syllable { text: Text, is_stressed: Bool, ends_word: Bool }
 
@@ -29,6 +31,30 @@ pub data Verse { title: Text?, lines: Lines }
 
 pub fn Verse.has_chorus(self) -> Bool { @lines.any(line => line.place_in_chorus is not none) }
 
+// They're the same line of the chorus, in one singing or two.
+pub spec fn are_repeats(first: Line, second: Line) -> Bool {
+  first.place_in_chorus is not none and first.place_in_chorus == second.place_in_chorus
+}
+
+// Each singing of the chorus is a whole stanza, and a copy of every other.
+pub spec fn repeat_whole(lines: [Line]) -> Bool {
+  opaque
+  every first, line in lines {
+    every second, other in lines {
+      if are_repeats(line, other) { is_copied(lines, first, second) }
+    }
+  }
+}
+
+// Each line of the first's stanza is in the second's too, as far from the second as from the first.
+pub spec fn is_copied(lines: [Line], first: Int, second: Int) -> Bool {
+  every at, line in lines {
+    if line.stanza == lines[first].stanza {
+      lines.get(at - first + second) == Line { ..line, stanza: lines[second].stanza }
+    }
+  }
+}
+
 const max_singings = 100
 
 pub table Mistake | message: Str {
@@ -45,8 +71,12 @@ pub table Mistake | message: Str {
 pub type ReadError = empty | mistake(line_number: Int, Mistake)
 
 pub fn read(text: Str) -> Verse {
+  claim if succeeds { repeat_whole(result.lines) }
+
   var title: Text? = none, draft = Draft {}
   for index, untrimmed in shown_lines(text) {
+    invariant draft.is_in_order()
+
     number = index + 1
     written = unicode.trim(untrimmed).replace("\t", " ")
     if written.char_list().any(is_control) { fail ReadError.mistake(number, :control_char) }
@@ -63,6 +93,7 @@ pub fn read(text: Str) -> Verse {
   }
 
   draft.end_stanza()
+  proof singings_are_copies(draft.lines, draft.chorus)
   Verse { title, lines: Lines.of(draft.lines) else fail ReadError.empty }
 }
 
@@ -76,6 +107,9 @@ data Draft {
 }
 
 fn Draft.add_mark(edit self, number: Int) {
+  proved require @is_in_order()
+  claim if succeeds { @is_in_order() }
+
   @end_stanza()
   if @mark_count == max_singings { fail ReadError.mistake(number, :too_many_marks) }
 
@@ -84,6 +118,9 @@ fn Draft.add_mark(edit self, number: Int) {
 }
 
 fn Draft.add_line(edit self, written: Str, number: Int) {
+  proved require @is_in_order()
+  claim if succeeds { @is_in_order() }
+
   if @mark is some(mark) and @mark_count > 1 { fail ReadError.mistake(mark, :second_chorus) }
 
   line = read_line(written, number, @stanza) catch mistake {
@@ -94,12 +131,17 @@ fn Draft.add_line(edit self, written: Str, number: Int) {
 }
 
 fn Draft.end_stanza(edit self) {
+  proved require @is_in_order()
+  claim if succeeds { @is_in_order() and @mark is none and @is_between_stanzas() }
+
   if @mark.take() is some(mark) {
     if @chorus.is_empty() { fail ReadError.mistake(mark, :empty_chorus) }
 
-    for place, line in @chorus {
-      @lines.push(Line { ..line, stanza: @stanza, place_in_chorus: place })
-    }
+    @lines.append(List.filled_by(@chorus.size, place => Line {
+      ..@chorus[place],
+      stanza: @stanza,
+      place_in_chorus: place,
+    }))
   }
 
   if @lines.last()?.stanza == @stanza { @stanza += 1 }
