@@ -2,7 +2,7 @@
 import ./meter { Meter, Misfit, max_stresses }
 import ./rhyme
 import ./rhythm { Rhythm }
-import ./verse { Line, Syllable }
+import ./verse { Line, Syllable, repeat_whole }
 
 pub data UnfitLine { line: Line, misfit: Misfit }
 
@@ -31,6 +31,7 @@ pub fn best_rhythm(lines: [Line], wanted: Meter?) -> Rhythm {
   }
 
   claim if succeeds { result.is_in_order() and result.closes_rhymes_alike(lines) }
+  claim if succeeds and repeat_whole(lines) { result.repeats_alike(lines) }
 
   claim if fails Unfit(unfit) { unfit.names_just_the_unfit(lines, wanted) }
 

@@ -1,5 +1,5 @@
 // Finds the lines that rhyme, and how much of their endings they have in common.
-import ./verse { Line }
+import ./verse { Line, Syllable, are_repeats, is_copied, repeat_whole }
 
 pub data Rhyme {
   lines: List<Size>,  // Positions in the verse, in order.
@@ -19,12 +19,10 @@ pub type Rhymes {
       and every index in rhyme.lines { index < @group_of.size and @group_of[index] == position }
   }
 
-// Whether the line has at least this many syllables from its last stress on.
-pub spec fn has_ending_of(line: Line, size: Int) -> Bool {
-  1 <= size <= line.syllables.size
-    and every at in line.syllables.size - size + 1..line.syllables.size {
-      not line.syllables[at].is_stressed
-    }
+// Whether a line has at least this many syllables from its last stress on.
+pub spec fn has_ending_of(syllables: [Syllable], size: Int) -> Bool {
+  1 <= size <= syllables.size
+    and every at in syllables.size - size + 1..syllables.size { not syllables[at].is_stressed }
 }
 
 // How many syllables the line has from its last stress on.
@@ -52,13 +50,43 @@ pub spec fn are_rhyming(lines: [Line], first: Line, second: Line) -> Bool {
 pub spec fn Rhymes.suit(self, lines: [Line]) -> Bool {
   @group_of.size == lines.size and every index, line in lines {
     closing_size = @groups[@group_of[index]].closing_size
-    has_ending_of(line, closing_size)
+    has_ending_of(line.syllables, closing_size)
       // No other stanza has a say in which syllable begins the closing, and gets a strong beat.
       and (line.rhyme is none or closing_size == label_size(lines, line))
       and every at, other in lines {
         if are_rhyming(lines, line, other) { @group_of[at] == @group_of[index] }
       }
   }
+}
+
+// A line of the chorus has the same syllables in each singing, and is in the same group.
+pub spec fn Rhymes.join_repeats(self, lines: [Line]) -> Bool {
+  opaque
+  @group_of.size == lines.size and every first, line in lines {
+    every second, other in lines {
+      if are_repeats(line, other) {
+        line.syllables == other.syllables and @group_of[first] == @group_of[second]
+      }
+    }
+  }
+}
+
+proof fn repeats_end_alike(lines: [Line], first: Size, second: Size) {
+  require repeat_whole(lines), first < lines.size, second < lines.size
+  require are_repeats(lines[first], lines[second])
+  claim lines[first].syllables == lines[second].syllables
+    and lines[first].rhyme == lines[second].rhyme
+  claim label_size(lines, lines[first]) == label_size(lines, lines[second])
+
+  prove is_copied(lines, first, second) and is_copied(lines, second, first)
+
+  copy_is_no_longer(lines, first, second)
+  copy_is_no_longer(lines, second, first)
+}
+
+proof fn copy_is_no_longer(lines: [Line], first: Size, second: Size) {
+  require first < lines.size, second < lines.size, is_copied(lines, first, second)
+  claim label_size(lines, lines[second]) <= label_size(lines, lines[first])
 }
 
 spec fn Rhymes.label_of(self, position: Int, lines: [Line]) -> Text? {
@@ -77,6 +105,7 @@ pub fn group(lines: [Line]) -> Rhymes {
   proved require every line in lines { line.syllables.any(syllable => syllable.is_stressed) }
   claim never panics
   claim result.suit(lines)
+  claim if repeat_whole(lines) { result.join_repeats(lines) }
   claim every index, line in lines { result.label_of(result.group_of[index], lines) == line.rhyme }
 
   sizes = closing_sizes(lines)
@@ -109,6 +138,18 @@ pub fn group(lines: [Line]) -> Rhymes {
       group_of.push(groups.size)
       groups.push(Rhyme { lines: [index], closing_size: size })
     }
+  }
+
+  prove every first, line in lines {
+    every second, other in lines {
+      if repeat_whole(lines) and are_repeats(line, other) {
+        line.syllables == other.syllables
+          and tie_of(line) == tie_of(other)
+          and sizes[first] == sizes[second]
+      }
+    }
+  } by {
+    repeats_end_alike(lines, first, second)
   }
 
   Rhymes { groups, group_of }
@@ -162,8 +203,9 @@ fn closing_sizes(lines: [Line]) -> List<Int> {
   proved require every line in lines { line.syllables.any(syllable => syllable.is_stressed) }
   claim never panics
   claim result.size == lines.size and every index, line in lines {
-    has_ending_of(line, result[index])
-      and (line.rhyme is none or result[index] == label_size(lines, line))
+    has_ending_of(line.syllables, result[index])
+      and result[index]
+        == if line.rhyme is none { ending_size(line) } else { label_size(lines, line) }
   }
 
   var shortest = Map<(Int, Text), Int>()
@@ -199,7 +241,7 @@ fn closing_sizes(lines: [Line]) -> List<Int> {
 }
 
 fn last_foot_size(line: Line) -> Int {
-  claim has_ending_of(line, result) and result == ending_size(line)
+  claim has_ending_of(line.syllables, result) and result == ending_size(line)
 
   last_stress = line.syllables.find_last_where(syllable => syllable.is_stressed)
     else panic("a line with no stress is unfit")

@@ -6,7 +6,7 @@
 // comes out of that time.
 import ./meter { Feel, Length, Meter, closings, foot, run_is_short }
 import ./rhyme { Rhyme, Rhymes, are_rhyming, has_ending_of, label_size }
-import ./verse { Line, Syllable }
+import ./verse { Line, Syllable, are_repeats }
 
 part proofs/rhythm
 
@@ -37,7 +37,7 @@ data Scansion {
 }
 
 // When a line is sung, before its closing rhythm is chosen.
-data Entry { start: Int, pickup_length: Length, closing_start: Int }
+data Entry { start: Int, pickup_length: Length where it <= 2, closing_start: Int }
 
 data Schedule { entries: List<Entry>, length: Int, added_pulses: Int }
 
@@ -98,15 +98,32 @@ pub spec fn Rhythm.closes_rhymes_alike(self, lines: [Line]) -> Bool {
   }
 }
 
+// In each singing, a line of the chorus has the same lengths at the same places in the bar.
+pub spec fn Rhythm.repeats_alike(self, lines: [Line]) -> Bool {
+  opaque
+  @lines.size == lines.size and every first, line in lines {
+    every second, other in lines {
+      if are_repeats(line, other) { are_alike(@lines[first], @lines[second], @meter) }
+    }
+  }
+}
+
+pub spec fn are_alike(first: [Span], second: [Span], meter: Meter) -> Bool {
+  first.size == second.size and every at, span in first {
+    span.length == second[at].length and span.start % meter.bar == second[at].start % meter.bar
+  }
+}
+
 pub fn fit(lines: [Line], rhymes: Rhymes, meter: Meter) -> Rhythm {
   proved require rhymes.suit(lines), every line in lines { meter.fits(line.syllables) }
   claim never panics
   claim result.meter == meter and result.suits(lines)
   claim result.is_in_order() and 0 <= result.added_pulses <= 2 * lines.size
   claim result.closes_rhymes_alike(lines)
+  claim if rhymes.join_repeats(lines) { result.repeats_alike(lines) }
 
   scansions = scan(lines, rhymes, proof_only(meter))
-  schedule = match_pickups(schedule_lines(scansions, meter), lines, scansions)
+  schedule = match_pickups(schedule_lines(scansions, meter), lines, scansions, proof_only(meter))
   var endings = List<Ending>()
   for group, rhyme in rhymes.groups {
     invariant endings.size == group
@@ -141,6 +158,14 @@ pub fn fit(lines: [Line], rhymes: Rhymes, meter: Meter) -> Rhythm {
       keeps_stresses(lines[at].syllables, spans, meter)
         and fill(spans, entry.start, entry.closing_start + closing.sum(), meter)
         and closes_with(spans, entry.closing_start, closing)
+        and has_lengths(
+          spans,
+          lines[at].syllables,
+          scansions[at].anchors,
+          entry.pickup_length,
+          endings[rhymes.group_of[at]],
+          meter,
+        )
     }
 
     ending = endings[rhymes.group_of[index]]
@@ -156,6 +181,27 @@ pub fn fit(lines: [Line], rhymes: Rhymes, meter: Meter) -> Rhythm {
   } by {
     (one, other) = (schedule.entries[first].closing_start, schedule.entries[second].closing_start)
     same_closing(placed[first], one, placed[second], other, endings[group].closing, meter)
+  }
+
+  prove every first, line in lines {
+    every second, other in lines {
+      if rhymes.join_repeats(lines) and are_repeats(line, other) {
+        are_alike(placed[first], placed[second], meter)
+      }
+    }
+  } by {
+    prove line.syllables == other.syllables and rhymes.group_of[first] == rhymes.group_of[second]
+    prove scansions[first] == scansions[second]
+    same_places(
+      placed[first],
+      schedule.entries[first],
+      placed[second],
+      schedule.entries[second],
+      line.syllables,
+      scansions[first],
+      endings[rhymes.group_of[first]],
+      meter,
+    )
   }
 
   Rhythm { meter, lines: placed, length: schedule.length, added_pulses: schedule.added_pulses }
@@ -175,12 +221,15 @@ fn scan(lines: [Line], rhymes: Rhymes, meter: ProofOnly<Meter>) -> List<Scansion
     every second, other_group in rhymes.group_of {
       if group == other_group {
         result[first].closing_pulse() == result[second].closing_pulse()
+          and if lines[first].syllables == lines[second].syllables {
+            result[first] == result[second]
+          }
       }
     }
   }
 
   anchors = List.filled_by(lines.size, index => {
-    find_anchors(lines[index], rhymes.groups[rhymes.group_of[index]].closing_size, meter)
+    find_anchors(lines[index].syllables, rhymes.groups[rhymes.group_of[index]].closing_size, meter)
   })
 
   has_even_line = rhymes.groups.map(rhyme => rhyme.lines.any(at => anchors[at].size % 2 == 0))
@@ -197,23 +246,23 @@ fn scan(lines: [Line], rhymes: Rhymes, meter: ProofOnly<Meter>) -> List<Scansion
   })
 }
 
-fn find_anchors(line: Line, closing_size: Int, meter: ProofOnly<Meter>) -> List<Size> {
-  proved require meter.fits(line.syllables), has_ending_of(line, closing_size)
+fn find_anchors(syllables: [Syllable], closing_size: Int, meter: ProofOnly<Meter>) -> List<Size> {
+  proved require meter.fits(syllables), has_ending_of(syllables, closing_size)
   claim never panics
   claim are_spaced(result, meter) and closing_size <= meter.pulse
-  claim are_anchors(result, line.syllables, closing_size)
+  claim are_anchors(result, syllables, closing_size)
 
-  closing_from = line.syllables.size - closing_size
+  closing_from = syllables.size - closing_size
   var anchors = List<Size>()
-  for index, syllable in line.syllables {
+  for index, syllable in syllables {
     invariant anchors.size
-      <= line.syllables[..index].count(each => each.is_stressed)
+      <= syllables[..index].count(each => each.is_stressed)
         + if index > closing_from { 1 } else { 0 }
 
     invariant if index > closing_from { anchors.last() == closing_from }
     invariant anchors.size == 0 or anchors[0] < meter.pulse
 
-    proof run_is_short(meter, line.syllables, (anchors.last() else -1) + 1, index)
+    proof run_is_short(meter, syllables, (anchors.last() else -1) + 1, index)
     if syllable.is_stressed or index == closing_from { anchors.push(index) }
   }
 
@@ -224,16 +273,7 @@ fn find_anchors(line: Line, closing_size: Int, meter: ProofOnly<Meter>) -> List<
 fn schedule_lines(scansions: [Scansion], meter: Meter) -> Schedule {
   proved require every scansion in scansions { scansion.fits(meter) }
   claim never panics
-  claim result.entries.size == scansions.size and result.length % meter.bar == 0
-  claim result.length <= 84 * scansions.size + 12 and 0 <= result.added_pulses <= 2 * scansions.size
-  claim every index, entry in result.entries {
-    entry.suits(scansions[index], meter) and entry.closing_start < result.length
-  }
-
-  claim every next in 1..scansions.size {
-    result.entries[next - 1].closing_start + tightest(meter, scansions[next - 1].closing_size)
-      < result.entries[next].start
-  }
+  claim result.suits(scansions, meter)
 
   var entries = List<Entry>(), added_pulses = 0, next_pulse = intro_pulses
   var earliest = 0, unhurried = 0
@@ -281,9 +321,32 @@ fn schedule_lines(scansions: [Scansion], meter: Meter) -> Schedule {
 
 // A chorus's pickup that has to be sung in eighth notes anywhere is sung that way every time. It
 // still leads to the same beat, so no other line moves.
-fn match_pickups(schedule: Schedule, lines: [Line], scansions: [Scansion]) -> Schedule {
+fn match_pickups(
+  schedule: Schedule,
+  lines: [Line],
+  scansions: [Scansion],
+  meter: ProofOnly<Meter>,
+) -> Schedule {
+  proved require every scansion in scansions { scansion.fits(meter) }
+  proved require lines.size == scansions.size, schedule.suits(scansions, meter)
+  claim never panics
+  claim result.suits(scansions, meter)
+  claim every first, line in lines {
+    every second, other in lines {
+      if are_repeats(line, other) {
+        result.entries[first].pickup_length == result.entries[second].pickup_length
+      }
+    }
+  }
+
   var hurried = Set<Size>()
   for index, entry in schedule.entries {
+    invariant every at, line in lines[..index] {
+      if schedule.entries[at].pickup_length == 1 and line.place_in_chorus is some(place) {
+        hurried.has(place)
+      }
+    }
+
     if entry.pickup_length == 1 and lines[index].place_in_chorus is some(at) { hurried.add(at) }
   }
 
@@ -360,6 +423,30 @@ fn spoken_feel(stress: Syllable, foot_size: Int) -> Feel {
   if stress.has_pause() or (stress.ends_word and foot_size > 2) { :dotted } else { :even }
 }
 
+// Returns the lengths of the notes from each anchor to the next.
+fn choose_feet(
+  syllables: [Syllable],
+  anchors: [Size],
+  approach: Feel,
+  meter: Meter,
+) -> List<List<Length>> {
+  proved require are_spaced(anchors, meter), every anchor in anchors { anchor < syllables.size }
+  claim never panics
+  claim result.size == anchors.size - 1 and every at, lengths in result {
+    lengths.size == anchors[at + 1] - anchors[at] and lengths.sum() == meter.pulse
+  }
+
+  List.filled_by(anchors.size - 1, at => {
+    size = anchors[at + 1] - anchors[at]
+    is_approach = at == anchors.size - 2
+    foot(
+      meter,
+      size,
+      if is_approach { approach } else { spoken_feel(syllables[anchors[at]], size) },
+    )
+  })
+}
+
 // Gives the pickup, each foot and the closing their notes.
 fn place(
   syllables: [Syllable],
@@ -376,8 +463,10 @@ fn place(
   claim keeps_stresses(syllables, result, meter)
   claim fill(result, entry.start, entry.closing_start + ending.closing.sum(), meter)
   claim closes_with(result, entry.closing_start, ending.closing)
+  claim has_lengths(result, syllables, scansion.anchors, entry.pickup_length, ending, meter)
 
   anchors = scansion.anchors
+  feet = choose_feet(syllables, anchors, ending.feel, meter)
   var spans =
     one_by_one(List.filled(anchors[0], entry.pickup_length), entry.start, proof_only(meter))
   var time = entry.start + anchors[0] * entry.pickup_length
@@ -389,10 +478,10 @@ fn place(
       anchors[at] < spans.size and spans[anchors[at]].start % meter.pulse == 0
     }
 
-    size = anchors[next] - anchors[next - 1]
-    is_approach = next == anchors.size - 1
-    feel = if is_approach { ending.feel } else { spoken_feel(syllables[anchors[next - 1]], size) }
-    spans.append(one_by_one(foot(meter, size, feel), time, proof_only(meter)))
+    invariant lengths_of(spans)
+      == List.filled(anchors[0], entry.pickup_length) + joined(feet[..next - 1])
+
+    spans.append(one_by_one(feet[next - 1], time, proof_only(meter)))
     time += meter.pulse
   }
 
@@ -403,6 +492,7 @@ fn one_by_one(lengths: [Length], start: Int, meter: ProofOnly<Meter>) -> List<Sp
   proved require 0 <= start < 1 << 62, start % meter.bar + lengths.sum() <= meter.bar
   claim never panics
   claim result.size == lengths.size and closes_with(result, start, lengths)
+  claim lengths_of(result) == lengths
   claim fill(result, start, start + lengths.sum(), meter)
 
   var spans = List<Span>(), time = start

@@ -38,6 +38,21 @@ spec fn Entry.suits(self, scansion: Scansion, meter: Meter) -> Bool {
   }
 }
 
+// Each line has time for its tightest closing and a breath, in a song of whole bars.
+spec fn Schedule.suits(self, scansions: [Scansion], meter: Meter) -> Bool {
+  @entries.size == scansions.size
+    and @length % meter.bar == 0
+    and @length <= 84 * scansions.size + 12
+    and 0 <= @added_pulses <= 2 * scansions.size
+    and (every index, entry in @entries {
+      entry.suits(scansions[index], meter) and entry.closing_start < @length
+    })
+    and every next in 1..scansions.size {
+      @entries[next - 1].closing_start + tightest(meter, scansions[next - 1].closing_size)
+        < @entries[next].start
+    }
+}
+
 // Whether a closing that lasts this long would end within its bar, and leave a breath.
 spec fn Schedule.has_room(self, index: Int, length: Int, meter: Meter) -> Bool {
   0 <= index < @entries.size and {
@@ -78,4 +93,50 @@ proof fn same_closing(
   require closes_with(first, first_start, closing), closes_with(second, second_start, closing)
   require 0 <= first_start, 0 <= second_start, first_start % meter.bar == second_start % meter.bar
   claim close_alike(first, second, closing.size, meter)
+}
+
+spec fn lengths_of(spans: [Span]) -> [Length] { spans.map(span => span.length) }
+
+spec fn joined(feet: [List<Length>]) -> [Length] { feet.flat_map(lengths => lengths) }
+
+// The notes' lengths don't depend on when the line is sung.
+spec fn has_lengths(
+  spans: [Span],
+  syllables: [Syllable],
+  anchors: [Size],
+  pickup_length: Length,
+  ending: Ending,
+  meter: Meter,
+) -> Bool {
+  opaque
+  are_spaced(anchors, meter) and (every anchor in anchors { anchor < syllables.size }) and {
+    feet = choose_feet(syllables, anchors, ending.feel, meter)
+    lengths_of(spans) == List.filled(anchors[0], pickup_length) + joined(feet) + ending.closing
+  }
+}
+
+proof fn same_places(
+  first: [Span],
+  one: Entry,
+  second: [Span],
+  other: Entry,
+  syllables: [Syllable],
+  scansion: Scansion,
+  ending: Ending,
+  meter: Meter,
+) {
+  require one.suits(scansion, meter),
+    other.suits(scansion, meter),
+    one.pickup_length == other.pickup_length
+  require fill(first, one.start, one.closing_start + ending.closing.sum(), meter)
+  require fill(second, other.start, other.closing_start + ending.closing.sum(), meter)
+  require has_lengths(first, syllables, scansion.anchors, one.pickup_length, ending, meter)
+  require has_lengths(second, syllables, scansion.anchors, other.pickup_length, ending, meter)
+  claim are_alike(first, second, meter)
+
+  prove lengths_of(first) == lengths_of(second)
+  prove one.start % meter.bar == other.start % meter.bar by { cases meter }
+  prove every at, span in first {
+    span.length == second[at].length and span.start - one.start == second[at].start - other.start
+  }
 }
