@@ -58,6 +58,8 @@ type Failure =
   | write_failed(Text)
 
 fn perform(text: Str, options: Options) -> Performance {
+  claim if succeeds { result.song.repeats_chorus_exactly() }
+
   words = verse.read(text) catch problem {
     fail Failure.bad_verse([
       match problem {

@@ -6,9 +6,9 @@ import random
 import ./contour { Aim }
 import ./form { Part, Role }
 import ./rhyme { Rhymes }
-import ./rhythm { Rhythm, Span }
+import ./rhythm { Rhythm, are_alike }
 import ./scale { Chord, Degree, chord_under, do, fa, la, mi, re, sol }
-import ./verse { Line }
+import ./verse { Line, are_repeats, repeat_whole }
 
 pub data Tone { degree: Degree, chord: Chord }
 
@@ -99,8 +99,27 @@ pub fn compose(
     result[index] == tones_by(own, index, lines, rhymes, timing)
   }
 
+  // A line of the chorus has the same tones in each singing.
+  claim if repeat_whole(lines) and rhymes.join_repeats(lines) and timing.repeats_alike(lines) {
+    every first, line in lines {
+      every second, other in lines {
+        if are_repeats(line, other) { result[first] == result[second] }
+      }
+    }
+  }
+
   (verse_style, chorus_style) = (Style(number), Style(chorus_number))
   parts = form.parts(lines)
+  prove every first, line in lines {
+    every second, other in lines {
+      if timing.repeats_alike(lines) and are_repeats(line, other) {
+        offsets_of(timing, first) == offsets_of(timing, second)
+      }
+    }
+  } by {
+    same_offsets(timing, first, second)
+  }
+
   List.filled_by(lines.size, index => {
     style = if lines[index].place_in_chorus is none { verse_style } else { chorus_style }
     line_tones(index, parts, rhymes, timing, style)
@@ -128,8 +147,22 @@ fn line_tones(
   turn = parts[rhyme.lines[0]].turn
   cadence = Cadence.all[(style.first_cadence + turn / 2) % Cadence.all.size]
   degrees = cadence.degrees(parts[index].role, rhyme.closing_size)
-  pickup_chord = if index == 0 { Chord.tonic } else { final_chord(parts[index - 1].role) }
-  phrase(timing.lines[index], timing.meter.pulse, parts[index], degrees, pickup_chord, style)
+  pickup_chord = final_chord(form.role_before(parts, index))
+  phrase(offsets_of(timing, index), parts[index], degrees, pickup_chord, style)
+}
+
+// How long after a strong beat a note begins, which is all of its timing that its tone depends on.
+type Offset = Int where 0 <= it < 8
+
+fn offsets_of(timing: Rhythm, index: Size) -> List<Offset> {
+  timing.lines[index].map(span => Offset(span.start.floor_mod(timing.meter.pulse)))
+}
+
+proof fn same_offsets(timing: Rhythm, first: Size, second: Size) {
+  require first < timing.lines.size, second < timing.lines.size
+  require are_alike(timing.lines[first], timing.lines[second], timing.meter)
+  require timing.is_in_order()
+  claim offsets_of(timing, first) == offsets_of(timing, second) by { cases timing.meter }
 }
 
 table final_chord(role: Role) -> Chord {
@@ -155,22 +188,21 @@ fn Cadence.degrees(self, role: Role, closing_size: Int) -> List<Degree> {
 }
 
 fn phrase(
-  spans: [Span],
-  pulse: Int,
+  offsets: [Offset],
   part: Part,
   cadence: [Degree],
   pickup_chord: Chord,
   style: Style,
 ) -> List<Tone> {
   require cadence.size >= 2
-  proved require cadence.size <= spans.size + 1, 1 <= pulse <= 8, style.has_themes()
+  proved require cadence.size <= offsets.size + 1, style.has_themes()
   claim never panics
-  claim result.size == spans.size and result[result.size - 1].degree == cadence[cadence.size - 1]
+  claim result.size == offsets.size and result[result.size - 1].degree == cadence[cadence.size - 1]
 
-  closing_from = spans.size - (cadence.size - 1)
+  closing_from = offsets.size - (cadence.size - 1)
   var tones = List<Tone>()
   if closing_from > 0 {
-    aims = plan(spans[..closing_from], pulse, part, cadence[0], pickup_chord, style)
+    aims = plan(offsets[..closing_from], part, cadence[0], pickup_chord, style)
     for index, degree in contour.lead_to(aims, cadence[0]) + [cadence[0]] {
       tones.push(Tone { degree, chord: aims[index].chord })
     }
@@ -183,27 +215,26 @@ fn phrase(
 
 // Returns an aim for each note before the closing. The last of them is the cadence's `lead`.
 fn plan(
-  spans: [Span],
-  pulse: Int,
+  offsets: [Offset],
   part: Part,
   lead: Degree,
   pickup_chord: Chord,
   style: Style,
 ) -> List<Aim> {
-  proved require 1 <= pulse <= 8, style.has_themes()
+  proved require style.has_themes()
   claim never panics
-  claim result.size == spans.size and every aim in result { aim.has_whims() }
+  claim result.size == offsets.size and every aim in result { aim.has_whims() }
 
   theme = style.form[part.turn % 4]
   shape = style.themes[theme]
-  last_strong = spans.find_last_where(span => span.start % pulse == 0)
+  last_strong = offsets.find_last_where(offset => offset == 0)
   var aims = List<Aim>(), chord = pickup_chord, feet = 0
-  for index, span in spans {
-    is_strong = span.start % pulse == 0
+  for index, offset in offsets {
+    is_strong = offset == 0
     var target: Degree? = none
     if index == last_strong {
       // The dominant pulls an answer home, unless the lead is on this beat and would clash with it.
-      is_free = index < spans.size - 1
+      is_free = index < offsets.size - 1
       chord = if part.role == :answer and is_free { :dominant } else { chord_under(lead) }
 
       // A line that has stayed low rises here, so that it has somewhere to fall from.
@@ -216,7 +247,7 @@ fn plan(
     if is_strong { feet += 1 }
 
     // The same place in the same theme gets the same whims, so that a theme's lines sound alike.
-    var rng = random.stream(style.number, (theme * 16 + feet) * 8 + span.start % pulse)
+    var rng = random.stream(style.number, (theme * 16 + feet) * 8 + offset)
     aims.push(Aim { chord, is_strong, target, whims: List.filled_by(6, _ => rng.below(3)) })
   }
 

@@ -5,7 +5,7 @@ import ./meter { Length, Meter }
 import ./rhyme { NewRhyme, are_rhyming, label_size }
 import ./rhythm { Span }
 import ./scale { Chord, Degree }
-import ./verse { Line, Syllable, Verse }
+import ./verse { Line, Syllable, Verse, are_repeats, repeat_whole }
 
 pub data Note { syllable: Syllable, start: Int, length: Length, degree: Degree, chord: Chord }
 
@@ -83,6 +83,22 @@ pub spec fn sound_alike(first: [Note], second: [Note], back: Int, time: Meter) -
     and one.start % time.bar == other.start % time.bar
 }
 
+// Every time the chorus is sung, each of its syllables has the same pitch, length, chord and place
+// in the bar.
+pub spec fn Song.repeats_chorus_exactly(self) -> Bool {
+  every first, line in @verse.lines {
+    every second, other in @verse.lines {
+      if are_repeats(line, other) {
+        @phrases[first].size == @phrases[second].size and every at, note in @phrases[first] {
+          again = @phrases[second][at]
+          note == Note { ..again, start: note.start }
+            and note.start % @meter.bar == again.start % @meter.bar
+        }
+      }
+    }
+  }
+}
+
 pub const default_chorus_number = 100
 
 // Uses the meter that's wanted, or else chooses one. The numbers pick the tune and the chorus's.
@@ -106,6 +122,8 @@ pub fn compose(
 
   // Then I'm told of every line that doesn't fit, and of no others.
   claim if fails Unfit(unfit) { unfit.names_just_the_unfit(words.lines, wanted) }
+
+  claim if succeeds and repeat_whole(words.lines) { result.repeats_chorus_exactly() }
 
   // A line's notes are worked out from just its own number. So `number` never changes a note of the
   // chorus, and `chorus_number` never changes any other note.
