@@ -162,7 +162,7 @@ proof fn same_offsets(timing: Rhythm, first: Size, second: Size) {
   require first < timing.lines.size, second < timing.lines.size
   require are_alike(timing.lines[first], timing.lines[second], timing.meter)
   require timing.is_in_order()
-  claim offsets_of(timing, first) == offsets_of(timing, second) by { cases timing.meter }
+  claim offsets_of(timing, first) == offsets_of(timing, second)
 }
 
 table final_chord(role: Role) -> Chord {

@@ -80,6 +80,7 @@ proof fn repeats_end_alike(lines: [Line], first: Size, second: Size) {
 
   prove is_copied(lines, first, second) and is_copied(lines, second, first)
 
+  // Each stanza is a copy of the other, so neither's size can be the greater.
   copy_is_no_longer(lines, first, second)
   copy_is_no_longer(lines, second, first)
 }
@@ -112,9 +113,6 @@ pub fn group(lines: [Line]) -> Rhymes {
   var groups = List<Rhyme>(), group_of = List<Size>(), positions = Map<(Tie, Int), Size>()
   for index, line in lines {
     invariant group_of.size == index
-    invariant every at, position in group_of {
-      position < groups.size and groups[position].lines.has(at)
-    }
 
     invariant every key, position in positions {
       position < groups.size

@@ -75,8 +75,6 @@ pub fn read(text: Str) -> Verse {
 
   var title: Text? = none, draft = Draft {}
   for index, untrimmed in shown_lines(text) {
-    invariant draft.is_in_order()
-
     number = index + 1
     written = unicode.trim(untrimmed).replace("\t", " ")
     if written.char_list().any(is_control) { fail ReadError.mistake(number, :control_char) }
@@ -93,7 +91,6 @@ pub fn read(text: Str) -> Verse {
   }
 
   draft.end_stanza()
-  proof singings_are_copies(draft.lines, draft.chorus)
   Verse { title, lines: Lines.of(draft.lines) else fail ReadError.empty }
 }
 

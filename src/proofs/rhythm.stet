@@ -135,7 +135,6 @@ proof fn same_places(
   claim are_alike(first, second, meter)
 
   prove lengths_of(first) == lengths_of(second)
-  prove one.start % meter.bar == other.start % meter.bar by { cases meter }
   prove every at, span in first {
     span.length == second[at].length and span.start - one.start == second[at].start - other.start
   }

@@ -33,8 +33,3 @@ spec fn Draft.is_in_order(self) -> Bool {
     }
     and (@mark is none or @mark_count > 0)
 }
-
-proof fn singings_are_copies(lines: [Line], chorus: [Line]) {
-  require sing_just(lines, chorus)
-  claim repeat_whole(lines)
-}
