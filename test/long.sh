@@ -26,6 +26,18 @@ staves long.svg | cmp - paged
 # The WAV file is as long as its header says.
 test "$(od -An -tu4 -j40 -N4 long.wav)" -eq "$(($(wc -c < long.wav) - 44))"
 
+# A chorus that's sung as often as it may be has the same notes each time.
+{
+  echo Chorus:
+  long_verse 2
+  for _ in $(seq 99); do printf '\n*go *home\nChorus:\n'; done
+} > chorus.txt
+"$PROGRAM" chorus.txt --tempo 240 > sheet
+test "$(grep -c '^Line 2: chorus, question, rhyme R0$' sheet)" = 100
+test "$(grep -A3 '^Line 2: ' sheet | grep '^note' | sed 's/rest//g; s/[ |]//g' | sort -u | wc -l)" -eq 1
+test "$(grep -o '>Chorus</text>' chorus.svg | wc -l)" -eq 100
+test "$(cat chorus-page-*.svg | grep -o '>Chorus</text>' | wc -l)" -eq 100
+
 # This would last more than 27 hours, so it's refused before anything is saved.
 long_verse 3100 > endless.txt
 code=0
