@@ -36,7 +36,7 @@
   digits too. An apostrophe, a quote or a bracket doesn't.
 - A star after a syllable's letters is a mistake, unless there's one before them too: `*please*`.
 - A mistake in the marks stops the run at its line, before any line is judged unfit. A first chorus
-  mark with no lines, a later one with lines, and the 101st are mistakes at the mark's line.
+  mark with no lines, a later one with lines, and the 101st are told with the mark's line number.
 - `--chorus-tune` for a verse with no chorus is refused after the marks are read, and before any
   line is judged unfit.
 - A song with a chorus is what I'd get by writing it out as a stanza at each mark, except that:
@@ -44,9 +44,8 @@
   - If a chorus line's pickup has to be sung in eighth notes anywhere, it is every time.
   - The chorus has the pitches and chords that it would have if `--chorus-tune` were the `--tune`.
   - A rhyme that's both in the chorus and outside it may have another melodic shape in each.
-  - An unfit line in the chorus, or a new rhyme that starts there, is told of once.
+  - An unfit line in the chorus, or a new rhyme that starts there, is told of once, where I wrote it.
   - A line isn't shaded just for rhyming with its own repeats.
-- The text sheet and the messages give a chorus line the number of the line where I wrote it.
 - A line is unfit if it has no stress, more stresses than a child can sing in one breath (8), or
   more unstressed syllables in a row than fit between two strong beats. One unfit line means no tune.
 - A child's range is middle C up to the D a ninth above.
@@ -61,6 +60,8 @@
 - Questions end on re or sol, and answers on do. They take turns, and every stanza ends with an
   answer, so one with an odd number of lines asks its last question twice. Rhyming lines end with
   the same melodic shape, and stanzas share their themes.
+- If the song opens with the chorus, the word "Chorus" and its band begin at the introduction, which
+  is on the same staff.
 - Each line starts a new staff with its pickup, so a bar can be split between two staves.
 - Pages are filled in order. A stanza that doesn't fit on the current page starts a new one. One of
   more than 8 staves is split between lines. A line of more than 8 starts a new page too, and only

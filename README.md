@@ -26,6 +26,26 @@ Each other size is a new rhyme, as if it had a label of its own, so *bas-ket* is
 The limit is that to rhyme "me" with "hap-pi-ly" in another stanza, you must stress "ly", as in
 `*hap-pi-*ly`.
 
+## A chorus
+
+    Chorus:
+    *Ti-dy *up, *ti-dy *up, [R]
+    *Ev-ery-one *ti-dy *up! [R]
+
+    *Books in the *bas-ket, *dolls in *bed.
+
+    Chorus:
+
+A line with only `Chorus:` or `Chorus`, in any case, is a mark. It isn't sung, and it starts a
+stanza. The lines under the first mark, up to a blank line, another mark or the end, are the chorus,
+which is sung there. Each later mark sings it again, and can't have lines under it. It can be sung
+up to 100 times. examples/tidy.txt is a whole song.
+
+The chorus is the same every time, and has its own melody. `--chorus-tune` picks that, so you can
+keep it while you try `--tune` for the rest. The WAV and both sheets have it in full each time. The
+text sheet heads its lines like `Line 6: chorus, question, rhyme R`, with the numbers where you wrote
+them. The sheet music has the word "Chorus" at each singing, and a purple band beside its staves.
+
 ## Running it
 
     stet build -o tmp/rhyme-tune
@@ -53,7 +73,8 @@ It also prints the sheet as text, which has a table like this for each line:
 
 | Option | |
 |-|-|
-| `--tune N` | Try another melody. The same number always gives the same one. |
+| `--tune N` | Try another melody for all but the chorus. The same number always gives the same one. |
+| `--chorus-tune N` | The same, for just the chorus. The default is 100. The verse has to have a chorus. |
 | `--key KEY` | C, D, Eb, E or F major. The default is D. |
 | `--meter METER` | 4/4, 3/4 or 6/8, in place of the one that suits the verse best. |
 | `--tempo N` | Beats a minute, from 30 to 240. A beat in 6/8 is a dotted quarter note. |
@@ -78,6 +99,9 @@ printing fails.
 - Any two lines with one label close alike in that way, or else they're in different stanzas and a
   new rhyme is found for that label.
 - There's a rest between each line and the next. No note overlaps another or crosses a bar line.
+- Every time the chorus is sung, it's a whole stanza with the same lines, and each of its syllables
+  has the same pitch, length, chord and place in the bar.
+- The chorus's notes don't depend on the tune's number, nor any other note on the chorus's number.
 - The last note is the key's home note, and every note is from middle C up to the D a ninth above.
 - Every bar adds up to its time signature. The bars last as long as the song, and hold each of its
   notes once, in order and at its time. Each row of a sheet has just its own line's notes.
@@ -91,13 +115,17 @@ The proofs about the music begin after the marks are read, and stop at the bars 
 sheets and the sound are made from.
 
 **Only tested:**
-- Reading the marks, and wording and printing a refusal.
+- Reading the marks, including which lines are the chorus and where it's sung.
+- Wording and printing a refusal, which names a line of the chorus just once.
+- That `--tune` and `--chorus-tune` each set the right number, and that a song with a chorus is
+  otherwise what writing the chorus out would give.
 - That each new rhyme is told of once, in order and with the right lines, and that nothing else is.
 - Which of the meters that fit is chosen, the questions and answers, the chords, the leaps, and
-  that rhyming lines end with the same melodic shape.
+  that rhyming lines end with the same melodic shape, unless just one of them is in the chorus.
 - That each file is saved whole or not at all, and that a run which fails to save one says so.
 - That both sheets show the song. The tests read them back, the staff as a musician would, and
   compare each note's syllable, pitch, time and length, and the chords, bar lines and bells' colors.
+- How the sheets mark the chorus, and which lines are shaded.
 - Where the pages break, and that the saved pages show the same staves as the whole sheet.
 - That the WAV plays the song. The tests compare every note of the melody, the bass and the chords
   with a separate score, and listen for pitches in the samples.
