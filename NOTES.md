@@ -1,9 +1,10 @@
 # Notes
 
 ## Open questions
-- **When the chorus's pickup is cut to eighth notes to match another singing, may the line before it
-  be held longer?** It's taken that it may, since a closing is always the longest that its rhyme has
-  room for. So it can be longer than if I'd written the chorus out.
+- **In G, la would be the E above a child's range. What should be sung in its place?** Most tunes
+  have a la somewhere. It's taken that the range holds (rule 6), so in G a line that would reach la
+  gets other pitches, from do to sol. So G isn't always another key's tune moved up. The E an octave
+  lower would keep the letters, but would often mean leaping a sixth or a seventh.
 
 ## Rules that must always hold
 1. Every syllable that I wrote gets exactly one note, in the order that I wrote them.
@@ -20,6 +21,7 @@
    in the bar.
 10. `--tune` never changes a note of the chorus, and `--chorus-tune` never changes any other note.
 11. Every rule that holds for a song holds with a chorus too, at each singing.
+12. A song has the same words, meter and rhythm in every key.
 
 ## Other rules
 - Labels ignore case, and are shown in capitals. A line with no label rhymes with nothing.
@@ -41,7 +43,8 @@
   line is judged unfit.
 - A song with a chorus is what I'd get by writing it out as a stanza at each mark, except that:
   - A chorus line with no label closes as if it had a label of its own.
-  - If a chorus line's pickup has to be sung in eighth notes anywhere, it is every time.
+  - If a chorus line's pickup has to be sung in eighth notes anywhere, it is every time. The line
+    before it may then be held longer.
   - The chorus has the pitches and chords that it would have if `--chorus-tune` were the `--tune`.
   - A rhyme that's both in the chorus and outside it may have another melodic shape in each.
   - An unfit line in the chorus, or a new rhyme that starts there, is told of once, where I wrote it.
@@ -54,9 +57,13 @@
 - A line may wait one strong beat so as to close where its rhyme does, and two more if the line
   before it would otherwise have no breath.
 - No note is shorter than an eighth, or tied over a bar line.
-- A tune uses do to la, and never leaps more than a fifth within a line. `--key` only transposes it,
-  and `--tune` changes its pitches and chords but not its rhythm. Two numbers can give the same
-  tune, and often do for a very short verse.
+- A tune uses do to la, and never leaps more than a fifth within a line. `--tune` changes its pitches
+  and chords but not its rhythm. Two numbers can give the same tune, and often do for a very short
+  verse.
+- `--key` only transposes a line, unless it's G and the line has a la. Then the line takes the most
+  singable way from do to sol, so notes near the la may change too. It keeps its chords and its
+  closing, unless it's a question that would fall from la to sol. That falls from mi to re, with the
+  chord that suits mi.
 - Questions end on re or sol, and answers on do. They take turns, and every stanza ends with an
   answer, so one with an odd number of lines asks its last question twice. Rhyming lines end with
   the same melodic shape, and stanzas share their themes.
