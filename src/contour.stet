@@ -1,5 +1,5 @@
 // Finds the most singable way through a phrase, by trying every path and keeping the cheapest.
-import ./scale { Chord, Degree, mi }
+import ./scale { Ceiling, Chord, Degree, mi }
 
 // What a phrase wants of one of its notes.
 pub data Aim {
@@ -27,8 +27,8 @@ spec fn can_go_anywhere(routes: [Route]) -> Bool {
   any route in routes { (route.degrees.last() else mi) == mi }
 }
 
-// Returns a degree for each aim but the last, whose degree is `goal`.
-pub fn lead_to(aims: [Aim], goal: Degree) -> List<Degree> {
+// Returns a degree for each aim but the last, whose degree is `goal`. None is above the ceiling.
+pub fn lead_to(aims: [Aim], goal: Degree, ceiling: Ceiling) -> List<Degree> {
   require aims.size > 0
   proved require every aim in aims { aim.has_whims() }
   claim never panics
@@ -38,7 +38,7 @@ pub fn lead_to(aims: [Aim], goal: Degree) -> List<Degree> {
   for done in 0..aims.size - 1 {
     invariant can_go_anywhere(routes) and every route in routes { route.has_size(done) }
 
-    routes = extend(routes, aims, proof_only(done))
+    routes = extend(routes, aims, ceiling, proof_only(done))
   }
 
   arrivals = routes.filter_map(route => route.then(goal, aims))
@@ -50,7 +50,7 @@ pub fn lead_to(aims: [Aim], goal: Degree) -> List<Degree> {
 
 // A note's cost depends only on the two before it, so of the routes that end with the same two
 // notes, only the cheapest is worth keeping.
-fn extend(routes: [Route], aims: [Aim], size: ProofOnly<Int>) -> List<Route> {
+fn extend(routes: [Route], aims: [Aim], ceiling: Ceiling, size: ProofOnly<Int>) -> List<Route> {
   proved require size < aims.size, every aim in aims { aim.has_whims() }
   proved require can_go_anywhere(routes), every route in routes { route.has_size(size) }
   claim never panics
@@ -62,7 +62,7 @@ fn extend(routes: [Route], aims: [Aim], size: ProofOnly<Int>) -> List<Route> {
       if (earlier.degrees.last() else mi) == mi { cheapest.has((earlier.degrees.last(), mi)) }
     }
 
-    for degree in 0..6 {
+    for degree in 0..ceiling + 1 {
       invariant every key, kept in cheapest {
         kept.has_size(size + 1) and kept.degrees.last() == key.1
       }

@@ -7,7 +7,7 @@ import ./contour { Aim }
 import ./form { Part, Role }
 import ./rhyme { Rhymes }
 import ./rhythm { Rhythm, are_alike }
-import ./scale { Chord, Degree, chord_under, do, fa, la, mi, re, sol }
+import ./scale { Ceiling, Chord, Degree, chord_under, do, fa, la, mi, re, sol }
 import ./verse { Line, are_repeats, repeat_whole }
 
 pub data Tone { degree: Degree, chord: Chord }
@@ -73,18 +73,21 @@ pub spec fn tones_by(
   lines: [Line],
   rhymes: Rhymes,
   timing: Rhythm,
+  ceiling: Ceiling,
 ) -> [Tone] {
-  line_tones(index, form.parts(lines), rhymes, timing, Style(number))
+  line_tones(index, form.parts(lines), rhymes, timing, Style(number), ceiling)
 }
 
 // Returns a tone for each syllable of each line. `chorus_number` picks the chorus's tune, and
-// `number` the rest's. The same number always gives the same tune.
+// `number` the rest's. The same number always gives the same tune, except that a line which would
+// go above the ceiling finds another way.
 pub fn compose(
   lines: [Line],
   rhymes: Rhymes,
   timing: Rhythm,
   number: Int,
   chorus_number: Int,
+  ceiling: Ceiling,
 ) -> List<List<Tone>> {
   require timing.lines.size == lines.size
   proved require rhymes.suit(lines), timing.suits(lines), timing.is_in_order()
@@ -96,7 +99,7 @@ pub fn compose(
   // A line's tones come from just its own number.
   claim every index, line in lines {
     own = if line.place_in_chorus is none { number } else { chorus_number }
-    result[index] == tones_by(own, index, lines, rhymes, timing)
+    result[index] == tones_by(own, index, lines, rhymes, timing, ceiling)
   }
 
   // A line of the chorus has the same tones in each singing.
@@ -122,7 +125,7 @@ pub fn compose(
 
   List.filled_by(lines.size, index => {
     style = if lines[index].place_in_chorus is none { verse_style } else { chorus_style }
-    line_tones(index, parts, rhymes, timing, style)
+    line_tones(index, parts, rhymes, timing, style, ceiling)
   })
 }
 
@@ -132,6 +135,7 @@ fn line_tones(
   rhymes: Rhymes,
   timing: Rhythm,
   style: Style,
+  ceiling: Ceiling,
 ) -> List<Tone> {
   proved require index < parts.size,
     parts.size == timing.lines.size,
@@ -145,10 +149,15 @@ fn line_tones(
   // Going by the turn gives each stanza the same cadences, even if its labels are new.
   rhyme = rhymes.groups[rhymes.group_of[index]]
   turn = parts[rhyme.lines[0]].turn
-  cadence = Cadence.all[(style.first_cadence + turn / 2) % Cadence.all.size]
+  var cadence = Cadence.all[(style.first_cadence + turn / 2) % Cadence.all.size]
+
+  // The high cadence is led into from la. The step has the same shape, and the same answer.
+  sings_lead = rhyme.closing_size < timing.lines[index].size
+  if cadence == :high and sings_lead and ceiling < la { cadence = :step }
+
   degrees = cadence.degrees(parts[index].role, rhyme.closing_size)
   pickup_chord = final_chord(form.role_before(parts, index))
-  phrase(offsets_of(timing, index), parts[index], degrees, pickup_chord, style)
+  phrase(offsets_of(timing, index), parts[index], degrees, pickup_chord, style, ceiling)
 }
 
 // How long after a strong beat a note begins, which is all of its timing that its tone depends on.
@@ -193,6 +202,7 @@ fn phrase(
   cadence: [Degree],
   pickup_chord: Chord,
   style: Style,
+  ceiling: Ceiling,
 ) -> List<Tone> {
   require cadence.size >= 2
   proved require cadence.size <= offsets.size + 1, style.has_themes()
@@ -203,7 +213,7 @@ fn phrase(
   var tones = List<Tone>()
   if closing_from > 0 {
     aims = plan(offsets[..closing_from], part, cadence[0], pickup_chord, style)
-    for index, degree in contour.lead_to(aims, cadence[0]) + [cadence[0]] {
+    for index, degree in contour.lead_to(aims, cadence[0], ceiling) + [cadence[0]] {
       tones.push(Tone { degree, chord: aims[index].chord })
     }
   }

@@ -11,6 +11,9 @@ pub const fa: Degree = 3
 pub const sol: Degree = 4
 pub const la: Degree = 5
 
+// The highest note that a tune may use: la, or sol where la would be too high to sing.
+pub type Ceiling = Int where 4 <= it <= 5
+
 pub table solfege(degree: Degree) -> Str {
   0 => "do"
   1 => "re"

@@ -4,7 +4,7 @@ import ./melody { Tone }
 import ./meter { Length, Meter }
 import ./rhyme { NewRhyme, are_rhyming, label_size }
 import ./rhythm { Span }
-import ./scale { Chord, Degree }
+import ./scale { Ceiling, Chord, Degree, la }
 import ./verse { Line, Syllable, Verse, are_repeats, repeat_whole }
 
 pub data Note { syllable: Syllable, start: Int, length: Length, degree: Degree, chord: Chord }
@@ -107,6 +107,7 @@ pub fn compose(
   wanted: Meter?,
   number: Int,
   chorus_number: Int = default_chorus_number,
+  ceiling: Ceiling = la,
 ) -> Song {
   claim never panics
   claim terminates
@@ -131,13 +132,14 @@ pub fn compose(
     fitted = fitting.best_rhythm(words.lines, wanted)
     every index, line in words.lines {
       own = if line.place_in_chorus is none { number } else { chorus_number }
-      tones = melody.tones_by(own, index, words.lines, rhyme.group(words.lines), fitted)
+      tones = melody.tones_by(own, index, words.lines, rhyme.group(words.lines), fitted, ceiling)
       result.phrases[index] == pair_up(line.syllables, fitted.lines[index], tones)
     }
   }
 
   timing = fitting.best_rhythm(words.lines, wanted)
-  tune = melody.compose(words.lines, rhyme.group(words.lines), timing, number, chorus_number)
+  tune =
+    melody.compose(words.lines, rhyme.group(words.lines), timing, number, chorus_number, ceiling)
   var phrases = List<List<Note>>()
   for index, line in words.lines {
     phrases.push(pair_up(line.syllables, timing.lines[index], tune[index]))

@@ -1,4 +1,5 @@
 import ./samples { Pattern, WithChorus, closing_size }
+import ./scale { sol }
 import ./verse
 
 fn shortest_ending(words: Verse, line: Line) -> Int {
@@ -211,4 +212,44 @@ test "with one number for both, a song is what writing its chorus out gives" (
   words = drawn.verse(2)
   expect compose(words, Meter.jig, number, number).phrases
     == compose(samples.written_out(words), Meter.jig, number).phrases
+}
+
+// Composes a song up to sol, and compares it with the one that may use la.
+fn expect_only_la_avoided(words: Verse, wanted: Meter?, number: Int, chorus_number: Int) {
+  full = compose(words, wanted, number, chorus_number)
+  made = compose(words, wanted, number, chorus_number, sol)
+  expect_rules(samples.written_out(words), made)
+  expect_same_each_time(made)
+  expect made.meter == full.meter and made.length == full.length
+
+  for index, notes in full.phrases {
+    if notes.all(note => note.degree != la) { expect made.phrases[index] == notes }
+
+    falls_from_la = notes.last()?.degree == sol and notes.any(note => note.degree == la)
+    for at, note in made.phrases[index] {
+      expect note.degree <= sol
+      expect note == Note { ..notes[at], degree: note.degree, chord: note.chord }
+      if not falls_from_la { expect note.chord == notes[at].chord }
+    }
+  }
+}
+
+test "a song that stops at sol keeps the rules, its rhythm and each line that had no la" (
+  first: Pattern,
+  rest: List<Pattern>,
+  roomiest: Meter,
+  is_wanted: Bool,
+  number: Int,
+) {
+  words = samples.verse_of(first, rest, roomiest.pulse - 1)
+  expect_only_la_avoided(words, if is_wanted { roomiest } else { none }, number, 100)
+}
+
+test "so does one with a chorus, which is the same every time" (
+  drawn: WithChorus,
+  wanted: Meter,
+  number: Int,
+  chorus_number: Int,
+) {
+  expect_only_la_avoided(drawn.verse(wanted.pulse - 1), wanted, number, chorus_number)
 }
