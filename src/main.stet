@@ -36,7 +36,7 @@ data Options {
   out: cli.File?,     // where to save, if not in the current folder
   tune: Int = 1,      // try another number for another melody
   chorus_tune: Int?,  // the same, for just the chorus (100 by default)
-  key: Key = :d,      // C, D, Eb, E or F major, from lowest to highest
+  key: Key = :d,      // C, D, Eb, E, F or G major, from lowest to highest
   meter: Meter?,      // 4/4, 3/4 or 6/8, in place of the one that suits the verse
   tempo: Tempo?,      // beats a minute
 }
@@ -76,7 +76,8 @@ fn perform(text: Str, options: Options) -> Performance {
   }
 
   chorus_tune = options.chorus_tune else song.default_chorus_number
-  tune = song.compose(words, options.meter, options.tune, chorus_tune) catch unfit {
+  ceiling = options.key.ceiling
+  tune = song.compose(words, options.meter, options.tune, chorus_tune, ceiling) catch unfit {
     fail Failure.bad_verse(unfit.explanations())
   }
 

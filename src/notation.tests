@@ -16,6 +16,7 @@ test "the home note is on its line or space, under the right key signature" {
     (Key.eb, 40, 0, 3),
     (Key.e, 40, 4, 0),
     (Key.f, 35, 0, 1),
+    (Key.g, 30, 1, 0),
   )
   picture = drawn("*Stop", key, :march)
   (_, some(head)) = picture.cut_text("#hollow") else panic("there's no note")

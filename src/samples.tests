@@ -1,6 +1,6 @@
 // Verses for the tests of several modules.
 import ./meter { Meter }
-import ./scale { Chord }
+import ./scale { Chord, Key }
 import ./song { Song }
 import ./verse { Line, Lines, Syllable, Syllables, Verse }
 
@@ -114,10 +114,18 @@ pub const varied = """
   And *done!
   """
 
-pub fn song_of(first: Pattern, rest: [Pattern], wanted: Meter, number: Int = 1) -> Song {
-  song.compose(verse_of(first, rest, wanted.pulse - 1), wanted, number) catch _ {
-    panic("a pattern fits")
-  }
+pub fn song_in(key: Key, words: Verse, wanted: Meter?, number: Int = 1) -> Song {
+  song.compose(words, wanted, number, ceiling: key.ceiling) catch _ { panic("a sample fits") }
+}
+
+pub fn song_of(
+  first: Pattern,
+  rest: [Pattern],
+  wanted: Meter,
+  number: Int = 1,
+  key: Key = :d,
+) -> Song {
+  song_in(key, verse_of(first, rest, wanted.pulse - 1), wanted, number)
 }
 
 // A note's chord lasts until the next note, and the introduction is on the tonic.

@@ -54,12 +54,14 @@ pub table chord_under(degree: Degree) -> Chord {
 
 // `home` is the home note's MIDI number, where middle C is 60, and `home_step` is how many letters
 // it is above that C. A negative number of sharps is a number of flats.
-pub table Key | home: Int | home_step: Int | sharps: Int | note_names: [Str; 6] {
-  c           | 60        | 0              | 0           | ["C", "D", "E", "F", "G", "A"]
-  d           | 62        | 1              | 2           | ["D", "E", "F♯", "G", "A", "B"]
-  eb          | 63        | 2              | -3          | ["E♭", "F", "G", "A♭", "B♭", "C"]
-  e           | 64        | 2              | 4           | ["E", "F♯", "G♯", "A", "B", "C♯"]
-  f           | 65        | 3              | -1          | ["F", "G", "A", "B♭", "C", "D"]
+// In G, la would be above a child's range.
+pub table Key | home: Int | home_step: Int | sharps: Int | ceiling: Ceiling | note_names: [Str; 6] {
+  c           | 60        | 0              | 0           | la               | ["C", "D", "E", "F", "G", "A"]
+  d           | 62        | 1              | 2           | la               | ["D", "E", "F♯", "G", "A", "B"]
+  eb          | 63        | 2              | -3          | la               | ["E♭", "F", "G", "A♭", "B♭", "C"]
+  e           | 64        | 2              | 4           | la               | ["E", "F♯", "G♯", "A", "B", "C♯"]
+  f           | 65        | 3              | -1          | la               | ["F", "G", "A", "B♭", "C", "D"]
+  g           | 67        | 4              | 1           | sol              | ["G", "A", "B", "C", "D", "E"]
 }
 
 pub Key is Shown {
@@ -67,13 +69,15 @@ pub Key is Shown {
 }
 
 pub Key is FromText {
-  misfit = "has to be C, D, Eb, E or F"
+  misfit = "has to be C, D, Eb, E, F or G"
 
   fn read(text: Str) -> Key? { Key.from_name(text.replace("♭", "b").lower_ascii()) }
 }
 
 // Returns a MIDI number.
 pub fn Key.pitch(self, degree: Degree) -> Int {
+  require degree <= @ceiling
+
   // Every note is in a child's range, from middle C up to the D a ninth above.
   claim 60 <= result <= 74
   claim (result == @home) == (degree == do)

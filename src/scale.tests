@@ -1,6 +1,6 @@
 test "a note's name, its pitch, its letter and the key signature agree" {
   key = each(Key.all)
-  for degree in 0..=5 {
+  for degree in 0..=key.ceiling {
     name = key.note_name(degree)
     step = key.home_step + degree
     letter = "CDEFGABCD"[step]
@@ -18,4 +18,7 @@ test "the chord under a note has that note" {
 
 test "chords are named as in a songbook" {
   expect Chord.all.map(chord => Key.f.chord_name(chord)) == ["F", "B♭", "C7"]
+  expect Chord.all.map(chord => Key.g.chord_name(chord)) == ["G", "C", "D7"]
 }
+
+test "only G stops short of la" { expect Key.all.filter(key => key.ceiling != la) == [Key.g] }

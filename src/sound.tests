@@ -25,8 +25,9 @@ fn loudest(heard: [F64]) -> Int? {
 }
 
 test "each note is heard at its time, louder than any other pitch" {
-  (wanted, key) = each((Meter.march, Key.d), (Meter.jig, Key.c), (Meter.waltz, Key.f))
-  tune = song.compose(verse.read(samples.cleanup), wanted, 1)
+  (wanted, key) =
+    each((Meter.march, Key.d), (Meter.jig, Key.c), (Meter.waltz, Key.f), (Meter.march, Key.g))
+  tune = samples.song_in(key, verse.read(samples.cleanup), wanted)
   heard = recorded(Performance { song: tune, key, tempo: 90 })
   for note in tune.phrases.join([]) {
     from = note.start * 14_700 / wanted.beat  // A beat is two thirds of a second.
@@ -111,15 +112,16 @@ test "each note is played once for its whole length, over its pulse's chord" (
   key: Key,
   number: Int,
 ) {
-  tune = samples.song_of(first, [second], wanted, number)
+  tune = samples.song_of(first, [second], wanted, number, key)
   piece = Performance { song: tune, key, tempo: 100 }
   played = bars.write_out(tune).flat_map(bar => strokes_in(bar, piece))
   expect in_order(played) == in_order(score(tune, key))
 }
 
 test "the sound is the score's strokes at their times, and nothing else" {
-  (wanted, key) = each((Meter.march, Key.e), (Meter.jig, Key.eb), (Meter.waltz, Key.c))
-  tune = song.compose(verse.read(samples.varied), wanted, 1)
+  (wanted, key) =
+    each((Meter.march, Key.e), (Meter.jig, Key.eb), (Meter.waltz, Key.c), (Meter.jig, Key.g))
+  tune = samples.song_in(key, verse.read(samples.varied), wanted)
   expect Set.of(tune.phrases.flatten().map(note => note.chord)).size == 3
 
   eighth = 6300 / wanted.beat  // A beat is two sevenths of a second.

@@ -4,8 +4,8 @@ import ./samples { Pattern, WithChorus }
 import ./song { Song }
 import ./verse { Verse }
 
-fn piece_of(words: Verse) -> Performance {
-  Performance { song: song.compose(words, none, 1), key: :d, tempo: 100 }
+fn piece_of(words: Verse, key: Key = :d) -> Performance {
+  Performance { song: samples.song_in(key, words, none), key, tempo: 100 }
 }
 
 fn picture_of(text: Str) -> Text { render(piece_of(verse.read(text))) }
@@ -28,7 +28,7 @@ test "every syllable is shown once, in order, above its note's letter" (
   key: Key,
 ) {
   words = samples.verse_of(first, [second], wanted.pulse - 1)
-  tune = song.compose(words, wanted, 1)
+  tune = samples.song_in(key, words, wanted)
   picture = render(Performance { song: tune, key, tempo: 100 })
   syllables = words.lines.flat_map(line => line.syllables)
   shown = texts(picture, ["stressed", "lyric"])
@@ -226,9 +226,25 @@ fn expect_marks(head: Element, staff: [Element], name: Str) {
 }
 
 test "every step of the scale reads back from the staff, in each key and meter" {
-  tune = song.compose(verse.read(samples.varied), each(Meter.all), 1)
-  expect Set.of(tune.phrases.flatten().map(note => note.degree)).size == 6
-  expect_picture_of(tune, each(Key.all))
+  key = each(Key.all)
+  tune = samples.song_in(key, verse.read(samples.varied), each(Meter.all))
+  expect Set.of(tune.phrases.flatten().map(note => note.degree)).size
+    == if key == :g { 5 } else { 6 }
+  expect_picture_of(tune, key)
+}
+
+test "in G, the sheet and each page say so, and every staff has just an F sharp" {
+  piece = piece_of(verse.read(examples.three_stanzas.verse), :g)
+  pictures = [render(piece)] + render_pages(piece)
+  expect pictures.size == 3
+  for picture in pictures {
+    expect picture.contains(">G major, 6/8 time, 100 beats a minute</text>")
+    for staff in staves_in(picture) {
+      signs = symbols_in(staff, ["#sharp", "#flat"])
+      expect signs.map(sign => "{sign.text("href")} {letter_at(sign.number("y")).1}")
+        == ["#sharp 77"]
+    }
+  }
 }
 
 test "any song reads back from the staff" (
@@ -238,7 +254,7 @@ test "any song reads back from the staff" (
   key: Key,
   number: Int,
 ) {
-  expect_picture_of(samples.song_of(first, [second], wanted, number), key)
+  expect_picture_of(samples.song_of(first, [second], wanted, number, key), key)
 }
 
 test "just the closings of rhyming lines are shaded" {
@@ -283,7 +299,7 @@ test "a sheet of any length is shown at full size, with every staff on it" (
   key: Key,
 ) {
   expect_full_size(render(Performance {
-    song: samples.song_of(first, rest, wanted),
+    song: samples.song_of(first, rest, wanted, key: key),
     key,
     tempo: 100,
   }))
@@ -342,7 +358,7 @@ test "the pages hold every staff of the whole sheet once, in order, under its he
   wanted: Meter,
   key: Key,
 ) {
-  piece = Performance { song: samples.song_of(first, rest, wanted), key, tempo: 100 }
+  piece = Performance { song: samples.song_of(first, rest, wanted, key: key), key, tempo: 100 }
   (sheet, printed) = (render(piece), render_pages(piece))
   whole = drawings_in(sheet)
   expect printed.flat_map(page => drawings_in(page)) == if whole.size > 8 { whole } else { [] }
@@ -396,7 +412,7 @@ test "a song with a chorus reads back from the staff, and its band is clear of a
   drawn: WithChorus,
   key: Key,
 ) {
-  piece = Performance { ..piece_of(drawn.verse(5)), key }
+  piece = piece_of(drawn.verse(5), key)
   expect_picture_of(piece.song, key)
 
   picture = render(piece)

@@ -81,7 +81,8 @@ fn expect_sheet_of(tune: Song, key: Key) {
 }
 
 test "every step of the scale reads back from the tables, in each key and meter" {
-  expect_sheet_of(song.compose(verse.read(samples.varied), each(Meter.all), 1), each(Key.all))
+  key = each(Key.all)
+  expect_sheet_of(samples.song_in(key, verse.read(samples.varied), each(Meter.all)), key)
 }
 
 test "any song reads back from the tables" (
@@ -91,5 +92,5 @@ test "any song reads back from the tables" (
   key: Key,
   number: Int,
 ) {
-  expect_sheet_of(samples.song_of(first, [second], wanted, number), key)
+  expect_sheet_of(samples.song_of(first, [second], wanted, number, key), key)
 }
