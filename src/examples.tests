@@ -689,3 +689,189 @@ pub const hurried_pickup = Example {
 
     """,
 }
+
+// This is with --key G.
+pub const hickory_in_g = Example {
+  verse: """
+    # Hickory Dickory Dock
+    *Hick-o-ry *dick-o-ry *dock, [A]
+    The *mouse ran *up the *clock. [A]
+    The *clock struck *one, [B]
+    The *mouse ran *down, [B]
+    *Hick-o-ry *dick-o-ry *dock. [A]
+    """,
+  sheet: """
+    Hickory Dickory Dock
+    G major, 6/8 time, 76 beats a minute
+
+    Line 2: question, rhyme A
+    chord  G                                           D7
+    sing         |  *Hick-  o-  ry  *dick-  o-  ry  |  *dock,
+    note   rest  |  B       A   B   D       C   B   |  A       rest  rest
+                 |  mi      re  mi  sol     fa  mi  |  re
+    beats  2     |  ⅓       ⅓   ⅓   ⅓       ⅓   ⅓   |  1       ⅓     ⅓
+
+    Line 3: answer, rhyme A
+    chord  D7      G            D7           G
+    sing   The  |  *mouse  ran  *up  the  |  *clock.
+    note   A    |  B       B    C    A    |  G        rest  rest
+           re   |  mi      mi   fa   re   |  do
+    beats  ⅓    |  ⅔       ⅓    ⅔    ⅓    |  1        ⅓     ⅓
+
+    Line 4: question, rhyme B
+    chord  G       C               D7
+    sing   The  |  *clock  struck  *one,
+    note   B    |  C       C       A      rest
+           mi   |  fa      fa      re
+    beats  ⅓    |  ⅔       ⅓       ⅓      ⅓
+
+    Line 5: question, rhyme B
+    chord  D7      C            D7
+    sing   The  |  *mouse  ran  *down,              |
+    note   A    |  C       C    A       rest  rest  |
+           re   |  fa      fa   re                  |
+    beats  ⅓    |  ⅔       ⅓    ⅓       ⅓     ⅓     |
+
+    Line 6: answer, rhyme A
+    chord  D7                                 G
+    sing   *Hick-  o-  ry  *dick-  o-  ry  |  *dock.        |
+    note   A       A   C   D       C   A   |  G       rest  |
+           re      re  fa  sol     fa  re  |  do            |
+    beats  ⅓       ⅓   ⅓   ⅓       ⅓   ⅓   |  1       1     |
+
+    """,
+}
+
+// This is with --key G --tune 17.
+pub const cleanup_in_g = Example {
+  verse: """
+    # Cleanup Time
+    *Time to *put the *toys a-*way, [A]
+    We'll *play with *them an-*oth-er *day. [A]
+    *Blocks go *back up-*on the *shelf, [B]
+    *I can *do it *by my-*self! [B]
+    """,
+  sheet: """
+    Cleanup Time
+    G major, 4/4 time, 112 beats a minute
+
+    Line 2: question, rhyme A
+    chord  G                                            D7
+    sing         |  *Time  to  *put  the  |  *toys  a-  *way,
+    note   rest  |  B      B   D     D    |  B      B   A      rest
+                 |  mi     mi  sol   sol  |  mi     mi  re
+    beats  4     |  1      1   1     1    |  1      1   1      ½
+
+    Line 3: answer, rhyme A
+    chord  D7                     G              D7         G
+    sing   We'll  |  *play  with  *them  an-  |  *oth-  er  *day.        |
+    note   B      |  A      C     B      D    |  C      A   G      rest  |
+           mi     |  re     fa    mi     sol  |  fa     re  do           |
+    beats  ½      |  1      1     1      1    |  1      1   1      1     |
+
+    Line 4: question, rhyme B
+    chord  G                           C         D7
+    sing   *Blocks  go  *back  up-  |  *on  the  *shelf,        |
+    note   B        B   D      D    |  C    C    A        rest  |
+           mi       mi  sol    sol  |  fa   fa   re             |
+    beats  1        1   1      1    |  1    1    1½       ½     |
+
+    Line 5: answer, rhyme B
+    chord  G         C           D7        G
+    sing   *I   can  *do  it  |  *by  my-  *self!        |
+    note   D    D    C    B   |  A    B    G       rest  |
+           sol  sol  fa   mi  |  re   mi   do            |
+    beats  1    1    1    1   |  1    1    1½      ½     |
+
+    """,
+}
+
+// This is with --key g --meter 3/4 --tempo 120 --tune 2.
+pub const waltz_in_g = Example {
+  verse: """
+    # Wash Your Hands
+    *Rub-bing and *scrub-bing with *bub-bles and *soap, [A]
+    *Clean as a *whis-tle by *snack time, I *hope! [A]
+    """,
+  sheet: """
+    Wash Your Hands
+    G major, 3/4 time, 120 beats a minute
+
+    Line 2: question, rhyme A
+    chord  G                                                                                   D7
+    sing         |        |  *Rub-  bing  and  |  *scrub-  bing  with  |  *bub-  bles  and  |  *soap,        |
+    note   rest  |  rest  |  G      G     B    |  B        C     D     |  D      B     B    |  A       rest  |
+                 |        |  do     do    mi   |  mi       fa    sol   |  sol    mi    mi   |  re            |
+    beats  3     |  3     |  1      1     1    |  1        1     1     |  1      1     1    |  2       1     |
+
+    Line 3: answer, rhyme A
+    chord  D7                 G                    D7                    G
+    sing   *Clean  as  a   |  *whis-  tle  by   |  *snack  time,  I   |  *hope!        |
+    note   A       A   C   |  B       B    D    |  D       C      A   |  G       rest  |
+           re      re  fa  |  mi      mi   sol  |  sol     fa     re  |  do            |
+    beats  1½      ½   1   |  1       1    1    |  1       1      1   |  2       1     |
+
+    """,
+}
+
+// This is with --key G --tune 2 --chorus-tune 5.
+pub const chorus_in_g = Example {
+  verse: """
+    # Line Up
+    Chorus:
+    *Line *up, *line *up, *at the *door! [R]
+    *Qui-et *feet up-*on the *floor. [R]
+
+    *Coats are *zipped and *hats are *on, [A]
+    *One, *two, *three, we're *gone! [A]
+
+    Chorus:
+    """,
+  sheet: """
+    Line Up
+    G major, 4/4 time, 112 beats a minute
+
+    Line 3: chorus, question, rhyme R
+    chord  G                        C      G                  D7
+    sing         |  *Line  *up,  |  *line  *up,  |  *at  the  *door!        |
+    note   rest  |  G      B     |  C      D     |  D    B    A       rest  |
+                 |  do     mi    |  fa     sol   |  sol  mi   re            |
+    beats  4     |  2      2     |  2      2     |  1    1    1½      ½     |
+
+    Line 4: chorus, answer, rhyme R
+    chord  D7         G              D7        G
+    sing   *Qui-  et  *feet  up-  |  *on  the  *floor.        |
+    note   A      C   B      C    |  D    A    G        rest  |
+           re     fa  mi     fa   |  sol  re   do             |
+    beats  1      1   1      1    |  1    1    1½       ½     |
+
+    Line 6: question, rhyme A
+    chord  G                                         D7
+    sing   *Coats  are  *zipped  and  |  *hats  are  *on,        |
+    note   G       G    B        C    |  D      B    A     rest  |
+           do      do   mi       fa   |  sol    mi   re          |
+    beats  1       1    1        1    |  1      1    1½    ½     |
+
+    Line 7: answer, rhyme A
+    chord  D7     G         D7              G
+    sing   *One,  *two,  |  *three,  we're  *gone!        |
+    note   A      B      |  C        A      G       rest  |
+           re     mi     |  fa       re     do            |
+    beats  2      2      |  1        1      1½      ½     |
+
+    Line 3: chorus, question, rhyme R
+    chord  G               C      G                  D7
+    sing   *Line  *up,  |  *line  *up,  |  *at  the  *door!        |
+    note   G      B     |  C      D     |  D    B    A       rest  |
+           do     mi    |  fa     sol   |  sol  mi   re            |
+    beats  2      2     |  2      2     |  1    1    1½      ½     |
+
+    Line 4: chorus, answer, rhyme R
+    chord  D7         G              D7        G
+    sing   *Qui-  et  *feet  up-  |  *on  the  *floor.        |
+    note   A      C   B      C    |  D    A    G        rest  |
+           re     fa  mi     fa   |  sol  re   do             |
+    beats  1      1   1      1    |  1    1    1½       ½     |
+
+    """,
+}

@@ -328,3 +328,36 @@ test "--help lists G" with scenarios {
     expect run_command("--help").stdout.contains("C, D, Eb, E, F or G major")
   })
 }
+
+test "G works with the other options, and with or without a chorus" with scenarios {
+  (example, options) = each(
+    (examples.hickory_in_g, "--key G"),
+    (examples.cleanup_in_g, "--key G --tune 17"),
+    (examples.waltz_in_g, "--key g --meter 3/4 --tempo 120 --tune 2"),
+    (examples.chorus_in_g, "--key G --tune 2 --chorus-tune 5"),
+  )
+  with_verse(example.verse, () => {
+    expect run_command("verse.txt {options}")
+      == CommandResult { stdout: example.sheet, stderr: "Saved ./verse.wav and ./verse.svg\n" }
+  })
+}
+
+test "a key that isn't offered exits with 2, and saves nothing" with scenarios {
+  key = each("A", "Gb")
+  with_verse(examples.hickory_in_g.verse, () => {
+    expect run_command("verse.txt --key {key}") == CommandResult {
+      exit_code: 2,
+      stderr: "rhyme-tune: --key has to be C, D, Eb, E, F or G (see --help)\n",
+    }
+
+    expect read_file_bytes("verse.wav") is none and read_file("verse.svg") is none
+  })
+}
+
+test "an unfit line is reported in G too" with scenarios {
+  with_verse("*Time to *put the *toys a-*way, [A]\nWe will play an-oth-er day. [A]\n", () => {
+    outcome = run_command("verse.txt --key G")
+    expect outcome.exit_code == 1 and outcome.stdout == ""
+    expect outcome.stderr.contains("line 2 is unfit")
+  })
+}
