@@ -22,6 +22,10 @@ spec fn Route.has_size(self, size: Int) -> Bool {
   @degrees.size == size and 0 <= @cost <= 200 * size
 }
 
+spec fn Route.stays_within(self, ceiling: Ceiling) -> Bool {
+  every degree in @degrees { degree <= ceiling }
+}
+
 // Every note is within a fifth of mi, so a route that ends there can always go on.
 spec fn can_go_anywhere(routes: [Route]) -> Bool {
   any route in routes { (route.degrees.last() else mi) == mi }
@@ -32,11 +36,12 @@ pub fn lead_to(aims: [Aim], goal: Degree, ceiling: Ceiling) -> List<Degree> {
   require aims.size > 0
   proved require every aim in aims { aim.has_whims() }
   claim never panics
-  claim result.size == aims.size - 1
+  claim result.size == aims.size - 1 and every degree in result { degree <= ceiling }
 
   var routes: List<Route> = [Route { degrees: [], cost: 0 }]
   for done in 0..aims.size - 1 {
     invariant can_go_anywhere(routes) and every route in routes { route.has_size(done) }
+    invariant every route in routes { route.stays_within(ceiling) }
 
     routes = extend(routes, aims, ceiling, proof_only(done))
   }
@@ -53,7 +58,9 @@ pub fn lead_to(aims: [Aim], goal: Degree, ceiling: Ceiling) -> List<Degree> {
 fn extend(routes: [Route], aims: [Aim], ceiling: Ceiling, size: ProofOnly<Int>) -> List<Route> {
   proved require size < aims.size, every aim in aims { aim.has_whims() }
   proved require can_go_anywhere(routes), every route in routes { route.has_size(size) }
+  proved require every route in routes { route.stays_within(ceiling) }
   claim never panics
+  claim every route in result { route.stays_within(ceiling) }
   claim can_go_anywhere(result) and every route in result { route.has_size(size + 1) }
 
   var cheapest = Map<(Degree?, Degree), Route>()
@@ -64,7 +71,7 @@ fn extend(routes: [Route], aims: [Aim], ceiling: Ceiling, size: ProofOnly<Int>) 
 
     for degree in 0..ceiling + 1 {
       invariant every key, kept in cheapest {
-        kept.has_size(size + 1) and kept.degrees.last() == key.1
+        kept.has_size(size + 1) and kept.degrees.last() == key.1 and kept.stays_within(ceiling)
       }
 
       invariant if degree > mi { cheapest.has((route.degrees.last(), mi)) }
@@ -87,7 +94,7 @@ fn Route.then(self, degree: Degree, aims: [Aim]) -> Route? {
   claim never panics
   claim if degree == mi or (@degrees.last() else mi) == mi { result is not none }
   claim if result is some(longer) {
-    longer.has_size(@degrees.size + 1) and longer.degrees.last() == degree
+    longer.has_size(@degrees.size + 1) and longer.degrees == @degrees + [degree]
   }
 
   index = @degrees.size

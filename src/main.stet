@@ -2,6 +2,7 @@
 import cli
 import io
 import system
+import ./fitting
 import ./meter { Meter, Tempo }
 import ./performance { Performance }
 import ./scale { Key }
@@ -59,6 +60,21 @@ type Failure =
 
 fn perform(text: Str, options: Options) -> Performance {
   claim if succeeds { result.song.repeats_chorus_exactly() }
+
+  // In the key that was asked for, every note is from middle C up to the D a ninth above.
+  claim if succeeds {
+    result.key == options.key and every notes in result.song.phrases {
+      every note in notes {
+        note.degree <= result.key.ceiling and 60 <= result.key.pitch(note.degree) <= 74
+      }
+    }
+  }
+
+  // The words, the meter and the rhythm don't depend on the key.
+  claim if succeeds {
+    result.song.verse == verse.read(text)
+      and result.song.has_rhythm(fitting.best_rhythm(result.song.verse.lines, options.meter))
+  }
 
   words = verse.read(text) catch problem {
     fail Failure.bad_verse([

@@ -66,6 +66,10 @@ pub spec fn ends_at_home(tones: [Tone]) -> Bool {
   tones.size > 0 and tones[tones.size - 1].degree == do
 }
 
+pub spec fn stay_within(tones: [Tone], ceiling: Ceiling) -> Bool {
+  every tone in tones { tone.degree <= ceiling }
+}
+
 // The tones that a line has in the tune with this number.
 pub spec fn tones_by(
   number: Int,
@@ -95,6 +99,7 @@ pub fn compose(
   claim every index, tones in result { tones.size == timing.lines[index].size }
   claim result.size == lines.size
   claim if result.last() is some(tones) { ends_at_home(tones) }
+  claim every tones in result { stay_within(tones, ceiling) }
 
   // A line's tones come from just its own number.
   claim every index, line in lines {
@@ -143,7 +148,7 @@ fn line_tones(
   proved require 1 <= rhymes.groups[rhymes.group_of[index]].closing_size <= timing.lines[index].size
   proved require style.has_themes()
   claim never panics
-  claim result.size == timing.lines[index].size
+  claim result.size == timing.lines[index].size and stay_within(result, ceiling)
   claim if parts[index].role == :answer { ends_at_home(result) }
 
   // Going by the turn gives each stanza the same cadences, even if its labels are new.
@@ -184,6 +189,7 @@ fn Cadence.degrees(self, role: Role, closing_size: Int) -> List<Degree> {
   proved require closing_size >= 1
   claim never panics
   claim result.size == closing_size + 1 and (result[result.size - 1] == do) == (role == :answer)
+  claim every at, degree in result { degree <= sol or (at == 0 and self == :high) }
 
   end = if role == :answer { do } else { @question_end }
   var degrees: List<Degree> = [end + @lead]
@@ -206,7 +212,14 @@ fn phrase(
 ) -> List<Tone> {
   require cadence.size >= 2
   proved require cadence.size <= offsets.size + 1, style.has_themes()
+
+  // The cadence's lead is only sung if the line has a note before its closing.
+  proved require every at, degree in cadence {
+    degree <= ceiling or (at == 0 and cadence.size > offsets.size)
+  }
+
   claim never panics
+  claim stay_within(result, ceiling)
   claim result.size == offsets.size and result[result.size - 1].degree == cadence[cadence.size - 1]
 
   closing_from = offsets.size - (cadence.size - 1)

@@ -3,7 +3,7 @@ import ./fitting { Unfit }
 import ./melody { Tone }
 import ./meter { Length, Meter }
 import ./rhyme { NewRhyme, are_rhyming, label_size }
-import ./rhythm { Span }
+import ./rhythm { Rhythm, Span }
 import ./scale { Ceiling, Chord, Degree, la }
 import ./verse { Line, Syllable, Verse, are_repeats, repeat_whole }
 
@@ -99,6 +99,14 @@ pub spec fn Song.repeats_chorus_exactly(self) -> Bool {
   }
 }
 
+pub spec fn Song.has_rhythm(self, timing: Rhythm) -> Bool {
+  @meter == timing.meter and @length == timing.length and every index, notes in @phrases {
+    every at, note in notes {
+      note.start == timing.lines[index][at].start and note.length == timing.lines[index][at].length
+    }
+  }
+}
+
 pub const default_chorus_number = 100
 
 // Uses the meter that's wanted, or else chooses one. The numbers pick the tune and the chorus's.
@@ -126,6 +134,15 @@ pub fn compose(
 
   claim if succeeds and repeat_whole(words.lines) { result.repeats_chorus_exactly() }
 
+  claim if succeeds {
+    every notes in result.phrases {
+      every note in notes { note.degree <= ceiling }
+    }
+  }
+
+  // The meter and the rhythm come from just the words and the meter that's wanted.
+  claim if succeeds { result.has_rhythm(fitting.best_rhythm(words.lines, wanted)) }
+
   // A line's notes are worked out from just its own number. So `number` never changes a note of the
   // chorus, and `chorus_number` never changes any other note.
   claim if succeeds {
@@ -142,7 +159,22 @@ pub fn compose(
     melody.compose(words.lines, rhyme.group(words.lines), timing, number, chorus_number, ceiling)
   var phrases = List<List<Note>>()
   for index, line in words.lines {
+    invariant phrases.size == index and every at, notes in phrases {
+      notes == pair_up(words.lines[at].syllables, timing.lines[at], tune[at])
+    }
+
     phrases.push(pair_up(line.syllables, timing.lines[index], tune[index]))
+  }
+
+  // A line of the chorus has the same syllables, spans and tones in each singing.
+  prove every first, line in words.lines {
+    every second, other in words.lines {
+      if repeat_whole(words.lines) and are_repeats(line, other) {
+        line.syllables == other.syllables
+          and rhythm.are_alike(timing.lines[first], timing.lines[second], timing.meter)
+          and tune[first] == tune[second]
+      }
+    }
   }
 
   Song { verse: words, meter: timing.meter, phrases, length: timing.length }
