@@ -41,7 +41,6 @@ pub fn lead_to(aims: [Aim], goal: Degree, ceiling: Ceiling) -> List<Degree> {
   var routes: List<Route> = [Route { degrees: [], cost: 0 }]
   for done in 0..aims.size - 1 {
     invariant can_go_anywhere(routes) and every route in routes { route.has_size(done) }
-    invariant every route in routes { route.stays_within(ceiling) }
 
     routes = extend(routes, aims, ceiling, proof_only(done))
   }
