@@ -26,6 +26,13 @@ staves long.svg | cmp - paged
 # The WAV file is as long as its header says.
 test "$(od -An -tu4 -j40 -N4 long.wav)" -eq "$(($(wc -c < long.wav) - 44))"
 
+# In G it has the same words and rhythm, and never reaches la, which would be too high.
+"$PROGRAM" long.txt --tempo 240 --key G > in_g
+rhythm() { grep -E '^(sing|beats)' "$1" | tr -s ' '; }
+test "$(rhythm in_g)" = "$(rhythm sheet)"
+grep -qw la sheet
+test "$(grep -cwE 'la|E' in_g)" = 0
+
 # A chorus that's sung as often as it may be has the same notes each time.
 {
   echo Chorus:
