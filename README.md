@@ -75,10 +75,15 @@ It also prints the sheet as text, which has a table like this for each line:
 |-|-|
 | `--tune N` | Try another melody for all but the chorus. The same number always gives the same one. |
 | `--chorus-tune N` | The same, for just the chorus. The default is 100. The verse has to have a chorus. |
-| `--key KEY` | C, D, Eb, E or F major. The default is D. |
+| `--key KEY` | C, D, Eb, E, F or G major. The default is D. |
 | `--meter METER` | 4/4, 3/4 or 6/8, in place of the one that suits the verse best. |
 | `--tempo N` | Beats a minute, from 30 to 240. A beat in 6/8 is a dotted quarter note. |
 | `--out FOLDER` | Where to save. The default is the current folder. |
+
+A song has the same words, meter and rhythm in every key, and from C to F it has the same tune, moved
+up or down. **In G the tune can differ,** because la would be the E above a child's range. A line that
+would reach la keeps to G, A, B, C and D, and every other line is just moved up. Most tunes have
+such a line. The chords are G, C and D7.
 
 A line is **unfit** if it has no stress, more than 8, or too many unstressed syllables in a row: more
 than 2 in 6/8, 3 in 4/4 or 5 in 3/4. Each unfit line is reported with a way to mend it, and nothing
@@ -102,7 +107,9 @@ printing fails.
 - Every time the chorus is sung, it's a whole stanza with the same lines, and each of its syllables
   has the same pitch, length, chord and place in the bar.
 - The chorus's notes don't depend on the tune's number, nor any other note on the chorus's number.
-- The last note is the key's home note, and every note is from middle C up to the D a ninth above.
+- The last note is the key's home note, and in every key, each note is from middle C up to the D a
+  ninth above.
+- The words, the meter and the rhythm don't depend on the key.
 - Every bar adds up to its time signature. The bars last as long as the song, and hold each of its
   notes once, in order and at its time. Each row of a sheet has just its own line's notes.
 - Splitting a sheet's staves into pages keeps each exactly once, in order, with 1 to 8 on a page.
@@ -122,6 +129,7 @@ sheets and the sound are made from.
 - That each new rhyme is told of once, in order and with the right lines, and that nothing else is.
 - Which of the meters that fit is chosen, the questions and answers, the chords, the leaps, and
   that rhyming lines end with the same melodic shape, unless just one of them is in the chorus.
+- That in G, only the lines that would reach la are changed.
 - That each file is saved whole or not at all, and that a run which fails to save one says so.
 - That both sheets show the song. The tests read them back, the staff as a musician would, and
   compare each note's syllable, pitch, time and length, and the chords, bar lines and bells' colors.
