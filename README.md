@@ -94,10 +94,11 @@ printing fails.
 
 ## How sure it is
 
-**Proved,** for every verse, once its marks have been read:
-- A verse gets a song exactly when a meter that may be used fits all of its lines. Composing it
-  always finishes, and can't crash unless memory runs out.
-- Otherwise the refusal holds every line that fits none of those meters, and no other line.
+**Proved,** for every verse. These proofs begin after the marks are read, and stop before the song is
+drawn or played.
+- A song is composed exactly when one meter fits all of its lines. With `--meter`, it has to be that
+  one. Composing always finishes, and can't crash unless memory runs out.
+- Otherwise the lines that are found unfit are just those that fit no meter, or not the one you chose.
 - Every syllable gets exactly one note, in order, and stressed ones begin on strong beats.
 - Rhyming lines close with notes of the same lengths, at the same places in the bar, for as many
   notes as their label's size.
@@ -106,23 +107,22 @@ printing fails.
 - There's a rest between each line and the next. No note overlaps another or crosses a bar line.
 - Every time the chorus is sung, it's a whole stanza with the same lines, and each of its syllables
   has the same pitch, length, chord and place in the bar.
-- The chorus's notes don't depend on the tune's number, nor any other note on the chorus's number.
-- The last note is the key's home note, and in every key, each note is from middle C up to the D a
-  ninth above.
+- The tune's number never changes a note of the chorus, and the chorus's number changes no other note.
+- The last note is do, the key's home note.
+- In every key, each note that's sung is from middle C up to the D a ninth above.
 - The words, the meter and the rhythm don't depend on the key.
 - Every bar adds up to its time signature. The bars last as long as the song, and hold each of its
-  notes once, in order and at its time. Each row of a sheet has just its own line's notes.
+  notes once, in order and at its time. Splitting them into lines gives each line just its own notes.
 - Splitting a sheet's staves into pages keeps each exactly once, in order, with 1 to 8 on a page.
 
 It's also proved that a file is only saved after a check that it isn't the one that the verse was
 read from, and that the program changes the disk only by saving files and making folders. That
 doesn't cover another program moving files between the check and the save.
 
-The proofs about the music begin after the marks are read, and stop at the bars and rows, which the
-sheets and the sound are made from.
-
 **Only tested:**
-- Reading the marks, including which lines are the chorus and where it's sung.
+- Reading the marks: where each syllable ends, its stress, the labels, which lines are the chorus and
+  where it's sung.
+- That each key has the right pitches, letters and key signature, so that do in G really is a G.
 - Wording and printing a refusal, which names a line of the chorus just once.
 - That `--tune` and `--chorus-tune` each set the right number, and that a song with a chorus is
   otherwise what writing the chorus out would give.
