@@ -58,3 +58,69 @@ Each of these follows README.md or NOTES.md, or isn't covered by them, but could
   half written under its own name, though a kill leaves a hidden `.NAME.wav.….saving~` behind.
 - 16,000 lines, a chorus of 200 lines sung 100 times, and a syllable of a million letters. Each took
   under 4 s, the first two at `--tempo 240`.
+
+## 2027-01-08, of c5f7943 (the same code, where the review above didn't look)
+Three more bugs were found, all in handling text, and none in the music or the saving. Each was seen
+in the built program. The two above are still open.
+
+### Bugs, worst first
+1. **The text sheet shows a Hebrew line's syllables over the wrong notes.**
+   - Input: a verse with the one line below, whose first, third and fourth words are stressed. Save
+     what's printed as a UTF-8 text file, and open it in Chromium.
+
+         *יש לי *דג *טוב
+
+   - Right answer: the four words, from first to last, over F♯, D, E and D, as the SVG has them.
+     SPEC.md asks for a sheet that pairs every syllable with its note.
+   - What it did: it exited with 0 and no warning. The `sing` row is shown from right to left, with
+     its bar line, and the other rows from left to right. So the last word is over the first note,
+     and the first word over the last. The bytes are in order, so this only shows in a viewer that
+     lays Hebrew out from right to left. No terminal was tried.
+2. **A label is refused if it has a vowel sign or a combining accent,** as most words do in Hindi.
+   - Input: `*मछ-ली *जल की *रा-नी [पानी]`. Tamil `[பால்]`, Thai `[น้ำ]`, and `[é]` written as `e` and
+     U+0301 show it too.
+   - Right answer: the song is made, as it is with `[जल]` or a one-character `[é]`. Each is one word
+     in brackets, and neither README.md nor NOTES.md limits a label's letters.
+   - What it did: it exited with 1, and said "a rhyme's label is one word in brackets at the end of
+     the line, as in [A]", though it is.
+3. **Invisible direction marks, which pasted text can have, are printed as garbage.**
+   - Input: `*Thank you, *Sam`, with U+2068 just before `Sam` and U+2069 after it. A line between
+     U+202A and U+202C shows it too.
+   - Right answer: the syllable is printed as `*Sam`, which is what was seen in the verse. Or else the
+     line is refused, as one with a control character is.
+   - What it did: it exited with 0, and the text sheet had the replacement character, U+FFFD, on each
+     side of `Sam`.
+
+### For the owner to decide
+- **A sharp or a flat has the color of its natural's bell.** In D, the default key, F♯ has the green
+  that F has in C. So a child who plays eight bells by color plays F, against a D major chord.
+  README.md doesn't say that those bells need `--key C` or `--key G`.
+- **A symbol between two syllables gives them one note,** with no warning: `*Clap👏clap`, `*la~la`,
+  `*up→down`, and `a•way` or `*ti‧dy`, as dictionaries split them. Yet `a·way`, with U+00B7, gets
+  two. This is close to the first review's bug 1, and could be settled with it.
+- **A remark at the end of a line is sung.** `*Time to *go. # clap here` gets five notes, and a
+  closing `(x2)` gets a note too. In a verse with no title, a `# slower here` line halfway down
+  becomes the title.
+- **`# Chorus` is a comment, and not a mark.** In a verse with such headings, the chorus is sung once,
+  and each `# Chorus` that stands for a repeat is dropped with no warning.
+- **A label that only one line has isn't told of.** With a Latin `[A]` on one line and a Cyrillic
+  `[А]` on the next, both are headed "rhyme A" to the eye, but their last notes had 1½ and 3 beats.
+- **A dash typed as `--` is refused if it touches a word,** even at the end of a line, as in `*Wait--`.
+  NOTES.md says that a dash ends a word, but a test asks for `a--*way` to be refused.
+- **`--tune 100` can give the verses the chorus's melody,** note for note, since 100 is the chorus's
+  default. README.md says that the chorus has its own. No other number up to 200 did, in one verse.
+
+### What was tried, and was right
+- The ticket's rule that other keys are unchanged: 1,258 random verses from C to F, with random
+  options, gave the same files, output and exit code as a build of 024c6d1, byte for byte.
+- The WAV against the text sheet, from start to end, for 265 songs in random keys and meters. The
+  pitch of each of their 16,810 notes was measured at its time, and so was the bass under each note
+  on a strong beat. The WAV's header and length were right in 1,301 songs, at tempos from 30 to 240.
+- A WAV just under the limit of 4 GiB, which took 8 s and 40 MB. With one more line it was refused.
+- 200,000 unfit lines, a line of a million syllables, one with 600,000 lone `!`, and 4,000 labels that
+  each start a new rhyme. Each took under 2 s.
+- Sheets in C and E♭, looked at in Chromium, with a long Cyrillic title, Hebrew and Arabic words, long
+  labels, and a line of three staves. Each page of tidy.txt in E printed to one PDF page.
+- File names of 255 bytes, with a line break, or not in UTF-8. A folder or a pipe with an output's
+  name, `--out` that's empty or a file, links that stay in the folder, a current folder that's been
+  deleted, and a closed or full standard error. A replaced file kept its permissions.
