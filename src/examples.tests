@@ -875,3 +875,76 @@ pub const chorus_in_g = Example {
 
     """,
 }
+
+// A Chinese comma has no space after it.
+pub const little_star = Example {
+  verse: """
+    *小-星-*星，亮-*晶-晶
+    """,
+  sheet: """
+    A Tune for Your Rhyme
+    D major, 4/4 time, 112 beats a minute
+
+    Line 1: answer
+    chord  D                   A7             D
+    sing         |  *小-  星-  *星，  亮-  |  *晶-  晶        |
+    note   rest  |  F♯    F♯   G      E    |  F♯    D   rest  |
+                 |  mi    mi   fa     re   |  mi    do        |
+    beats  4     |  1     1    1      1    |  2     1   1     |
+
+    """,
+}
+
+// In C. Each of these marks gives the rhythm that a comma does.
+pub const wide_pauses = Example {
+  verse: """
+    *Clap，and *stamp、and *turn！*round
+    *小-星-星，*亮-晶-晶
+    """,
+  sheet: """
+    A Tune for Your Rhyme
+    C major, 4/4 time, 112 beats a minute
+
+    Line 1: question
+    chord  C                                                 G7
+    sing         |  *Clap，  and  *stamp、  and  |  *turn！  *round        |
+    note   rest  |  E        F    G         E    |  E        D       rest  |
+                 |  mi       fa   sol       mi   |  mi       re            |
+    beats  4     |  1½       ½    1½        ½    |  2        1½      ½     |
+
+    Line 2: answer
+    chord  G7               C
+    sing   *小-  星-  星，  *亮-  晶-  晶  |
+    note   G     F    D     E     D    C   |
+           sol   fa   re    mi    re   do  |
+    beats  ½     ½    1     ½     ½    1   |
+
+    """,
+}
+
+// Symbols end words, but the marks that are typed for an apostrophe don't.
+pub const symbols = Example {
+  verse: """
+    *Clap👏clap *la~la *ti‧dy a•*way
+    *Up→down we´ll *go, it`s *time to *play
+    """,
+  sheet: """
+    A Tune for Your Rhyme
+    D major, 4/4 time, 112 beats a minute
+
+    Line 1: question
+    chord  D                                                  A7
+    sing         |  *Clap👏  clap  *la~  la  |  *ti‧  dy  a•  *way        |
+    note   rest  |  F♯       F♯    A     B   |  A     G   F♯  E     rest  |
+                 |  mi       mi    sol   la  |  sol   fa  mi  re          |
+    beats  4     |  1        1     1     1   |  ½     ½   1   1½    ½     |
+
+    Line 2: answer
+    chord  D                                 A7         D
+    sing   *Up→  down  we´ll  *go,  it`s  |  *time  to  *play  |
+    note   F♯    F♯    G      A     F♯    |  G      E   D      |
+           mi    mi    fa     sol   mi    |  fa     re  do     |
+    beats  1     ½     ½      1½    ½     |  1      1   2      |
+
+    """,
+}

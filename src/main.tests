@@ -361,3 +361,12 @@ test "an unfit line is reported in G too" with scenarios {
     expect outcome.stderr.contains("line 2 is unfit")
   })
 }
+
+test "syllables with only a mark or a symbol between them each get a note" with scenarios {
+  (example, options) =
+    each((examples.little_star, ""), (examples.wide_pauses, " --key C"), (examples.symbols, ""))
+  with_verse(example.verse, () => {
+    expect run_command("verse.txt{options}")
+      == CommandResult { stdout: example.sheet, stderr: "Saved ./verse.wav and ./verse.svg\n" }
+  })
+}
