@@ -67,30 +67,39 @@ table Sound | text: Str {
   curly     | "it’s"
   bracketed | "toy(s)"
   number    | "2"
+  chinese   | "星"
+  hindi     | "नी"
+  hebrew    | "ג׳ה"
 }
 
 // What can come between one syllable and the next.
-table Gap     | written: Str | shown: Str | ends_word: Bool {
-  hyphen      | "-"          | ""         | false
-  space       | " "          | ""         | true
-  comma       | ","          | ","        | true
-  semicolon   | ";"          | ";"        | true
-  colon       | ":"          | ":"        | true
-  period      | "."          | "."        | true
-  dots        | "..."        | "..."      | true
-  ellipsis    | "…"          | "…"        | true
-  surprise    | "?!"         | "?!"       | true
-  exclamation | "!"          | "!"        | true
-  question    | "?"          | "?"        | true
-  en_dash     | "–"          | "–"        | true
-  em_dash     | "—"          | "—"        | true
-  long_dash   | "―"          | "―"        | true
-  figure_dash | "‒"          | "‒"        | true
-  minus       | "−"          | "−"        | true
-  middle_dot  | "·"          | "·"        | true
-  slash       | "/"          | "/"        | true
-  ampersand   | "&"          | "&"        | true
-  plus        | "+"          | "+"        | true
+table Gap     | written: Str | shown: Str  | ends_word: Bool {
+  hyphen      | "-"          | ""          | false
+  space       | " "          | ""          | true
+  comma       | ","          | ","         | true
+  semicolon   | ";"          | ";"         | true
+  colon       | ":"          | ":"         | true
+  period      | "."          | "."         | true
+  dots        | "..."        | "..."       | true
+  ellipsis    | "…"          | "…"         | true
+  surprise    | "?!"         | "?!"        | true
+  exclamation | "!"          | "!"         | true
+  question    | "?"          | "?"         | true
+  en_dash     | "–"          | "–"         | true
+  em_dash     | "—"          | "—"         | true
+  long_dash   | "―"          | "―"         | true
+  figure_dash | "‒"          | "‒"         | true
+  minus       | "−"          | "−"         | true
+  middle_dot  | "·"          | "·"         | true
+  slash       | "/"          | "/"         | true
+  ampersand   | "&"          | "&"         | true
+  plus        | "+"          | "+"         | true
+  wide_comma  | "，"         | "，"        | true
+  wide_pair   | "？！"       | "？！"      | true
+  danda       | "।"          | "।"         | true
+  tilde       | "~"          | "~"         | true
+  clap        | "👏🏽"         | "👏🏽"        | true
+  heart       | "❤\u{fe0f}"  | "❤\u{fe0f}" | true
 }
 
 fn expect_read_as_written(marks: [(Sound, Bool, Gap)]) {
@@ -112,6 +121,64 @@ test "each gap parts any two syllables" {
     (each(Sound.all), each(true, false), each(Gap.all)),
     (each(Sound.all), each(true, false), Gap.space),
   ])
+}
+
+fn punctuation_and_symbols() -> List<Char> {
+  var found = List<Char>()
+  for code in 0..=0x10ffff {
+    if Char.of(u32(code)) is some(c) and unicode.is_punctuation_or_symbol(c) { found.push(c) }
+  }
+
+  found
+}
+
+test "any mark or symbol ends a word, unless it's an apostrophe, a quote or a bracket" {
+  apostrophes_and_quotes = "'\"＇\u{ff02}՚❛❜\u{275d}\u{275e}❟❠🙶🙷🙸`´′׳\u{05f4}".char_list()
+  for c in punctuation_and_symbols() {
+    if c is '*' | '-' | '\u{2010}' | '\u{2011}' | '[' | ']' { continue }  // The verse's own marks.
+
+    if apostrophes_and_quotes.has(c) or unicode.category(c).label is "Ps" | "Pe" | "Pi" | "Pf" {
+      expect texts("*la{c}la") == ["la{c}la"]
+    } else {
+      expect first_line("星{c}*2{c}la").syllables == [
+        Syllable { text: "星{c}", is_stressed: false, ends_word: true },
+        Syllable { text: "2{c}", is_stressed: true, ends_word: true },
+        Syllable { text: "la", is_stressed: false, ends_word: true },
+      ]
+    }
+  }
+}
+
+test "just the marks that end a clause or a sentence give a pause, with or without a space" {
+  space = each("", " ")
+  paused = punctuation_and_symbols().filter(c => {
+    c is not '*' | '-' | '\u{2010}' | '\u{2011}' | '[' | ']'
+      and first_line("*la{c}{space}la").syllables[0].has_pause()
+  })
+
+  expect paused == ",;:.!?–—…，、。！？；：،؛؟".char_list().sorted()
+}
+
+test "an emoji of several characters stays whole" {
+  emoji = each(
+    "☀\u{fe0f}",
+    "#\u{fe0f}\u{20e3}",
+    "👨\u{200d}👩\u{200d}👧",
+    "🏃\u{200d}♀\u{fe0f}",
+    "🇫🇷",
+    "🏴\u{e0067}\u{e0062}\u{e0077}\u{e006c}\u{e0073}\u{e007f}",
+  )
+  expect texts("*la{emoji}la") == ["la{emoji}", "la"]
+}
+
+test "what follows a comma, a slash or a dash leads the next word" {
+  (common, other) = (each(",", "...", "/", "―"), each("¡", "$", "👏", "，"))
+  expect texts("*ven{common}{other}*ya") == ["ven{common}", "{other}ya"]
+  expect texts("*ven{other}{common}{other}*ya") == ["ven{other}{common}", "{other}ya"]
+}
+
+test "a quote that opens after a mark leads the next word" {
+  expect texts("*说：“*你-好”") == ["说：", "“你", "好”"]
 }
 
 test "wherever a lone star is put, it stresses the syllable that it leads or is reported" {
