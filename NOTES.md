@@ -34,8 +34,11 @@
 - A verse has to be UTF-8. A line ends with LF, CR LF, or Unicode's line or paragraph separator.
 - `#` lines after the title are comments. They don't part a chorus's mark from the lines under it.
 - Only text with a letter or a digit is sung, so a lone `&` or `!` joins the syllable beside it.
-- Punctuation such as `,`, `...`, `/` or a dash ends a word even with no space after it, and between
-  digits too. An apostrophe, a quote or a bracket doesn't.
+- Of several marks between two syllables, the word ends after the last dash or one of `,;:.!?…/&+−·`,
+  so the `¡` of `ven,¡ya` leads the next word. With none of those, it ends after the last mark that
+  ends a word, and an emoji stays whole. Only a syllable's last character decides its rhythm.
+- `<` and `>` are symbols and not brackets, so they end a word. Wide, Armenian and ornamental
+  apostrophes and quotes don't.
 - A star after a syllable's letters is a mistake, unless there's one before them too: `*please*`.
 - A mistake in the marks stops the run at its line, before any line is judged unfit. A first chorus
   mark with no lines, a later one with lines, and the 101st are told with the mark's line number.

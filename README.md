@@ -15,6 +15,13 @@ Split words into syllables with hyphens, and put a star before each stressed one
 rhyme with the same label in brackets. A blank line starts a new stanza, and the first `#` line is
 the title.
 
+Between letters or digits, any punctuation mark or symbol, in any script, ends a word and stays with
+the syllable before it. So `*星，亮`, `*Clap👏clap` and `*la~la` each get two notes. Stars and hyphens
+are the verse's own marks. Apostrophes, quotes and brackets don't end a word, and nor do the marks
+that are typed for them: the backtick, `´`, `′`, `׳` and `״`. The tune may linger on a stress that
+ends with one of `,;:.!?–—…` or `，、。！？；：،؛؟`. Every other mark that ends a word gives the rhythm
+that `/` does.
+
 You can use a label again in another stanza. A line's *ending* runs from its last stress, and in
 each stanza a label's *size* is the number of syllables in the shortest ending that has it there.
 Lines rhyme when they have the same label and the same size, however far apart their stanzas are.

@@ -102,11 +102,19 @@ table Gap     | written: Str | shown: Str  | ends_word: Bool {
   heart       | "❤\u{fe0f}"  | "❤\u{fe0f}" | true
 }
 
+// The comma of "up," ends its word, so a mark that isn't a separator too leads the next one.
+fn leads_next_word(sound: Sound, gap: Gap) -> Bool {
+  sound == :paused and gap is :wide_comma | :wide_pair | :danda | :tilde | :clap | :heart
+}
+
 fn expect_read_as_written(marks: [(Sound, Bool, Gap)]) {
-  var written = "", expected = List<Syllable>()
+  var written = "", expected = List<Syllable>(), lead = ""
   for (sound, is_stressed, gap) in marks + [(Sound.plain, true, Gap.space)] {
     written.add("{if is_stressed { "*" } else { "" }}{sound.text}{gap.written}")
-    expected.push(Syllable { text: sound.text + gap.shown, is_stressed, ends_word: gap.ends_word })
+    (kept, passed_on) = if leads_next_word(sound, gap) { ("", gap.shown) } else { (gap.shown, "") }
+    text = "{lead}{sound.text}{kept}"
+    expected.push(Syllable { text, is_stressed, ends_word: gap.ends_word })
+    lead = passed_on
   }
 
   expect first_line(written).syllables == expected
@@ -182,8 +190,8 @@ test "a quote that opens after a mark leads the next word" {
 }
 
 test "wherever a lone star is put, it stresses the syllable that it leads or is reported" {
-  sound = each(Sound.all)
-  chars = (sound.text + each(Gap.all).written).char_list()
+  (sound, gap) = (each(Sound.all), each(Gap.all))
+  chars = (sound.text + gap.written).char_list()
   for star_at in 0..chars.size {
     var written = "la "
     for at, c in chars {
@@ -195,6 +203,9 @@ test "wherever a lone star is put, it stresses the syllable that it leads or is 
     if star_at == 0 or (sound == :quoted and star_at == 1) {
       expect first_line(written).syllables.map(syllable => syllable.is_stressed)
         == [false, true, false]
+    } else if leads_next_word(sound, gap) and star_at >= sound.text.char_count() {
+      expect first_line(written).syllables.map(syllable => syllable.is_stressed)
+        == [false, false, true]
     } else {
       expect read(written) fails ReadError.mistake(1, :stray_star)
     }
