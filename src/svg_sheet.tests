@@ -233,6 +233,16 @@ test "every step of the scale reads back from the staff, in each key and meter" 
   expect_picture_of(tune, key)
 }
 
+test "in D, an F sharp doesn't have the green of the F bell" {
+  picture = picture_of(
+    "{samples.cleanup}\n*Blocks go *back up-*on the *shelf, [B]\n*I can *do it *by my-*self! [B]"
+  )
+  circles = staves_in(picture).flatten().filter(element => element.text("r") == "12")
+  expect circles.size == 29 and contents(picture, "letter").count(name => name == "F♯") == 9
+  expect circles.count(circle => circle.text("fill") == "#b9e88f") == 0
+  expect circles.count(circle => circle.text("fill") == "#fff") == 9
+}
+
 test "in G, the sheet and each page say so, and every staff has just an F sharp" {
   piece = piece_of(verse.read(examples.three_stanzas.verse), :g)
   pictures = [render(piece)] + render_pages(piece)
