@@ -22,3 +22,8 @@ test "chords are named as in a songbook" {
 }
 
 test "only G stops short of la" { expect Key.all.filter(key => key.ceiling != la) == [Key.g] }
+
+test "only the tunes in C and G have no sharps or flats" {
+  natural = Key.all.filter(key => key.note_names.all(name => name.size == 1))
+  expect natural == [Key.c, Key.g]
+}

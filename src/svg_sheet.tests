@@ -155,15 +155,15 @@ fn text_at(symbol: Element, staff: [Element], classes: [Str]) -> Text? {
   found.first()?.content()
 }
 
-// Classroom bells go through the rainbow, from a red C to a pink B.
-table bell_color(letter: u8) -> Str {
-  'C'  => "#ffa9a3"
-  'D'  => "#ffc785"
-  'E'  => "#fff08a"
-  'F'  => "#b9e88f"
-  'G'  => "#8fe0d4"
-  'A'  => "#b3b6ff"
-  else => "#f5b0ea"
+// Classroom bells go through the rainbow, from a red C to a pink B. Each rings this MIDI number.
+table Bell | pitch: Int | color: Str {
+  c        | 60         | "#ffa9a3"
+  d        | 62         | "#ffc785"
+  e        | 64         | "#fff08a"
+  f        | 65         | "#b9e88f"
+  g        | 67         | "#8fe0d4"
+  a        | 69         | "#b3b6ff"
+  b        | 71         | "#f5b0ea"
 }
 
 // A syllable, with its note's start, length and MIDI number.
@@ -188,7 +188,7 @@ fn expect_picture_of(tune: Song, key: Key) {
       length = length_of(symbol, staff, bar)
       if symbol.text("href") is "#filled" | "#hollow" {
         (name, pitch) = pitch_of(symbol, staff)
-        expect_marks(symbol, staff, name)
+        expect_marks(symbol, staff, name, pitch)
         syllable = text_at(symbol, staff, ["stressed", "lyric"]) else panic("it has no syllable")
         sung.push((syllable, time, length, pitch))
       }
@@ -210,11 +210,16 @@ fn expect_picture_of(tune: Song, key: Key) {
   expect picture.count("y1='74'") == notes.count(note => not note.syllable.ends_word)  // Hyphens.
 }
 
-// A note has its letter in its bell's color, and middle C has a ledger line.
-fn expect_marks(head: Element, staff: [Element], name: Str) {
+// A note has its letter in the color of the bell that rings it, in some octave, or else in white
+// with a dark outline. Middle C has a ledger line.
+fn expect_marks(head: Element, staff: [Element], name: Str, pitch: Int) {
   expect text_at(head, staff, ["letter"]) == name
-  expect staff.filter(bell => bell.text("cx") == head.text("x")).map(bell => bell.text("fill"))
-    == [bell_color(name[0])]
+
+  [circle] = staff.filter(element => element.text("cx") == head.text("x"))
+    else panic("a note has one circle")
+  bell = Bell.all.first_where(bell => (pitch - bell.pitch) % 12 == 0)
+  expect circle.text("fill") == (bell?.color else "#fff")
+  expect circle.text("stroke") == if bell is none { "#222" } else { "" }
 
   has_ledger = staff.any(line => {
     line.text("y1") == "50"
