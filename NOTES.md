@@ -22,6 +22,7 @@
 10. `--tune` never changes a note of the chorus, and `--chorus-tune` never changes any other note.
 11. Every rule that holds for a song holds with a chorus too, at each singing.
 12. A song has the same words, meter and rhythm in every key.
+13. A note has a bell's color only if it's that bell's note, in some octave.
 
 ## Other rules
 - Labels ignore case, and are shown in capitals. A line with no label rhymes with nothing.

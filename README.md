@@ -62,7 +62,9 @@ them. The sheet music has the word "Chorus" at each singing, and a purple band b
 The first run saves two files, replacing any that have those names:
 - **tmp/cleanup.wav** is the melody over simple chords, after a short introduction.
 - **tmp/cleanup.svg** is the sheet music, which a browser can show, or print on one page. Each
-  syllable is under its note, with the note's letter in the color of a classroom bell.
+  syllable is under its note, with the note's letter in the color of its classroom bell. A sharp or
+  a flat has no bell, so its letter is in a white circle with a dark outline, here and on every page.
+  Tunes in C and G have no sharps or flats, so use `--key C` or `--key G` to play by color.
 
 A sheet of more than 8 staves would print too small, so it's also saved as **NAME-page-1.svg**,
 **NAME-page-2.svg** and so on. Each has up to 8 staves, and prints on one piece of letter or A4

@@ -16,10 +16,18 @@ const first_staff_y = 170
 const staff_spacing = 205
 const title_size = 32
 
-// Pale versions of the colors that classroom bells and chime bars have, from C to B.
-const letter_colors: List<Text> = [
-  "#ffa9a3", "#ffc785", "#fff08a", "#b9e88f", "#8fe0d4", "#b3b6ff", "#f5b0ea",
-]
+// Pale versions of the colors that classroom bells and chime bars have, from C to B. There's no
+// bell for a sharp or a flat.
+table bell_color(semitones_above_c: Int) -> Str? {
+  0    => "#ffa9a3"
+  2    => "#ffc785"
+  4    => "#fff08a"
+  5    => "#b9e88f"
+  7    => "#8fe0d4"
+  9    => "#b3b6ff"
+  11   => "#f5b0ea"
+  else => none
+}
 
 const rhyme_colors: List<Text> = ["#fff3d1", "#dff1ff", "#e6f7dc", "#fbe4f2", "#ebe6ff"]
 
@@ -177,9 +185,8 @@ fn lyrics(staff: Staff, key: Key) -> List<Html> {
   for index, placed in staff.events {
     note = placed.event.note else continue
     style = if note.syllable.is_stressed { "stressed" } else { "lyric" }
-    color = letter_colors[(key.home_step + note.degree) % 7]
     texts.push("<text class='{style}' x='{placed.x}' y='79'>{note.syllable.text}</text>")
-    texts.push("<circle cx='{placed.x}' cy='101' r='12' fill='{color}'/>")
+    texts.push(letter_circle(placed.x, key.pitch(note.degree)))
     texts.push("<text class='letter' x='{placed.x}' y='106'>{key.note_name(note.degree)}</text>")
     if not note.syllable.ends_word {
       gap_end = if staff.events.get(index + 1) is some(next) {
@@ -194,4 +201,10 @@ fn lyrics(staff: Staff, key: Key) -> List<Html> {
   }
 
   texts
+}
+
+fn letter_circle(x: Int, pitch: Int) -> Html {
+  color = bell_color(pitch % 12)
+    else return "<circle cx='{x}' cy='101' r='12' fill='#fff' stroke='#222'/>"
+  "<circle cx='{x}' cy='101' r='12' fill='{color}'/>"
 }
