@@ -239,6 +239,31 @@ test "pages from an earlier, longer version stay" with scenarios {
   })
 }
 
+fn old_page_notice(path: Str) -> Text { "rhyme-tune: {path} is not part of this song\n" }
+
+test "old pages are told of when the song no longer has any" with scenarios {
+  with_verse(examples.couplet_in_g.verse, () => {
+    for name in ["verse-page-1.svg", "verse-page-2.svg"] { write_file(name, "old") }
+    expect run_command("verse.txt --key G") == CommandResult {
+      stdout: examples.couplet_in_g.sheet,
+      stderr: "Saved ./verse.wav and ./verse.svg\n"
+        + old_page_notice("./verse-page-1.svg")
+        + old_page_notice("./verse-page-2.svg"),
+    }
+  })
+}
+
+test "an old page is told of past a missing number, but not if it's been replaced" with scenarios {
+  with_verse(examples.five_couplets.verse, () => {
+    for name in ["out/verse-page-2.svg", "out/verse-page-5.svg"] { write_file(name, "old") }
+    expect run_command("verse.txt --out out") == CommandResult {
+      stdout: examples.five_couplets.sheet,
+      stderr: "Saved out/verse.wav, out/verse.svg and out/verse-page-1.svg to out/verse-page-2.svg\n"
+        + old_page_notice("out/verse-page-5.svg"),
+    }
+  })
+}
+
 test "a mistake in the chorus's marks is told with the mark's line number" with scenarios {
   couplet = "*Time to *put the *toys a-*way, [A]\nWe'll *play with *them an-*oth-er *day. [A]"
   (text, message) = each(
