@@ -264,6 +264,69 @@ test "an old page is told of past a missing number, but not if it's been replace
   })
 }
 
+type PageNumber = Int where 1 <= it <= 12
+type LineCount = Int where 1 <= it <= 17  // Up to three pages.
+
+test "every page in the folder is this song's, or else is kept and told of in order" (
+  old_numbers: List<PageNumber>,
+  line_count: LineCount,
+) with scenarios {
+  with_verse("*go\n".repeat(line_count), () => {
+    for number in old_numbers { write_file("out/verse-page-{number}.svg", "old") }
+    outcome = run_command("verse.txt --out out --meter 6/8 --tempo 240")
+    expect outcome.exit_code == 0 and outcome.stderr.starts_with("Saved ")
+
+    var notices = ""
+    for number in 1..=12 {
+      page = read_file("out/verse-page-{number}.svg")
+      expect page is not none or not old_numbers.has(number)
+      if page == "old" { notices.add(old_page_notice("out/verse-page-{number}.svg")) }
+    }
+
+    expect outcome.stderr.cut('\n').1 == notices
+  })
+}
+
+test "an old page may have any number, but no other file is taken for one" with scenarios {
+  pages = ["0", "01", "9", "010", "11", "99999999999999999999", "100000000000000000000"].map(
+    number => "verse-page-{number}.svg"
+  )
+  others = ["", "x", "-3", "+3", "3a", "3.5", "3-page-1"].map(number => "verse-page-{number}.svg")
+    + ["verse-page-3.svg.bak", "verse-page-3.wav", "my-verse-page-3.svg", "in/verse-page-3.svg"]
+  with_verse("*go\n".repeat(9), () => {
+    for name in pages + others { write_file(name, "old") }
+    expect run_command("verse.txt --tempo 240").stderr.cut('\n').1
+      == pages.map(name => old_page_notice("./{name}")).join("")
+  })
+}
+
+test "a run that's refused, or fails to save, tells of no old page" with scenarios {
+  (text, options, exit_code) =
+    each(("la", "", 1), ("*go", " --chorus-tune 2", 2), ("*go\n".repeat(9), "", 3))
+  with_verse(text, () => {
+    write_file("verse-page-2.svg/keep.txt", "A folder has the second page's name.")
+    write_file("verse-page-3.svg", "old")
+    outcome = run_command("verse.txt --tempo 240{options}")
+    expect Int(outcome.exit_code) == exit_code and not outcome.stderr.contains("not part")
+  })
+}
+
+test "whatever fails, a song that's saved isn't left beside an old page without a word"
+    with scenarios {
+  with_verse("*go", () => {
+    write_file("verse-page-1.svg", "old")
+    outcome = simulate(() => run_command("verse.txt --meter 6/8 --tempo 240"))
+    expect read_file("verse-page-1.svg") == "old"
+    if outcome.stderr.strip_prefix("Saved ./verse.wav and ./verse.svg\n") is some(after) {
+      expect outcome.exit_code == 0
+      expect after == old_page_notice("./verse-page-1.svg")
+        or after.starts_with("rhyme-tune: couldn't look for old pages: ")
+    } else {
+      expect outcome.exit_code != 0 and not outcome.stderr.contains("not part")
+    }
+  })
+}
+
 test "a mistake in the chorus's marks is told with the mark's line number" with scenarios {
   couplet = "*Time to *put the *toys a-*way, [A]\nWe'll *play with *them an-*oth-er *day. [A]"
   (text, message) = each(
