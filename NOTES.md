@@ -84,5 +84,7 @@
 - If any file to be saved is the verse's own, the run is refused before anything is saved.
 - Files are saved one by one, each whole or not at all: the WAV, the whole sheet, and then the pages
   in order. So a run that fails or is killed can leave new files beside old ones.
+- The N of an old page is any run of digits, so NAME-page-01.svg is told of too. If the folder can't
+  be listed after the song is saved, I'm told "couldn't look for old pages", and the run goes on.
 - Saving fails if the name of a file to be saved is a symbolic link, wherever it leads.
 - A song that's too long for a WAV file (27 hours) is refused.

@@ -70,6 +70,11 @@ A sheet of more than 8 staves would print too small, so it's also saved as **NAM
 **NAME-page-2.svg** and so on. Each has up to 8 staves, and prints on one piece of letter or A4
 paper. A stanza stays on one page unless it has more than 8 staves. Nothing is ever deleted, so
 pages from an earlier, longer version stay. The "Saved" message names this run's first and last.
+After it, you're told on standard error of each other NAME-page-N.svg in the folder, in order of N:
+
+    rhyme-tune: ./tidy-page-1.svg is not part of this song
+
+The exit code is still 0. A run that's refused, or fails to save, tells of none.
 
 It also prints the sheet as text, which has a table like this for each line:
 

@@ -145,6 +145,34 @@ fn save(piece: Performance, source: Path, folder: Path, name: Str) {
   } else {
     io.print_error("Saved {sound_name} and {sheet_name}")
   }
+
+  _ = report(0, old_page_notices(folder, name, page_paths))
+}
+
+// The song has been saved by now, so a folder that can't be listed is only a notice too.
+fn old_page_notices(folder: Path, name: Str, saved_pages: [Path]) -> List<Text> {
+  files = io.list_names(folder) catch e { return ["couldn't look for old pages: {e}"] }
+  saved = Set.of(saved_pages.map(path => path.display()))
+  var found = List<(PageOrder, Text)>()
+  for file in files {
+    order = page_order(file, name) else continue
+    path: Path = "{folder}/{file}"
+    if not saved.has(path.display()) { found.push((order, path.display())) }
+  }
+
+  found.sorted().map(((_, path)) => "{path} is not part of this song")
+}
+
+// A number's length and digits, which sort as the number does even if it's too large for an Int.
+type PageOrder = (Int, Text)
+
+// Returns none unless the file is NAME-page-N.svg.
+fn page_order(file: Str, name: Str) -> PageOrder? {
+  digits = try (try file.strip_prefix("{name}-page-")).strip_suffix(".svg")
+  if digits.is_empty() or not digits.bytes.all(byte => byte.is_digit()) { return none }
+
+  number = digits.trim_start_chars("0")
+  (number.size, copy number)
 }
 
 fn run(options: Options) {

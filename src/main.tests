@@ -311,18 +311,36 @@ test "a run that's refused, or fails to save, tells of no old page" with scenari
   })
 }
 
-test "whatever fails, a song that's saved isn't left beside an old page without a word"
+test "whatever fails, a run that ends well doesn't pass over an old page in silence"
     with scenarios {
   with_verse("*go", () => {
     write_file("verse-page-1.svg", "old")
     outcome = simulate(() => run_command("verse.txt --meter 6/8 --tempo 240"))
     expect read_file("verse-page-1.svg") == "old"
-    if outcome.stderr.strip_prefix("Saved ./verse.wav and ./verse.svg\n") is some(after) {
-      expect outcome.exit_code == 0
-      expect after == old_page_notice("./verse-page-1.svg")
-        or after.starts_with("rhyme-tune: couldn't look for old pages: ")
-    } else {
-      expect outcome.exit_code != 0 and not outcome.stderr.contains("not part")
+
+    // The write of the "Saved" message can itself be what fails.
+    notices = outcome.stderr.trim_prefix("Saved ./verse.wav and ./verse.svg\n")
+    if outcome.exit_code == 0 {
+      expect notices == old_page_notice("./verse-page-1.svg")
+        or notices.starts_with("rhyme-tune: couldn't look for old pages: ")
+    }
+
+    if notices.contains("not part") {
+      expect read_file_bytes("verse.wav") is not none and read_file("verse.svg") is not none
+    }
+  })
+}
+
+test "a folder that can't be listed is told of, and the exit code stays 0" with scenarios {
+  with_verse(examples.couplet_in_g.verse, () => {
+    outcome = simulate(replay: "error(Fs.list, 1, failed(denied))", () => {
+      run_command("verse.txt --key G")
+    })
+
+    expect outcome == CommandResult {
+      stdout: examples.couplet_in_g.sheet,
+      stderr: "Saved ./verse.wav and ./verse.svg\n"
+        + "rhyme-tune: couldn't look for old pages: \".\": access is denied\n",
     }
   })
 }
