@@ -94,3 +94,67 @@ test "any song reads back from the tables" (
 ) {
   expect_sheet_of(samples.song_of(first, [second], wanted, number, key), key)
 }
+
+// The rest of this file lays a row out as a browser would, by Unicode's bidirectional algorithm.
+
+type Direction = leftward | rightward | number | arabic_number | neutral
+
+fn direction_of(c: Char) -> Direction {
+  match c {
+    '\u{200e}' => :rightward
+    '\u{200f}' | '\u{05f3}' | '\u{061b}' | '\u{061f}' => :leftward
+    '\u{0660}'..='\u{0669}' => :arabic_number
+    else => if unicode.is_digit(c) {
+      :number
+    } else if not unicode.is_letter(c) {
+      :neutral
+    } else if unicode.script(c) is :hebrew | :arabic | :thaana | :nko | :adlam {
+      :leftward
+    } else {
+      :rightward
+    }
+  }
+}
+
+// Returns a row's visible characters from left to right. A stretch that runs leftward is reversed
+// with all that's in it, so a number's digits land in the right stretch, but not in their order.
+fn as_shown(row: Str) -> Text {
+  var shown = List<Char>(), is_after_leftward = false
+  var stretch: (Int, Int)? = none
+  for c in "{row}\u{200e}".char_list() {
+    direction = direction_of(c)
+    if unicode.char_width(c) > 0 { shown.push(c) }
+    if direction is :leftward | :rightward { is_after_leftward = direction == :leftward }
+    if direction == :neutral { continue }
+
+    if is_after_leftward or direction == :arabic_number {
+      stretch = (stretch?.0 else (shown.size - 1), shown.size)
+    } else if stretch.take() is some((from, to)) {
+      shown[from..to].reverse()
+    }
+  }
+
+  shown.map(c => "{c}").join("")
+}
+
+expect as_shown("a  *אב  |  גד  b") == "a  *דג  |  בא  b"
+
+fn rows_of(text: Str) -> List<Text> {
+  tune = samples.song_in(:d, verse.read(text), none)
+  render(Performance { song: tune, key: :d, tempo: 100 }).lines().map(row => copy row)
+}
+
+test "Hebrew words are shown over their own notes" {
+  shown = rows_of("*יש לי *דג *טוב").last_items(5).map(row => as_shown(row))
+  expect columns_of(shown.map(row => row[..])).map(column => (column[1], column[2])) == [
+    ("", "rest"),
+    ("|", "|"),
+    ("*שי", "F♯"),
+    ("יל", "D"),
+    ("*גד", "E"),
+    ("|", "|"),
+    ("*בוט", "D"),
+    ("", "rest"),
+    ("|", "|"),
+  ]
+}
