@@ -158,3 +158,66 @@ test "Hebrew words are shown over their own notes" {
     ("|", "|"),
   ]
 }
+
+table Word        | text: Str                          | runs_leftward: Bool {
+  latin           | "la"                               | false
+  number          | "12"                               | false
+  persian_number  | "\u{06f1}\u{06f2}"                 | false
+  arabic_comma    | "la\u{060c}"                       | false
+  hindi           | "जल"                               | false
+  hebrew          | "דג"                               | true
+  pointed         | "\u{05d3}\u{05b8}\u{05d2}!"        | true
+  quoted          | "(\u{05d2}\u{05f3}\u{05d4}"        | true
+  pasted          | "\u{200f}\u{05d3}\u{05d2}\u{200f}" | true
+  mixed           | "2\u{05d3}a\u{05d2}"               | true
+  arabic          | "سمك"                              | true
+  arabic_form     | "\u{feb3}\u{feda}"                 | true
+  arabic_number   | "\u{0661}\u{0662}"                 | true
+  arabic_question | "la\u{061f}"                       | true
+  thaana          | "\u{0789}\u{07a6}"                 | true
+  nko             | "\u{07d2}\u{07de}"                 | true
+  adlam           | "\u{1e900}\u{1e923}"               | true
+}
+
+// A syllable may itself be shown in either direction.
+fn visible_chars(text: Str) -> List<Char> {
+  text.char_list().filter(c => unicode.char_width(c) > 0).sorted()
+}
+
+// Each word comes with whether a hyphen follows it. Every other one is stressed.
+fn expect_shown_over_notes(words: [(Word, Bool)]) {
+  written = List.filled_by(words.size, at => {
+    (word, has_hyphen) = words[at]
+    star = if at % 2 == 0 { "*" } else { "" }
+    "{star}{word.text}{if has_hyphen and at < words.size - 1 { "-" } else { "" }}"
+  })
+
+  rows = rows_of(written.map(text => if text.ends_with("-") { text } else { "{text} " }).join(""))
+  shown = rows.last_items(5).map(row => as_shown(row))
+  var sung = List<List<Char>>()
+  for column in columns_of(shown.map(row => row[..])) {
+    match column[2] {
+      "|" => expect column[1] == "|"
+      "rest" => expect column[1] == ""
+      else => sung.push(visible_chars(column[1]))
+    }
+  }
+
+  expect sung == written.map(text => visible_chars(text))
+
+  for row in rows.filter(row => row.char_list().any(unicode.is_default_ignorable)) {
+    expect row.starts_with("sing ") and words.any(((word, _)) => word.runs_leftward)
+  }
+}
+
+test "in any scripts, each syllable is shown over its note, and each bar line in its column" (
+  first: (Word, Bool),
+  rest: List<(Word, Bool)>,
+) {
+  expect_shown_over_notes([first] + rest.first_items(15))
+}
+
+test "no two words change places, or move a bar line that's between them" {
+  (first, second) = (each(Word.all), each(Word.all))
+  expect_shown_over_notes([first, second, first, second, first].map(word => (word, false)))
+}
