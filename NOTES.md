@@ -7,7 +7,8 @@
   lower would keep the letters, but would often mean leaping a sixth or a seventh.
 
 ## Rules that must always hold
-1. Every syllable that I wrote gets exactly one note, in the order that I wrote them.
+1. Every syllable that I wrote gets exactly one note, in the order that I wrote them, and stands over
+   it on the text sheet.
 2. Every bar adds up.
 3. My stressed syllables begin on strong beats, or I'm told which lines are unfit.
 4. Lines that I gave one label end with the same rhythm, or they're in different stanzas and I'm
@@ -73,6 +74,8 @@
   the same melodic shape, and stanzas share their themes.
 - If the song opens with the chorus, the word "Chorus" and its band begin at the introduction, which
   is on the same staff.
+- The text sheet has a left-to-right mark, U+200E, after each syllable with right-to-left text.
+  Arabic digits count as that, since a viewer would reverse a row of them too.
 - Each line starts a new staff with its pickup, so a bar can be split between two staves.
 - Pages are filled in order. A stanza that doesn't fit on the current page starts a new one. One of
   more than 8 staves is split between lines. A line of more than 8 starts a new page too, and only

@@ -85,6 +85,10 @@ It also prints the sheet as text, which has a table like this for each line:
            re     |  mi     mi    sol    sol  |  fa     re  do           |
     beats  ½      |  1      1     1      1    |  1      1   1      1     |
 
+Syllables go from left to right with their notes, even in Hebrew or Arabic. A row with right-to-left
+text has invisible direction marks to keep them so. The columns drift unless the viewer has a
+fixed-width font with the verse's letters, and where it draws two as one, as with Arabic's lam-alef.
+
 | Option | |
 |-|-|
 | `--tune N` | Try another melody for all but the chorus. The same number always gives the same one. |

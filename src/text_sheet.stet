@@ -42,7 +42,29 @@ fn table_of(row: [Event], piece: Performance) -> Text {
     if event.end() % piece.song.meter.bar == 0 { columns.push(["", "|", "|", "|", "|"]) }
   }
 
-  unicode.format_table(List.filled_by(5, at => columns.map(column => column[at])), [])
+  aligned = unicode.format_table(List.filled_by(5, at => columns.map(column => column[at])), [])
+  aligned.lines().map(line => "{pin_columns(line)}\n").join("")
+}
+
+// A viewer would reverse a run of right-to-left cells, so a left-to-right mark ends each one. This
+// has to follow `format_table`, which drops such marks, and puts two spaces between columns.
+fn pin_columns(line: Str) -> Text {
+  if not line.char_list().any(is_right_to_left) { return line }
+
+  line.split_text("  ")
+    .map(cell => if cell.char_list().any(is_right_to_left) { "{cell}\u{200e}" } else { copy cell })
+    .join("  ")
+}
+
+// These are the blocks that Unicode keeps for right-to-left scripts. Arabic's digits count, since a
+// run of numbers is reversed too, but its comma, its percent sign and the Persian digits don't.
+fn is_right_to_left(c: Char) -> Bool {
+  match c {
+    '\u{060c}' | '\u{066a}' | '\u{06f0}'..='\u{06f9}' => false
+    '\u{0590}'..='\u{08ff}' | '\u{fb1d}'..='\u{fdff}' | '\u{fe70}'..='\u{fefc}' => true
+    '\u{10800}'..='\u{10fff}' | '\u{1e800}'..='\u{1efff}' => true
+    else => false
+  }
 }
 
 fn marked(syllable: Syllable) -> Text {
