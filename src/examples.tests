@@ -1070,3 +1070,22 @@ pub const five_couplets = Example {
 
     """,
 }
+
+// With its marks, "Chorus:" is a word like any other.
+pub const sung_chorus_word = Example {
+  verse: """
+    *Cho-rus: *sing it *loud and *clear
+    """,
+  sheet: """
+    A Tune for Your Rhyme
+    D major, 4/4 time, 112 beats a minute
+
+    Line 1: answer
+    chord  D                                    A7          D
+    sing         |  *Cho-  rus:  *sing  it   |  *loud  and  *clear  |
+    note   rest  |  F♯     F♯    A      A    |  G      E    D       |
+                 |  mi     mi    sol    sol  |  fa     re   do      |
+    beats  4     |  1      1     1      1    |  1      1    2       |
+
+    """,
+}

@@ -368,6 +368,27 @@ test "a mistake in the chorus's marks is told with the mark's line number" with 
   })
 }
 
+test "words on the line of a Chorus: are refused, and nothing is saved" with scenarios {
+  (text, number) = each(
+    ("Chorus: *Ti-dy *up, *ti-dy *up", 1),
+    ("# Tidy\nno stress here\n\nCHORUS: *Ti-dy *up, *ti-dy *up\n", 4),
+  )
+  with_verse(text, () => {
+    expect run_command("verse.txt") == CommandResult {
+      exit_code: 1,
+      stderr: "rhyme-tune: line {number}: Chorus: goes on a line of its own, with the words under it\n",
+    }
+
+    expect read_file_bytes("verse.wav") is none and read_file("verse.svg") is none
+  })
+}
+
+test "*Cho-rus: is sung" with scenarios {
+  with_verse(examples.sung_chorus_word.verse, () => {
+    expect run_command("verse.txt").stdout == examples.sung_chorus_word.sheet
+  })
+}
+
 test "a new rhyme that starts in the chorus is told of once, where it's written" with scenarios {
   with_verse("*go [A]\nChorus:\n*up\n*tid-y [A]\nChorus:\nChorus:", () => {
     expect run_command("verse.txt --tempo 240").stderr
