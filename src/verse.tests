@@ -285,9 +285,27 @@ test "the chorus is sung as a stanza at each mark" {
   expect outline("\u{feff}{mark}\r\n*a\r\n") == "2*"
 }
 
-test "a line with anything else on it isn't a mark" {
-  line =
-    each("*Chorus", "Chorus::", "Chorus :", "Chorus 2:", "Cho-rus", "Chorus: *go", "Chorus [A]")
+test "a line that begins with Chorus: is a mark or a mistake, and is never sung" (
+  capitals: [Bool; 6],
+  after: Text,
+) {
+  word = List.filled_by(6, at => (if capitals[at] { "CHORUS" } else { "chorus" })[at..=at]).join("")
+  more = after.char_list().filter(c => not is_control(c) and c is not '\u{2028}' | '\u{2029}')
+  text = "*a\n {word}:{more.map(c => "{c}").join("")}\n*b"
+  if more.all(c => c.is_space()) {
+    expect outline(text) == "1 / 3*"
+  } else {
+    expect read(text) fails ReadError.mistake(2, :crowded_mark)
+  }
+}
+
+test "anything after Chorus: is that mistake, and not another" {
+  line = each("Chorus::", "Chorus: *go", "Chorus:*go", "Chorus: [A]", "Chorus: # x", "Chorus: a*b")
+  expect read("*a\n{line}\n*b") fails ReadError.mistake(2, :crowded_mark)
+}
+
+test "any other line with more on it isn't a mark" {
+  line = each("*Chorus", "*Chorus: go", "Chorus :", "Chorus 2:", "Cho-rus", "Chorus [A]")
   expect outline("*a\n{line}\n*b") == "1 2 3"
   expect outline("*a\n# Chorus:\n*b") == "1 3"
 }
@@ -309,6 +327,7 @@ table Row | text: Str {
   mark    | "Chorus:"
   remark  | "# *not sung"
   space   | ""
+  crowded | "Chorus: *go"
 }
 
 // A slow model, which looks up and down from each row.
@@ -318,8 +337,13 @@ fn expect_read_by_the_rules(rows: [Row]) {
   var stanzas = List<Text>(), chorus: Text? = none
   for at, (number, row) in shown {
     below = shown[at + 1..]
-    under = below[..below.find_where(next => next.1 != :words) else below.size].map(next => next.0)
-    if row == :words and (at == 0 or shown[at - 1].1 == :space) {
+    under = below[..below.find_where(next => next.1 is :mark | :space) else below.size].map(
+      next => next.0
+    )
+    if row == :crowded {
+      expect read(text) fails ReadError.mistake(number, :crowded_mark)
+      return
+    } else if row == :words and (at == 0 or shown[at - 1].1 == :space) {
       stanzas.push("{number}" + under.map(next => " {next}").join(""))
     } else if row == :mark {
       if (chorus is none) == under.is_empty() {
@@ -342,7 +366,7 @@ fn expect_read_by_the_rules(rows: [Row]) {
 }
 
 test "every order of six words, marks, comments and blank lines is read by the rules" {
-  for code in 0..4.pow(6) {
-    expect_read_by_the_rules(List.filled_by(6, at => Row.all[code / 4.pow(at) % 4]))
+  for code in 0..5.pow(6) {
+    expect_read_by_the_rules(List.filled_by(6, at => Row.all[code / 5.pow(at) % 5]))
   }
 }
