@@ -44,6 +44,7 @@
 - A star after a syllable's letters is a mistake, unless there's one before them too: `*please*`.
 - A mistake in the marks stops the run at its line, before any line is judged unfit. A first chorus
   mark with no lines, a later one with lines, and the 101st are told with the mark's line number.
+  `Chorus:` with more after it counts as a line there, so right under a later mark, that mark is told.
 - `--chorus-tune` for a verse with no chorus is refused after the marks are read, and before any
   line is judged unfit.
 - A song with a chorus is what I'd get by writing it out as a stanza at each mark, except that:

@@ -48,6 +48,9 @@ stanza. The lines under the first mark, up to a blank line, another mark or the 
 which is sung there. Each later mark sings it again, and can't have lines under it. It can be sung
 up to 100 times. examples/tidy.txt is a whole song.
 
+A line that begins with `Chorus:` and has more after it is a mistake. To sing the word, write
+`*Cho-rus:`.
+
 The chorus is the same every time, and has its own melody. `--chorus-tune` picks that, so you can
 keep it while you try `--tune` for the rest. The WAV and both sheets have it in full each time. The
 text sheet heads its lines like `Line 6: chorus, question, rhyme R`, with the numbers where you wrote

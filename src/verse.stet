@@ -156,6 +156,8 @@ fn is_control(c: Char) -> Bool {
 }
 
 fn read_line(written: Str, number: Int, stanza: Int) -> Line {
+  if written.lower_ascii().starts_with("chorus:") { fail Mistake.crowded_mark }
+
   (words, rhyme) = split_label(written)
   syllables = Syllables.of(read_words(words)) else fail Mistake.nothing_to_sing
   Line { number, syllables, rhyme, stanza }
