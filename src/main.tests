@@ -114,7 +114,7 @@ test "the verse is never overwritten" with scenarios {
     write_file(name, samples.cleanup)
     expect run_command(name) == CommandResult {
       exit_code: 2,
-      stderr: "rhyme-tune: saving would overwrite the verse. Rename it to end in .txt\n",
+      stderr: "rhyme-tune: saving ./{name} would overwrite the verse. Choose another folder with --out\n",
     }
 
     expect read_file(name) == samples.cleanup

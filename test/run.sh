@@ -41,7 +41,7 @@ for output in tidy.wav tidy.svg; do
     rm -f "$output"
     $link tidy.txt "$output"
     expect_exit 2 "$PROGRAM" tidy.txt
-    expect_text err 'would overwrite the verse'
+    expect_text err "saving ./$output would overwrite the verse. Choose another folder with --out"
     cmp tidy.txt kept
     rm "$output"
   done
@@ -54,7 +54,7 @@ for page in long-page-1.svg long-page-2.svg; do
     cp nine "$page"
     $link "$page" long.txt
     expect_exit 2 "$PROGRAM" long.txt
-    expect_text err 'would overwrite the verse'
+    expect_text err "saving ./$page would overwrite the verse. Choose another folder with --out"
     cmp "$page" nine
     rm "$page" long.txt
     test -z "$(ls | grep '^long')"
