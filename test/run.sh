@@ -61,6 +61,28 @@ for page in long-page-1.svg long-page-2.svg; do
   done
 done
 
+# Whichever files clash, the first to be saved is named, and the advice works.
+outputs='long.wav long.svg long-page-1.svg long-page-2.svg'
+for clashes in $(seq 15); do
+  mkdir clash
+  cp nine long.txt
+  first= bit=1
+  for output in $outputs; do
+    if [ $((clashes & bit)) != 0 ]; then
+      ln long.txt "clash/$output"
+      first=${first:-$output}
+    fi
+    bit=$((bit * 2))
+  done
+
+  expect_exit 2 "$PROGRAM" long.txt --out clash
+  echo "rhyme-tune: saving clash/$first would overwrite the verse. Choose another folder with --out" |
+    diff - err
+  expect_exit 0 "$PROGRAM" long.txt --out other --tempo 240
+  cmp long.txt nine
+  rm -r clash other long.txt
+done
+
 # The limits in package.stet refuse any link that leads out of the folder.
 mkdir linked
 ln -s ../tidy.txt linked/tidy.wav
