@@ -85,7 +85,8 @@
   page, so that a short one prints at the same size, from the top.
 - A page is widened to hold its title on one line, so one of more than about 60 letters makes it
   print smaller.
-- If any file to be saved is the verse's own, the run is refused before anything is saved.
+- If any file to be saved is the verse's own, the run is refused before anything is saved. The
+  message names the first such file, in the order that they're saved.
 - Files are saved one by one, each whole or not at all: the WAV, the whole sheet, and then the pages
   in order. So a run that fails or is killed can leave new files beside old ones.
 - The N of an old page is any run of digits, so NAME-page-01.svg is told of too. If the folder can't

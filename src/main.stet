@@ -123,7 +123,9 @@ fn save(piece: Performance, source: Path, folder: Path, name: Str) {
     invariant every at in 0..index { io.is_same_file(source, paths[at]) returned false }
 
     if io.is_same_file(source, path) {
-      fail Failure.would_overwrite("saving would overwrite the verse. Rename it to end in .txt")
+      fail Failure.would_overwrite(
+        "saving {path.display()} would overwrite the verse. Choose another folder with --out"
+      )
     }
   }
 
