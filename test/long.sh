@@ -33,6 +33,21 @@ test "$(rhythm in_g)" = "$(rhythm sheet)"
 grep -qw la sheet
 test "$(grep -cwE 'la|E' in_g)" = 0
 
+# Once it's cut short, each of its old pages is told of, in order, and kept.
+long_verse 1 > long.txt
+"$PROGRAM" long.txt --tempo 240 > sheet 2> err
+{
+  echo 'Saved ./long.wav and ./long.svg'
+  seq -f 'rhyme-tune: ./long-page-%g.svg is not part of this song' "$page_count"
+} | cmp - err
+test "$(ls long-page-*.svg | wc -l)" -eq "$page_count"
+
+# Symbols part every syllable of a long Hebrew verse, and each is followed by a direction mark.
+yes '*יש~לי，*דג👏*טוב' | head -n 300 > hebrew.txt
+"$PROGRAM" hebrew.txt --tempo 240 > sheet
+test "$(grep -o "class='letter'" hebrew.svg | wc -l)" -eq 1200
+test "$(grep -o "$(printf '\342\200\216')" sheet | wc -l)" -eq 1200
+
 # A chorus that's sung as often as it may be has the same notes each time.
 {
   echo Chorus:
