@@ -1,10 +1,9 @@
 # Notes
 
 ## Open questions
-- **In G, la would be the E above a child's range. What should be sung in its place?** Most tunes
-  have a la somewhere. It's taken that the range holds (rule 6), so in G a line that would reach la
-  gets other pitches, from do to sol. So G isn't always another key's tune moved up. The E an octave
-  lower would keep the letters, but would often mean leaping a sixth or a seventh.
+- **Should a mark that's written inside a syllable end a word?** Armenian puts its question mark over
+  a vowel, so the one syllable `ի՞նչ` gets two notes. It's taken that "any punctuation mark, in any
+  script" means these too. The other way would be to treat `՛`, `՜` and `՞` as apostrophes are.
 
 ## Rules that must always hold
 1. Every syllable that I wrote gets exactly one note, in the order that I wrote them, and stands over
@@ -44,7 +43,7 @@
 - A star after a syllable's letters is a mistake, unless there's one before them too: `*please*`.
 - A mistake in the marks stops the run at its line, before any line is judged unfit. A first chorus
   mark with no lines, a later one with lines, and the 101st are told with the mark's line number.
-  `Chorus:` with more after it counts as a line there, so right under a later mark, that mark is told.
+  Right under a later mark, `Chorus: *go` counts as one of those lines.
 - `--chorus-tune` for a verse with no chorus is refused after the marks are read, and before any
   line is judged unfit.
 - A song with a chorus is what I'd get by writing it out as a stanza at each mark, except that:

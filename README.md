@@ -113,6 +113,13 @@ is saved.
 It exits with 1 if the verse can't be set, 2 for a wrong option or file, and 3 if saving or
 printing fails.
 
+## Limits
+
+- A verse or an `--out` folder is refused if it's reached through a link that leads out of the
+  current folder. Give the path of the place itself.
+- A label with a vowel sign or a combining accent, such as `[पानी]`, is refused.
+- Invisible direction marks in pasted text can print as garbage on the text sheet.
+
 ## How sure it is
 
 **Proved,** for every verse. These proofs begin after the marks are read, and stop before the song is
@@ -154,6 +161,8 @@ doesn't cover another program moving files between the check and the save.
 - That each file is saved whole or not at all, and that a run which fails to save one says so.
 - That both sheets show the song. The tests read them back, the staff as a musician would, and
   compare each note's syllable, pitch, time and length, and the chords, bar lines and bells' colors.
+- That right-to-left syllables stand over their notes. The tests use a model of a browser's layout.
+- That each old page is told of, in order.
 - How the sheets mark the chorus, and which lines are shaded.
 - Where the pages break, and that the saved pages show the same staves as the whole sheet.
 - That the WAV plays the song. The tests compare every note of the melody, the bass and the chords
