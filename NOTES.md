@@ -1,10 +1,5 @@
 # Notes
 
-## Open questions
-- **Should a mark that's written inside a syllable end a word?** Armenian puts its question mark over
-  a vowel, so the one syllable `ի՞նչ` gets two notes. It's taken that "any punctuation mark, in any
-  script" means these too. The other way would be to treat `՛`, `՜` and `՞` as apostrophes are.
-
 ## Rules that must always hold
 1. Every syllable that I wrote gets exactly one note, in the order that I wrote them, and stands over
    it on the text sheet.

@@ -119,6 +119,7 @@ printing fails.
   current folder. Give the path of the place itself.
 - A label with a vowel sign or a combining accent, such as `[पानी]`, is refused.
 - Invisible direction marks in pasted text can print as garbage on the text sheet.
+- A mark inside a syllable ends a word too, so Armenian `ի՞նչ` gets two notes.
 
 ## How sure it is
 
