@@ -357,6 +357,10 @@ test "a mistake in the chorus's marks is told with the mark's line number" with 
       "line 7: the chorus already has its lines. To sing it again, leave a blank line after this one",
     ),
     (
+      "Chorus:\n*Ti-dy *up!\n\nChorus:\nChorus: *go\n",
+      "line 4: the chorus already has its lines. To sing it again, leave a blank line after this one",
+    ),
+    (
       "Chorus:\n*Ti-dy *up!\n{"Chorus:\n".repeat(100)}",
       "line 102: the chorus can be sung at most 100 times",
     ),
@@ -495,5 +499,57 @@ test "syllables with only a mark or a symbol between them each get a note" with 
   with_verse(example.verse, () => {
     expect run_command("verse.txt{options}")
       == CommandResult { stdout: example.sheet, stderr: "Saved ./verse.wav and ./verse.svg\n" }
+  })
+}
+
+test "comments, labels, odd marks and right-to-left words are printed as they should be"
+    with scenarios {
+  (example, options) = each(
+    (examples.snack_time, " --key Eb --meter 6/8 --tempo 60"),
+    (examples.hebrew, ""),
+    (examples.odd_marks, " --key E"),
+  )
+  with_verse(example.verse, () => {
+    expect run_command("verse.txt{options}")
+      == CommandResult { stdout: example.sheet, stderr: "Saved ./verse.wav and ./verse.svg\n" }
+  })
+}
+
+test "a line that doesn't fit the meter that was chosen is unfit" with scenarios {
+  with_verse("*Hick-o-ry *dick-o-ry *dock\n*Ev-ery-bod-y *knock\n", () => {
+    expect run_command("verse.txt --meter 6/8") == CommandResult {
+      exit_code: 1,
+      stderr: "rhyme-tune: line 2 is unfit: \"ery-bod-y\" is 3 unstressed syllables in a row, "
+        + "and 6/8 time has room for 2. Stress one of them\n",
+    }
+  })
+}
+
+test "a mistake, or --chorus-tune with no chorus, is told of in place of an unfit line"
+    with scenarios {
+  (text, options, exit_code, message) = each(
+    ("*Put the *toys a*way\n", "", 1, "line 2: a star goes just before its syllable, as in a-*way"),
+    (
+      "",
+      " --chorus-tune 3",
+      2,
+      "--chorus-tune needs a chorus. Mark one with a line that has only Chorus:",
+    ),
+  )
+  with_verse("no stress here\n{text}", () => {
+    expect run_command("verse.txt{options}")
+      == CommandResult { exit_code: u8(exit_code), stderr: "rhyme-tune: {message}\n" }
+  })
+}
+
+test "an old page's number may begin with a zero" with scenarios {
+  with_verse(examples.all_done.verse, () => {
+    for name in ["verse-page-10.svg", "verse-page-09.svg"] { write_file(name, "old") }
+    expect run_command("verse.txt --key C") == CommandResult {
+      stdout: examples.all_done.sheet,
+      stderr: "Saved ./verse.wav and ./verse.svg\n"
+        + old_page_notice("./verse-page-09.svg")
+        + old_page_notice("./verse-page-10.svg"),
+    }
   })
 }
