@@ -2,7 +2,8 @@
 import ./meter { Meter, Misfit, max_stresses }
 import ./rhyme
 import ./rhythm { Rhythm }
-import ./verse { Line, Syllable, repeat_whole }
+import ./syllable { Syllable }
+import ./verse { Line, repeat_whole }
 
 pub data UnfitLine { line: Line, misfit: Misfit }
 

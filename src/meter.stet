@@ -2,7 +2,7 @@
 //
 // All times are in eighth notes. A *pulse* is the time from one strong beat to the next, and a
 // *foot* is the syllables that are sung in it: a stressed one, and the unstressed ones after it.
-import ./verse { Syllable }
+import ./syllable { Syllable }
 
 // How long a note or a rest lasts, in eighth notes.
 pub type Length = Int where 1 <= it <= 8

@@ -1,5 +1,6 @@
 // Finds the lines that rhyme, and how much of their endings they have in common.
-import ./verse { Line, Syllable, are_repeats, is_copied, repeat_whole }
+import ./syllable { Syllable }
+import ./verse { Line, are_repeats, is_copied, repeat_whole }
 
 pub data Rhyme {
   lines: List<Size>,  // Positions in the verse, in order.

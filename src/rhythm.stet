@@ -6,7 +6,8 @@
 // comes out of that time.
 import ./meter { Feel, Length, Meter, closings, foot, run_is_short }
 import ./rhyme { Rhyme, Rhymes, are_rhyming, has_ending_of, label_size }
-import ./verse { Line, Syllable, are_repeats }
+import ./syllable { Syllable }
+import ./verse { Line, are_repeats }
 
 part proofs/rhythm
 

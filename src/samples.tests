@@ -2,7 +2,8 @@
 import ./meter { Meter }
 import ./scale { Chord, Key }
 import ./song { Song }
-import ./verse { Line, Lines, Syllable, Syllables, Verse }
+import ./syllable { Syllable }
+import ./verse { Line, Lines, Syllables, Verse }
 
 pub const cleanup = """
   # Cleanup Time

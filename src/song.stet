@@ -5,7 +5,8 @@ import ./meter { Length, Meter }
 import ./rhyme { NewRhyme, are_rhyming, label_size }
 import ./rhythm { Rhythm, Span }
 import ./scale { Ceiling, Chord, Degree, la }
-import ./verse { Line, Syllable, Verse, are_repeats, repeat_whole }
+import ./syllable { Syllable }
+import ./verse { Line, Verse, are_repeats, repeat_whole }
 
 pub data Note { syllable: Syllable, start: Int, length: Length, degree: Degree, chord: Chord }
 

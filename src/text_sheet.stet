@@ -4,7 +4,7 @@ import ./bars { Event }
 import ./form
 import ./performance { Performance }
 import ./scale
-import ./verse { Syllable }
+import ./syllable { Syllable }
 
 pub fn render(piece: Performance) -> Text {
   lines = piece.song.verse.lines
