@@ -5,6 +5,11 @@ import ./mistake { Mistake }
 // The text is what the sheet shows, so it keeps its punctuation but not its marks.
 pub data Syllable { text: Text, is_stressed: Bool, ends_word: Bool }
 
+// Whether a speaker would pause after this syllable.
+pub fn Syllable.has_pause(self) -> Bool {
+  @text.char_list().last() is some(c) and word_break(c)?.gives_pause == true
+}
+
 pub fn read_words(written: Str) -> List<Syllable> {
   // A word processor may swap in its own hyphens.
   plain = written.replace("\u{2010}", "-").replace("\u{2011}", "-")
@@ -33,40 +38,66 @@ pub fn read_words(written: Str) -> List<Syllable> {
 }
 
 // Punctuation may have no space after it, so "wait...*now" is split into "wait..." and "*now".
-// A separator outranks the other marks, which lets the "¡" of "ven,¡ya" lead the next word.
 fn split_at_punctuation(written: Str) -> List<Str> {
-  var pieces = List<Str>(), from = 0, is_after_sound = false
-  var separator_end: Int? = none, symbol_end: Int? = none
+  var pieces = List<Str>(), from = 0, sound_end: Int? = none
   for (at, c) in unicode.char_indices(written) {
-    if is_sung(c) {
-      if (separator_end else symbol_end) is some(to) {
-        pieces.push(written[from..to])
-        from = to
-      }
+    if not is_sung(c) { continue }
 
-      separator_end = none
-      symbol_end = none
-      is_after_sound = true
-    } else if is_after_sound and is_separator(c) {
-      separator_end = at + c.utf8_size()
-    } else if is_after_sound and (parts_words(c) or (symbol_end is not none and is_modifier(c))) {
-      symbol_end = at + c.utf8_size()
+    if sound_end is some(gap) and gap < at and word_end(written[gap..at]) is some(size) {
+      pieces.push(written[from..gap + size])
+      from = gap + size
     }
+
+    sound_end = at + c.utf8_size()
   }
 
   pieces.push(written[from..])
   pieces
 }
 
-fn is_separator(c: Char) -> Bool {
-  c is ',' | ';' | ':' | '.' | '!' | '?' | '…' | '/' | '&' | '+' | '−' | '·'
-    or unicode.category(c) == :dash_punctuation
+// Returns how many bytes of the gap between two letters or digits stay with the word before it, or
+// none if the word goes on. It ends after the last mark of the highest rank, so the "¡" of
+// "ven,¡ya" leads the next word.
+fn word_end(gap: Str) -> Int? {
+  var end: Int? = none, top_rank = 0
+  for (at, c) in unicode.char_indices(gap) {
+    kind = if end is not none and is_modifier(c) {
+      WordBreak.symbol
+    } else {
+      word_break(c) else continue
+    }
+
+    if kind.rank >= top_rank {
+      end = at + c.utf8_size()
+      top_rank = kind.rank
+    }
+  }
+
+  end
 }
 
-// Apostrophes, quotes and brackets don't, since they can be inside a syllable, as in "we'll" and
-// "toy(s)".
-fn parts_words(c: Char) -> Bool {
-  unicode.is_punctuation_or_symbol(c) and c != '*' and not is_quote_or_bracket(c)
+// The kinds of marks that end a word. Pausing and rank are separate matters. A speaker pauses at
+// "，" just as at ",", but in a run of marks it counts as any symbol does, so "la,👏la" gives the
+// emoji to the second word, and "la，👏la" to the first. Raising its rank would change such verses.
+table WordBreak | gives_pause: Bool | rank: Int {
+  latin_pause   | true              | 2
+  connector     | false             | 2
+  other_pause   | true              | 1
+  symbol        | false             | 1
+}
+
+// Apostrophes, quotes and brackets don't end a word, since they can be inside a syllable, as in
+// "we'll" and "toy(s)".
+fn word_break(c: Char) -> WordBreak? {
+  match c {
+    ',' | ';' | ':' | '.' | '!' | '?' | '–' | '—' | '…' => :latin_pause
+    '，' | '、' | '。' | '！' | '？' | '；' | '：' => :other_pause
+    '\u{060c}' | '\u{061b}' | '\u{061f}' => :other_pause  // Arabic's , ; and ?
+    '/' | '&' | '+' | '−' | '·' => :connector
+    _ if c == '*' or not unicode.is_punctuation_or_symbol(c) or is_quote_or_bracket(c) => none
+    _ if unicode.category(c) == :dash_punctuation => :connector
+    else => :symbol
+  }
 }
 
 fn is_quote_or_bracket(c: Char) -> Bool {
@@ -101,12 +132,3 @@ fn read_syllable(written: Str, ends_word: Bool) -> Syllable {
 pub fn is_sung(c: Char) -> Bool { unicode.is_letter(c) or unicode.is_digit(c) }
 
 fn has_sound(text: Str) -> Bool { text.char_list().any(is_sung) }
-
-fn is_pause(c: Char) -> Bool {
-  c is ',' | ';' | ':' | '.' | '!' | '?' | '–' | '—' | '…'
-    or c is '，' | '、' | '。' | '！' | '？' | '；' | '：'
-    or c is '\u{060c}' | '\u{061b}' | '\u{061f}'  // Arabic's comma, semicolon and question mark.
-}
-
-// Whether a speaker would pause after this syllable.
-pub fn Syllable.has_pause(self) -> Bool { @text.char_list().last() is some(c) and is_pause(c) }

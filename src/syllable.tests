@@ -63,7 +63,7 @@ table Gap     | written: Str | shown: Str  | ends_word: Bool {
   heart       | "❤\u{fe0f}"  | "❤\u{fe0f}" | true
 }
 
-// The comma of "up," ends its word, so a mark that isn't a separator too leads the next one.
+// The comma of "up," ends its word, so a mark of a lower rank leads the next one.
 fn leads_next_word(sound: Sound, gap: Gap) -> Bool {
   sound == :paused and gap is :wide_comma | :wide_pair | :danda | :tilde | :clap | :heart
 }
@@ -144,6 +144,11 @@ test "what follows a comma, a slash or a dash leads the next word" {
   (common, other) = (each(",", "...", "/", "―"), each("¡", "$", "👏", "，"))
   expect texts("*ven{common}{other}*ya") == ["ven{common}", "{other}ya"]
   expect texts("*ven{other}{common}{other}*ya") == ["ven{other}{common}", "{other}ya"]
+}
+
+test "what follows a Chinese or an Arabic comma stays with it" {
+  comma = each("，", "\u{060c}")
+  expect texts("*la{comma}👏*la") == ["la{comma}👏", "la"]
 }
 
 test "a quote that opens after a mark leads the next word" {
