@@ -67,19 +67,35 @@ pub fn read(text: Str) -> Verse {
     written = unicode.trim(untrimmed).replace("\t", " ")
     if written.char_list().any(is_control) { fail ReadError.mistake(number, :control_char) }
 
-    if written.is_empty() {
-      draft.end_stanza()
-    } else if written.strip_prefix("#") is some(heading) {
-      if title is none and not heading.is_blank() { title = unicode.trim(heading) }
-    } else if written.trim_suffix(":").equals_no_case_ascii("chorus") {
-      draft.add_mark(number)
-    } else {
-      draft.add_line(written, number)
+    match kind_of(written) {
+      :blank => draft.end_stanza()
+      :heading => {
+        heading = written[1..]
+        if title is none and not heading.is_blank() { title = unicode.trim(heading) }
+      }
+      :mark => draft.add_mark(number)
+      :crowded_mark => {
+        draft.refuse_second_chorus()  // That mistake is told first, since it's on an earlier line.
+        fail ReadError.mistake(number, :crowded_mark)
+      }
+      :words => draft.add_line(written, number)
     }
   }
 
   draft.end_stanza()
   Verse { title, lines: Lines.of(draft.lines) else fail ReadError.empty }
+}
+
+// A crowded mark is a line that has more after its "Chorus:".
+type LineKind = blank | heading | mark | crowded_mark | words
+
+fn kind_of(written: Str) -> LineKind {
+  if written.is_empty() { return :blank }
+  if written.starts_with("#") { return :heading }
+
+  (opening, after_colon) = written.cut(':')
+  if not opening.equals_no_case_ascii("chorus") { return :words }
+  if after_colon is some(more) and not more.is_empty() { :crowded_mark } else { :mark }
 }
 
 // A verse that has been read as far as some line.
@@ -106,13 +122,17 @@ fn Draft.add_line(edit self, written: Str, number: Int) {
   proved require @is_in_order()
   claim if succeeds { @is_in_order() }
 
-  if @mark is some(mark) and @mark_count > 1 { fail ReadError.mistake(mark, :second_chorus) }
-
+  @refuse_second_chorus()
   line = read_line(written, number, @stanza) catch mistake {
     fail ReadError.mistake(number, mistake)
   }
 
   if @mark is none { @lines.push(line) } else { @chorus.push(line) }
+}
+
+// Only the first mark may have lines under it.
+fn Draft.refuse_second_chorus(self) {
+  if @mark is some(mark) and @mark_count > 1 { fail ReadError.mistake(mark, :second_chorus) }
 }
 
 fn Draft.end_stanza(edit self) {
@@ -143,8 +163,6 @@ fn is_control(c: Char) -> Bool {
 }
 
 fn read_line(written: Str, number: Int, stanza: Int) -> Line {
-  if written.lower_ascii().starts_with("chorus:") { fail Mistake.crowded_mark }
-
   (words, rhyme) = split_label(written)
   syllables = Syllables.of(read_words(words)) else fail Mistake.nothing_to_sing
   Line { number, syllables, rhyme, stanza }
