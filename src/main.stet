@@ -4,6 +4,7 @@ import io
 import system
 import ./fitting
 import ./meter { Meter, Tempo }
+import ./outputs { Outputs, stem }
 import ./performance { Performance }
 import ./scale { Key }
 import ./song
@@ -100,13 +101,6 @@ fn perform(text: Str, options: Options) -> Performance {
   Performance { song: tune, key: options.key, tempo: options.tempo else tune.meter.easy_tempo() }
 }
 
-// Returns "cleanup" for "rhymes/cleanup.txt".
-fn stem(path: Str) -> Str {
-  name = path.cut_last('/').1 else path
-  (before, extension) = name.cut_last('.')
-  if extension is none or before.is_empty() { name } else { before }
-}
-
 fn save(piece: Performance, source: Path, folder: Path, name: Str) {
   claim never uses files except [files.read, io.make_folders, io.save, io.save_with]
   claim before io.save(path, _) { io.is_same_file(source, path) returned false }
@@ -114,11 +108,9 @@ fn save(piece: Performance, source: Path, folder: Path, name: Str) {
 
   sample_count = sound.sample_count(piece)
     else fail Failure.bad_verse(["the song is longer than the 27 hours that a WAV file can hold"])
-  wav_path: Path = "{folder}/{name}.wav"
-  svg_path: Path = "{folder}/{name}.svg"
   pages = svg_sheet.render_pages(piece)
-  page_paths = List<Path>.filled_by(pages.size, index => "{folder}/{name}-page-{index + 1}.svg")
-  paths = [wav_path, svg_path] + page_paths
+  saved = Outputs(folder, name, pages.size)
+  paths = saved.paths()
   for index, path in paths {
     invariant every at in 0..index { io.is_same_file(source, paths[at]) returned false }
 
@@ -133,48 +125,22 @@ fn save(piece: Performance, source: Path, folder: Path, name: Str) {
   _ = report(0, piece.song.new_rhymes().map(new => new.notice()))
 
   io.make_folders(folder)
-  io.save_with(wav_path, add => {
+  io.save_with(saved.sound, add => {
     add(wav.header(sample_count))
     sound.play(piece, samples => add(wav.encode(samples)))
   })
 
-  io.save(svg_path, svg_sheet.render(piece))
-  for index, page in pages { io.save(page_paths[index], page) }
+  io.save(saved.sheet, svg_sheet.render(piece))
+  for index, page in pages { io.save(saved.pages[index], page) }
 
-  (sound_name, sheet_name) = (wav_path.display(), svg_path.display())
-  if page_paths is [first, .., last] {
-    io.print_error("Saved {sound_name}, {sheet_name} and {first.display()} to {last.display()}")
-  } else {
-    io.print_error("Saved {sound_name} and {sheet_name}")
-  }
-
-  _ = report(0, old_page_notices(folder, name, page_paths))
+  io.print_error(saved.saved_message())
+  _ = report(0, old_page_notices(saved))
 }
 
 // The song has been saved by now, so a folder that can't be listed is only a notice too.
-fn old_page_notices(folder: Path, name: Str, saved_pages: [Path]) -> List<Text> {
-  files = io.list_names(folder) catch e { return ["couldn't look for old pages: {e}"] }
-  saved = Set.of(saved_pages.map(path => path.display()))
-  var found = List<(PageOrder, Text)>()
-  for file in files {
-    order = page_order(file, name) else continue
-    path: Path = "{folder}/{file}"
-    if not saved.has(path.display()) { found.push((order, path.display())) }
-  }
-
-  found.sorted().map(((_, path)) => "{path} is not part of this song")
-}
-
-// A number's length and digits, which sort as the number does even if it's too large for an Int.
-type PageOrder = (Int, Text)
-
-// Returns none unless the file is NAME-page-N.svg.
-fn page_order(file: Str, name: Str) -> PageOrder? {
-  digits = try (try file.strip_prefix("{name}-page-")).strip_suffix(".svg")
-  if digits.is_empty() or not digits.bytes.all(byte => byte.is_digit()) { return none }
-
-  number = digits.trim_start_chars("0")
-  (number.size, copy number)
+fn old_page_notices(saved: Outputs) -> List<Text> {
+  listed = io.list_names(saved.folder) catch e { return ["couldn't look for old pages: {e}"] }
+  saved.old_pages(listed).map(path => "{path} is not part of this song")
 }
 
 fn run(options: Options) {

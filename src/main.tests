@@ -79,11 +79,6 @@ test "a missing verse exits with 2" with scenarios {
   })
 }
 
-test "the files are named for the verse" {
-  expect stem(each("tidy.txt", "tidy", "my.rhymes/tidy", "/rhymes/tidy.txt")) == "tidy"
-  expect stem("tidy.v2.txt") == "tidy.v2" and stem(".tidy") == ".tidy"
-}
-
 test "the sound and the sheet are saved in the folder that's named" with scenarios {
   with_verse(samples.cleanup, () => {
     expect run_command("verse.txt --out songs/new --tempo 105").exit_code == 0
