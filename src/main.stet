@@ -12,7 +12,7 @@ import ./sound
 import ./svg_sheet
 import ./text_sheet
 import ./verse
-import ./wav
+import ./wav { SampleCount }
 
 // Sets a verse to a tune, and prints each syllable with its note. For a verse in NAME.txt, it saves
 // the sound as NAME.wav, and the sheet music as NAME.svg. A sheet of more than 8 staves is also
@@ -101,16 +101,37 @@ fn perform(text: Str, options: Options) -> Performance {
   Performance { song: tune, key: options.key, tempo: options.tempo else tune.meter.easy_tempo() }
 }
 
-fn save(piece: Performance, source: Path, folder: Path, name: Str) {
+// Checks all that can refuse the song before it tells of anything or changes the disk.
+fn save(piece: Performance, source: Path, folder: Path, name: Str) -> Outputs {
   claim never uses files except [files.read, io.make_folders, io.save, io.save_with]
   claim before io.save(path, _) { io.is_same_file(source, path) returned false }
   claim before io.save_with(path, _, _) { io.is_same_file(source, path) returned false }
 
-  sample_count = sound.sample_count(piece)
-    else fail Failure.bad_verse(["the song is longer than the 27 hours that a WAV file can hold"])
+  sample_count = count_samples(piece)
   pages = svg_sheet.render_pages(piece)
   saved = Outputs(folder, name, pages.size)
-  paths = saved.paths()
+  refuse_to_overwrite(source, saved.paths())
+
+  // This comes first, since a run that fails partway may still leave the song's sound.
+  tell(piece.song.new_rhymes().map(new => new.notice()))
+
+  io.make_folders(folder)
+  save_sound(saved.sound, piece, sample_count)
+  io.save(saved.sheet, svg_sheet.render(piece))
+  for index, page in pages { io.save(saved.pages[index], page) }
+  saved
+}
+
+fn count_samples(piece: Performance) -> SampleCount {
+  sound.sample_count(piece)
+    else fail Failure.bad_verse(["the song is longer than the 27 hours that a WAV file can hold"])
+}
+
+fn refuse_to_overwrite(source: Path, paths: [Path]) {
+  claim if succeeds {
+    every path in paths { io.is_same_file(source, path) returned false }
+  }
+
   for index, path in paths {
     invariant every at in 0..index { io.is_same_file(source, paths[at]) returned false }
 
@@ -120,21 +141,13 @@ fn save(piece: Performance, source: Path, folder: Path, name: Str) {
       )
     }
   }
+}
 
-  // This comes first, since a run that fails partway may still leave the song's sound.
-  _ = report(0, piece.song.new_rhymes().map(new => new.notice()))
-
-  io.make_folders(folder)
-  io.save_with(saved.sound, add => {
+fn save_sound(path: Path, piece: Performance, sample_count: SampleCount) {
+  io.save_with(path, add => {
     add(wav.header(sample_count))
     sound.play(piece, samples => add(wav.encode(samples)))
   })
-
-  io.save(saved.sheet, svg_sheet.render(piece))
-  for index, page in pages { io.save(saved.pages[index], page) }
-
-  io.print_error(saved.saved_message())
-  _ = report(0, old_page_notices(saved))
 }
 
 // The song has been saved by now, so a folder that can't be listed is only a notice too.
@@ -147,9 +160,12 @@ fn run(options: Options) {
   text = io.read_text(options.verse.path()) catch e { fail Failure.read_failed("{e}") }
   piece = perform(text, options)
   folder: Path = if options.out is some(named) { named.path() } else { "." }
-  save(piece, options.verse.path(), folder, stem(options.verse.text())) catch io.Error(e) {
+  saved = save(piece, options.verse.path(), folder, stem(options.verse.text())) catch io.Error(e) {
     fail Failure.write_failed("{e}")
   }
+
+  io.print_error(saved.saved_message())
+  tell(old_page_notices(saved))
 
   sheet = text_sheet.render(piece)
   io.with_stdout(print => print(sheet)) catch e {
@@ -157,11 +173,13 @@ fn run(options: Options) {
   }
 }
 
-fn report(exit_code: u8, messages: [Text]) -> u8 {
-  for message in messages {
-    _ = io.report(exit_code, "rhyme-tune: {system.unquoted_line(message)}")
-  }
+// Prints each message on a line of standard error.
+fn tell(messages: [Text]) {
+  for message in messages { Log.line("rhyme-tune: {system.unquoted_line(message)}") }
+}
 
+fn report(exit_code: u8, messages: [Text]) -> u8 {
+  tell(messages)
   exit_code
 }
 
