@@ -1,5 +1,5 @@
-// The owner's verses, each with the sheet that has to be printed for it.
-pub data Example { verse: Text, sheet: Text }
+// The owner's verses, each with the sheet that has to be printed when it's run with its options.
+pub data Example { options: Text = "", verse: Text, sheet: Text }
 
 // [A] ends with one syllable, and then with two.
 pub const reused_label = Example {
@@ -91,6 +91,7 @@ pub const same_size = Example {
 
 // [A] ends with one syllable, then two, and then one again.
 pub const size_returns = Example {
+  options: "--tune 3",
   verse: """
     # Three Stanzas
     *Time to *put the *toys a-*way, [A]
@@ -197,6 +198,7 @@ pub const mixed_endings = Example {
 
 // [A] ends with one syllable, and then with two in two stanzas.
 pub const new_size_twice = Example {
+  options: "--meter 4/4",
   verse: """
     *Time to *put the *toys a-*way, [A]
     We'll *play with *them an-*oth-er *day. [A]
@@ -509,8 +511,9 @@ pub const tidy_up = Example {
     """,
 }
 
-// [A] is both in the chorus and outside it. This is with --key F --tune 3 --chorus-tune 6.
+// [A] is both in the chorus and outside it.
 pub const shared_rhyme = Example {
+  options: "--key F --tune 3 --chorus-tune 6",
   verse: """
     *Time to *put the *toys a-*way, [A]
     We'll *play with *them an-*oth-er *day. [A]
@@ -629,8 +632,9 @@ pub const unlabeled_chorus = Example {
     """,
 }
 
-// The chorus's pickup has room for a quarter note only the first time. This is with --meter 4/4.
+// The chorus's pickup has room for a quarter note only the first time.
 pub const hurried_pickup = Example {
+  options: "--meter 4/4",
   verse: """
     Chorus:
     We *sing, we *sing, we *sing a-*long, [A]
@@ -690,8 +694,8 @@ pub const hurried_pickup = Example {
     """,
 }
 
-// This is with --key G.
 pub const hickory_in_g = Example {
+  options: "--key G",
   verse: """
     # Hickory Dickory Dock
     *Hick-o-ry *dick-o-ry *dock, [A]
@@ -742,8 +746,8 @@ pub const hickory_in_g = Example {
     """,
 }
 
-// This is with --key G --tune 17.
 pub const cleanup_in_g = Example {
+  options: "--key G --tune 17",
   verse: """
     # Cleanup Time
     *Time to *put the *toys a-*way, [A]
@@ -786,8 +790,8 @@ pub const cleanup_in_g = Example {
     """,
 }
 
-// This is with --key g --meter 3/4 --tempo 120 --tune 2.
 pub const waltz_in_g = Example {
+  options: "--key g --meter 3/4 --tempo 120 --tune 2",
   verse: """
     # Wash Your Hands
     *Rub-bing and *scrub-bing with *bub-bles and *soap, [A]
@@ -814,8 +818,8 @@ pub const waltz_in_g = Example {
     """,
 }
 
-// This is with --key G --tune 2 --chorus-tune 5.
 pub const chorus_in_g = Example {
+  options: "--key G --tune 2 --chorus-tune 5",
   verse: """
     # Line Up
     Chorus:
@@ -895,8 +899,9 @@ pub const little_star = Example {
     """,
 }
 
-// In C. Each of these marks gives the rhythm that a comma does.
+// Each of these marks gives the rhythm that a comma does.
 pub const wide_pauses = Example {
+  options: "--key C",
   verse: """
     *Clap，and *stamp、and *turn！*round
     *小-星-星，*亮-晶-晶
@@ -951,6 +956,7 @@ pub const symbols = Example {
 
 // It fits on one sheet, so it has no pages.
 pub const couplet_in_g = Example {
+  options: "--key G",
   verse: """
     *Time to *put the *toys a-*way, [A]
     We'll *play with *them an-*oth-er *day. [A]
@@ -1090,8 +1096,9 @@ pub const sung_chorus_word = Example {
     """,
 }
 
-// It has CR LF, a comment and a label in both cases. This is with --key Eb --meter 6/8 --tempo 60.
+// It has CR LF, a comment and a label in both cases.
 pub const snack_time = Example {
+  options: "--key Eb --meter 6/8 --tempo 60",
   verse: "# Snack Time\r\n"
     + "*Wash your *hands and *find your *seat, [a]\r\n"
     + "# slower here\r\n"
@@ -1144,8 +1151,9 @@ pub const hebrew = Example {
     """,
 }
 
-// It has marks that lead a word, stand alone or are inside a syllable. This is with --key E.
+// It has marks that lead a word, stand alone or are inside a syllable.
 pub const odd_marks = Example {
+  options: "--key E",
   verse: """
     « *Ven,¡*ya! *Cups & *toy(s) *please* »
     *ի՞նչ *la
@@ -1171,8 +1179,8 @@ pub const odd_marks = Example {
     """,
 }
 
-// This is with --key C.
 pub const all_done = Example {
+  options: "--key C",
   verse: """
     *All *done!
     """,

@@ -1,11 +1,37 @@
 // These tests run the real main on a simulated machine.
 import server/scenarios { CommandResult, read_file, read_file_bytes, run_command, write_file }
-import ./examples
+import ./examples { Example }
 import ./samples
 
 fn with_verse(text: Str, scene: fn()) {
   scenarios.run(main, autostart: false, files: [("verse.txt", text)], scene)
 }
+
+fn command_for(example: Example) -> Text { copy "verse.txt {example.options}".trim() }
+
+fn saved_line(page_count: Int = 0, folder: Str = ".") -> Text {
+  verse = "{folder}/verse"
+  if page_count == 0 { return "Saved {verse}.wav and {verse}.svg\n" }
+  "Saved {verse}.wav, {verse}.svg and {verse}-page-1.svg to {verse}-page-{page_count}.svg\n"
+}
+
+// Runs the example, which has to be in verse.txt, and compares all that's printed.
+fn expect_printed(example: Example, stderr: Text = saved_line()) {
+  expect run_command(command_for(example)) == CommandResult { stdout: example.sheet, stderr }
+}
+
+// The run prints just these messages, and saves nothing.
+fn expect_refused(command: Str, exit_code: u8, messages: [Text]) {
+  stderr = messages.map(message => "rhyme-tune: {message}\n").join("")
+  expect run_command(command) == CommandResult { exit_code, stderr }
+  expect read_file_bytes("verse.wav") is none and read_file("verse.svg") is none
+}
+
+const no_stress =
+  "is unfit: it has no stress. Put a star before each stressed syllable, as in a-*way"
+
+const stray_star = "a star goes just before its syllable, as in a-*way"
+const needs_chorus = "--chorus-tune needs a chorus. Mark one with a line that has only Chorus:"
 
 test "each syllable is printed with its note" with scenarios {
   expected = """
@@ -28,8 +54,7 @@ test "each syllable is printed with its note" with scenarios {
 
     """
   with_verse(samples.cleanup, () => {
-    expect run_command("verse.txt")
-      == CommandResult { stdout: expected, stderr: "Saved ./verse.wav and ./verse.svg\n" }
+    expect run_command("verse.txt") == CommandResult { stdout: expected, stderr: saved_line() }
   })
 }
 
@@ -56,27 +81,17 @@ test "a wrong option is refused" with scenarios {
 }
 
 test "a verse that can't be set is explained, and exits with 1" with scenarios {
-  no_stress = "is unfit: it has no stress. Put a star before each stressed syllable, as in a-*way"
-  (text, stderr) = each(
-    ("", "rhyme-tune: the verse has no lines to sing\n"),
-    ("*go\na*way", "rhyme-tune: line 2: a star goes just before its syllable, as in a-*way\n"),
-    ("one\n*two\nthree", "rhyme-tune: line 1 {no_stress}\nrhyme-tune: line 3 {no_stress}\n"),
-    (
-      "la\n".repeat(12),
-      List.filled_by(12, at => "rhyme-tune: line {at + 1} {no_stress}\n").join(""),
-    ),
+  (text, messages): (Text, List<Text>) = each(
+    ("", ["the verse has no lines to sing"]),
+    ("*go\na*way", ["line 2: {stray_star}"]),
+    ("one\n*two\nthree", ["line 1 {no_stress}", "line 3 {no_stress}"]),
+    ("la\n".repeat(12), List.filled_by(12, at => "line {at + 1} {no_stress}")),
   )
-  with_verse(text, () => {
-    expect run_command("verse.txt") == CommandResult { exit_code: 1, stderr }
-    expect read_file_bytes("verse.wav") is none and read_file("verse.svg") is none
-  })
+  with_verse(text, () => expect_refused("verse.txt", 1, messages))
 }
 
 test "a missing verse exits with 2" with scenarios {
-  with_verse("", () => {
-    expect run_command("x")
-      == CommandResult { exit_code: 2, stderr: "rhyme-tune: \"x\": no such file or folder\n" }
-  })
+  with_verse("", () => expect_refused("x", 2, ["\"x\": no such file or folder"]))
 }
 
 test "the sound and the sheet are saved in the folder that's named" with scenarios {
@@ -148,35 +163,30 @@ test "a sheet that can't be saved exits with 3" with scenarios {
   })
 }
 
-fn notice(line: Int, label: Str, label_line: Int) -> Text {
+fn new_rhyme_notice(line: Int, label: Str, label_line: Int) -> Text {
   "rhyme-tune: line {line}: [{label}] ends differently from line {label_line}, "
     + "so it starts a new rhyme\n"
 }
 
 test "a reused label keeps its stresses, and a new rhyme is told of once" with scenarios {
-  (example, options, notices) = each(
-    (examples.reused_label, "", notice(4, "A", 1)),
-    (examples.same_size, "", ""),
-    (examples.size_returns, " --tune 3", notice(5, "A", 2)),
-    (examples.mixed_endings, "", ""),
-    (examples.new_size_twice, " --meter 4/4", notice(4, "A", 1)),
+  (example, notices) = each(
+    (examples.reused_label, new_rhyme_notice(4, "A", 1)),
+    (examples.same_size, ""),
+    (examples.size_returns, new_rhyme_notice(5, "A", 2)),
+    (examples.mixed_endings, ""),
+    (examples.new_size_twice, new_rhyme_notice(4, "A", 1)),
   )
-  with_verse(example.verse, () => {
-    expect run_command("verse.txt{options}") == CommandResult {
-      stdout: example.sheet,
-      stderr: "{notices}Saved ./verse.wav and ./verse.svg\n",
-    }
-  })
+  with_verse(example.verse, () => expect_printed(example, notices + saved_line()))
 }
 
 test "new rhymes are told of in line order, each with its label's first line" with scenarios {
   text = "*go [A]\n*up [é]\n\n*pup-py [É]\n*tid-y [a]\n\n*hap-pi-ly [A]\n*me [É]"
   with_verse(text, () => {
     expect run_command("verse.txt --tempo 240").stderr
-      == notice(4, "É", 2)
-        + notice(5, "A", 1)
-        + notice(7, "A", 1)
-        + "Saved ./verse.wav and ./verse.svg\n"
+      == new_rhyme_notice(4, "É", 2)
+        + new_rhyme_notice(5, "A", 1)
+        + new_rhyme_notice(7, "A", 1)
+        + saved_line()
   })
 }
 
@@ -184,7 +194,7 @@ test "a new rhyme is told of if just the sound is saved, but not in a refusal" w
   text = "*go [A]\n\n*tid-y [A]"
   with_verse(text, () => {
     write_file("verse.svg/inside", "")
-    expect run_command("verse.txt").stderr.starts_with(notice(3, "A", 1))
+    expect run_command("verse.txt").stderr.starts_with(new_rhyme_notice(3, "A", 1))
 
     write_file("tidy.svg", text)
     write_file("unfit.txt", "{text}\nla")
@@ -198,11 +208,7 @@ test "a long song is also saved in pages" with scenarios {
   example = examples.three_stanzas
   piece = Performance { song: song.compose(verse.read(example.verse), none, 1), key: :d, tempo: 76 }
   with_verse(example.verse, () => {
-    expect run_command("verse.txt") == CommandResult {
-      stdout: example.sheet,
-      stderr: "Saved ./verse.wav, ./verse.svg and ./verse-page-1.svg to ./verse-page-2.svg\n",
-    }
-
+    expect_printed(example, saved_line(page_count: 2))
     expect read_file("verse.svg") == svg_sheet.render(piece)
     expect [1, 2, 3].filter_map(number => read_file("verse-page-{number}.svg"))
       == svg_sheet.render_pages(piece)
@@ -237,25 +243,21 @@ test "pages from an earlier, longer version stay" with scenarios {
 fn old_page_notice(path: Str) -> Text { "rhyme-tune: {path} is not part of this song\n" }
 
 test "old pages are told of when the song no longer has any" with scenarios {
-  with_verse(examples.couplet_in_g.verse, () => {
-    for name in ["verse-page-1.svg", "verse-page-2.svg"] { write_file(name, "old") }
-    expect run_command("verse.txt --key G") == CommandResult {
-      stdout: examples.couplet_in_g.sheet,
-      stderr: "Saved ./verse.wav and ./verse.svg\n"
-        + old_page_notice("./verse-page-1.svg")
-        + old_page_notice("./verse-page-2.svg"),
-    }
+  (example, pages) = each(
+    (examples.couplet_in_g, ["./verse-page-1.svg", "./verse-page-2.svg"]),
+    (examples.all_done, ["./verse-page-09.svg", "./verse-page-10.svg"]),
+  )
+  with_verse(example.verse, () => {
+    for page in reverse pages { write_file(page.trim_prefix("./"), "old") }
+    expect_printed(example, saved_line() + pages.map(page => old_page_notice(page)).join(""))
   })
 }
 
 test "an old page is told of past a missing number, but not if it's been replaced" with scenarios {
-  with_verse(examples.five_couplets.verse, () => {
+  example = Example { ..examples.five_couplets, options: "--out out" }
+  with_verse(example.verse, () => {
     for name in ["out/verse-page-2.svg", "out/verse-page-5.svg"] { write_file(name, "old") }
-    expect run_command("verse.txt --out out") == CommandResult {
-      stdout: examples.five_couplets.sheet,
-      stderr: "Saved out/verse.wav, out/verse.svg and out/verse-page-1.svg to out/verse-page-2.svg\n"
-        + old_page_notice("out/verse-page-5.svg"),
-    }
+    expect_printed(example, saved_line(2, "out") + old_page_notice("out/verse-page-5.svg"))
   })
 }
 
@@ -314,7 +316,7 @@ test "whatever fails, a run that ends well doesn't pass over an old page in sile
     expect read_file("verse-page-1.svg") == "old"
 
     // The write of the "Saved" message can itself be what fails.
-    notices = outcome.stderr.trim_prefix("Saved ./verse.wav and ./verse.svg\n")
+    notices = outcome.stderr.trim_prefix(saved_line())
     if outcome.exit_code == 0 {
       expect notices == old_page_notice("./verse-page-1.svg")
         or notices.starts_with("rhyme-tune: couldn't look for old pages: ")
@@ -329,19 +331,20 @@ test "whatever fails, a run that ends well doesn't pass over an old page in sile
 test "a folder that can't be listed is told of, and the exit code stays 0" with scenarios {
   with_verse(examples.couplet_in_g.verse, () => {
     outcome = simulate(replay: "error(Fs.list, 1, failed(denied))", () => {
-      run_command("verse.txt --key G")
+      run_command(command_for(examples.couplet_in_g))
     })
 
     expect outcome == CommandResult {
       stdout: examples.couplet_in_g.sheet,
-      stderr: "Saved ./verse.wav and ./verse.svg\n"
-        + "rhyme-tune: couldn't look for old pages: \".\": access is denied\n",
+      stderr: saved_line() + "rhyme-tune: couldn't look for old pages: \".\": access is denied\n",
     }
   })
 }
 
 test "a mistake in the chorus's marks is told with the mark's line number" with scenarios {
   couplet = "*Time to *put the *toys a-*way, [A]\nWe'll *play with *them an-*oth-er *day. [A]"
+  second_chorus =
+    "the chorus already has its lines. To sing it again, leave a blank line after this one"
   (text, message) = each(
     (
       "{couplet}\n\nChorus:\n\n*Ti-dy *up, *ti-dy *up!\n",
@@ -349,22 +352,15 @@ test "a mistake in the chorus's marks is told with the mark's line number" with 
     ),
     (
       "Chorus:\n*Ti-dy *up, *ti-dy *up!\n\n{couplet}\n\nChorus:\n*Put the *ted-dy *in the *bas-ket.\n",
-      "line 7: the chorus already has its lines. To sing it again, leave a blank line after this one",
+      "line 7: {second_chorus}",
     ),
-    (
-      "Chorus:\n*Ti-dy *up!\n\nChorus:\nChorus: *go\n",
-      "line 4: the chorus already has its lines. To sing it again, leave a blank line after this one",
-    ),
+    ("Chorus:\n*Ti-dy *up!\n\nChorus:\nChorus: *go\n", "line 4: {second_chorus}"),
     (
       "Chorus:\n*Ti-dy *up!\n{"Chorus:\n".repeat(100)}",
       "line 102: the chorus can be sung at most 100 times",
     ),
   )
-  with_verse(text, () => {
-    expect run_command("verse.txt")
-      == CommandResult { exit_code: 1, stderr: "rhyme-tune: {message}\n" }
-    expect read_file_bytes("verse.wav") is none and read_file("verse.svg") is none
-  })
+  with_verse(text, () => expect_refused("verse.txt", 1, [message]))
 }
 
 test "words on the line of a Chorus: are refused, and nothing is saved" with scenarios {
@@ -372,26 +368,17 @@ test "words on the line of a Chorus: are refused, and nothing is saved" with sce
     ("Chorus: *Ti-dy *up, *ti-dy *up", 1),
     ("# Tidy\nno stress here\n\nCHORUS: *Ti-dy *up, *ti-dy *up\n", 4),
   )
-  with_verse(text, () => {
-    expect run_command("verse.txt") == CommandResult {
-      exit_code: 1,
-      stderr: "rhyme-tune: line {number}: Chorus: goes on a line of its own, with the words under it\n",
-    }
-
-    expect read_file_bytes("verse.wav") is none and read_file("verse.svg") is none
-  })
+  message = "line {number}: Chorus: goes on a line of its own, with the words under it"
+  with_verse(text, () => expect_refused("verse.txt", 1, [message]))
 }
 
 test "*Cho-rus: is sung" with scenarios {
-  with_verse(examples.sung_chorus_word.verse, () => {
-    expect run_command("verse.txt").stdout == examples.sung_chorus_word.sheet
-  })
+  with_verse(examples.sung_chorus_word.verse, () => expect_printed(examples.sung_chorus_word))
 }
 
 test "a new rhyme that starts in the chorus is told of once, where it's written" with scenarios {
   with_verse("*go [A]\nChorus:\n*up\n*tid-y [A]\nChorus:\nChorus:", () => {
-    expect run_command("verse.txt --tempo 240").stderr
-      == notice(4, "A", 1) + "Saved ./verse.wav and ./verse.svg\n"
+    expect run_command("verse.txt --tempo 240").stderr == new_rhyme_notice(4, "A", 1) + saved_line()
   })
 }
 
@@ -408,14 +395,7 @@ test "--chorus-tune picks the chorus's melody, and is 100 by default" with scena
 test "--chorus-tune for a verse with no chorus exits with 2, and saves nothing" with scenarios {
   text = "{samples.cleanup}\n\n{each("# Chorus", "Chorus 1:")}\n*Ti-dy *up, *ti-dy *up!\n"
   number = each(2, 100)
-  with_verse(text, () => {
-    expect run_command("verse.txt --chorus-tune {number}") == CommandResult {
-      exit_code: 2,
-      stderr: "rhyme-tune: --chorus-tune needs a chorus. Mark one with a line that has only Chorus:\n",
-    }
-
-    expect read_file_bytes("verse.wav") is none and read_file("verse.svg") is none
-  })
+  with_verse(text, () => expect_refused("verse.txt --chorus-tune {number}", 2, [needs_chorus]))
 }
 
 test "--help shows how to write a chorus" with scenarios {
@@ -427,17 +407,13 @@ test "--help shows how to write a chorus" with scenarios {
 
 test "the chorus is printed in full each time, under the numbers where it's written"
     with scenarios {
-  no_pages = "./verse.wav and ./verse.svg"
-  (example, options, saved) = each(
-    (examples.tidy_up, "", "./verse.wav, ./verse.svg and ./verse-page-1.svg to ./verse-page-2.svg"),
-    (examples.shared_rhyme, " --key F --tune 3 --chorus-tune 6", no_pages),
-    (examples.unlabeled_chorus, "", no_pages),
-    (examples.hurried_pickup, " --meter 4/4", no_pages),
+  (example, page_count) = each(
+    (examples.tidy_up, 2),
+    (examples.shared_rhyme, 0),
+    (examples.unlabeled_chorus, 0),
+    (examples.hurried_pickup, 0),
   )
-  with_verse(example.verse, () => {
-    expect run_command("verse.txt{options}")
-      == CommandResult { stdout: example.sheet, stderr: "Saved {saved}\n" }
-  })
+  with_verse(example.verse, () => expect_printed(example, saved_line(page_count)))
 }
 
 test "in G, the children aren't asked for the high E" with scenarios {
@@ -456,95 +432,49 @@ test "--help lists G" with scenarios {
 }
 
 test "G works with the other options, and with or without a chorus" with scenarios {
-  (example, options) = each(
-    (examples.hickory_in_g, "--key G"),
-    (examples.cleanup_in_g, "--key G --tune 17"),
-    (examples.waltz_in_g, "--key g --meter 3/4 --tempo 120 --tune 2"),
-    (examples.chorus_in_g, "--key G --tune 2 --chorus-tune 5"),
-  )
-  with_verse(example.verse, () => {
-    expect run_command("verse.txt {options}")
-      == CommandResult { stdout: example.sheet, stderr: "Saved ./verse.wav and ./verse.svg\n" }
-  })
+  example =
+    each(examples.hickory_in_g, examples.cleanup_in_g, examples.waltz_in_g, examples.chorus_in_g)
+  with_verse(example.verse, () => expect_printed(example))
 }
 
 test "a key that isn't offered exits with 2, and saves nothing" with scenarios {
   key = each("A", "Gb")
   with_verse(examples.hickory_in_g.verse, () => {
-    expect run_command("verse.txt --key {key}") == CommandResult {
-      exit_code: 2,
-      stderr: "rhyme-tune: --key has to be C, D, Eb, E, F or G (see --help)\n",
-    }
-
-    expect read_file_bytes("verse.wav") is none and read_file("verse.svg") is none
+    expect_refused("verse.txt --key {key}", 2, ["--key has to be C, D, Eb, E, F or G (see --help)"])
   })
 }
 
 test "an unfit line is reported in G too" with scenarios {
   with_verse("*Time to *put the *toys a-*way, [A]\nWe will play an-oth-er day. [A]\n", () => {
-    outcome = run_command("verse.txt --key G")
-    expect outcome.exit_code == 1 and outcome.stdout == ""
-    expect outcome.stderr.contains("line 2 is unfit")
+    expect_refused("verse.txt --key G", 1, ["line 2 {no_stress}"])
   })
 }
 
 test "syllables with only a mark or a symbol between them each get a note" with scenarios {
-  (example, options) =
-    each((examples.little_star, ""), (examples.wide_pauses, " --key C"), (examples.symbols, ""))
-  with_verse(example.verse, () => {
-    expect run_command("verse.txt{options}")
-      == CommandResult { stdout: example.sheet, stderr: "Saved ./verse.wav and ./verse.svg\n" }
-  })
+  example = each(examples.little_star, examples.wide_pauses, examples.symbols)
+  with_verse(example.verse, () => expect_printed(example))
 }
 
 test "comments, labels, odd marks and right-to-left words are printed as they should be"
     with scenarios {
-  (example, options) = each(
-    (examples.snack_time, " --key Eb --meter 6/8 --tempo 60"),
-    (examples.hebrew, ""),
-    (examples.odd_marks, " --key E"),
-  )
-  with_verse(example.verse, () => {
-    expect run_command("verse.txt{options}")
-      == CommandResult { stdout: example.sheet, stderr: "Saved ./verse.wav and ./verse.svg\n" }
-  })
+  example = each(examples.snack_time, examples.hebrew, examples.odd_marks)
+  with_verse(example.verse, () => expect_printed(example))
 }
 
 test "a line that doesn't fit the meter that was chosen is unfit" with scenarios {
+  message = "line 2 is unfit: \"ery-bod-y\" is 3 unstressed syllables in a row, "
+    + "and 6/8 time has room for 2. Stress one of them"
   with_verse("*Hick-o-ry *dick-o-ry *dock\n*Ev-ery-bod-y *knock\n", () => {
-    expect run_command("verse.txt --meter 6/8") == CommandResult {
-      exit_code: 1,
-      stderr: "rhyme-tune: line 2 is unfit: \"ery-bod-y\" is 3 unstressed syllables in a row, "
-        + "and 6/8 time has room for 2. Stress one of them\n",
-    }
+    expect_refused("verse.txt --meter 6/8", 1, [message])
   })
 }
 
 test "a mistake, or --chorus-tune with no chorus, is told of in place of an unfit line"
     with scenarios {
-  (text, options, exit_code, message) = each(
-    ("*Put the *toys a*way\n", "", 1, "line 2: a star goes just before its syllable, as in a-*way"),
-    (
-      "",
-      " --chorus-tune 3",
-      2,
-      "--chorus-tune needs a chorus. Mark one with a line that has only Chorus:",
-    ),
-  )
-  with_verse("no stress here\n{text}", () => {
-    expect run_command("verse.txt{options}")
-      == CommandResult { exit_code: u8(exit_code), stderr: "rhyme-tune: {message}\n" }
-  })
-}
+  with_verse("no stress here\n", () => {
+    expect_refused("verse.txt --chorus-tune 3", 2, [needs_chorus])
 
-test "an old page's number may begin with a zero" with scenarios {
-  with_verse(examples.all_done.verse, () => {
-    for name in ["verse-page-10.svg", "verse-page-09.svg"] { write_file(name, "old") }
-    expect run_command("verse.txt --key C") == CommandResult {
-      stdout: examples.all_done.sheet,
-      stderr: "Saved ./verse.wav and ./verse.svg\n"
-        + old_page_notice("./verse-page-09.svg")
-        + old_page_notice("./verse-page-10.svg"),
-    }
+    write_file("verse.txt", "no stress here\n*Put the *toys a*way\n")
+    expect_refused("verse.txt", 1, ["line 2: {stray_star}"])
   })
 }
