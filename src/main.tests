@@ -33,6 +33,8 @@ const no_stress =
 const stray_star = "a star goes just before its syllable, as in a-*way"
 const needs_chorus = "--chorus-tune needs a chorus. Mark one with a line that has only Chorus:"
 
+// --- The printed sheet and the options ---
+
 test "each syllable is printed with its note" with scenarios {
   expected = """
     Cleanup Time
@@ -58,6 +60,17 @@ test "each syllable is printed with its note" with scenarios {
   })
 }
 
+test "syllables with only a mark or a symbol between them each get a note" with scenarios {
+  example = each(examples.little_star, examples.wide_pauses, examples.symbols)
+  with_verse(example.verse, () => expect_printed(example))
+}
+
+test "comments, labels, odd marks and right-to-left words are printed as they should be"
+    with scenarios {
+  example = each(examples.snack_time, examples.hebrew, examples.odd_marks)
+  with_verse(example.verse, () => expect_printed(example))
+}
+
 test "the key, the meter, the tempo and the tune can be chosen" with scenarios {
   with_verse(samples.cleanup, () => {
     sheet = run_command("verse.txt --key Eb --meter 6/8 --tempo 60").stdout
@@ -80,6 +93,12 @@ test "a wrong option is refused" with scenarios {
   with_verse(samples.cleanup, () => { expect run_command("verse.txt {option}").exit_code == 2 })
 }
 
+// --- Verses that are refused ---
+
+test "a missing verse exits with 2" with scenarios {
+  with_verse("", () => expect_refused("x", 2, ["\"x\": no such file or folder"]))
+}
+
 test "a verse that can't be set is explained, and exits with 1" with scenarios {
   (text, messages): (Text, List<Text>) = each(
     ("", ["the verse has no lines to sing"]),
@@ -90,9 +109,181 @@ test "a verse that can't be set is explained, and exits with 1" with scenarios {
   with_verse(text, () => expect_refused("verse.txt", 1, messages))
 }
 
-test "a missing verse exits with 2" with scenarios {
-  with_verse("", () => expect_refused("x", 2, ["\"x\": no such file or folder"]))
+test "a line that doesn't fit the meter that was chosen is unfit" with scenarios {
+  message = "line 2 is unfit: \"ery-bod-y\" is 3 unstressed syllables in a row, "
+    + "and 6/8 time has room for 2. Stress one of them"
+  with_verse("*Hick-o-ry *dick-o-ry *dock\n*Ev-ery-bod-y *knock\n", () => {
+    expect_refused("verse.txt --meter 6/8", 1, [message])
+  })
 }
+
+test "a mistake, or --chorus-tune with no chorus, is told of in place of an unfit line"
+    with scenarios {
+  with_verse("no stress here\n", () => {
+    expect_refused("verse.txt --chorus-tune 3", 2, [needs_chorus])
+
+    write_file("verse.txt", "no stress here\n*Put the *toys a*way\n")
+    expect_refused("verse.txt", 1, ["line 2: {stray_star}"])
+  })
+}
+
+// --- Keys ---
+
+test "in G, the children aren't asked for the high E" with scenarios {
+  with_verse(samples.cleanup, () => {
+    expect run_command("verse.txt --key F --tempo 240").stdout.contains("sol   la ")
+    sheet = run_command("verse.txt --key G --tempo 240").stdout
+    expect sheet.contains("note   rest  |  B      B   D     C    |  D      B   A      rest\n")
+    expect not sheet.contains(" E ") and not sheet.contains(" la ")
+  })
+}
+
+test "G works with the other options, and with or without a chorus" with scenarios {
+  example =
+    each(examples.hickory_in_g, examples.cleanup_in_g, examples.waltz_in_g, examples.chorus_in_g)
+  with_verse(example.verse, () => expect_printed(example))
+}
+
+test "an unfit line is reported in G too" with scenarios {
+  with_verse("*Time to *put the *toys a-*way, [A]\nWe will play an-oth-er day. [A]\n", () => {
+    expect_refused("verse.txt --key G", 1, ["line 2 {no_stress}"])
+  })
+}
+
+test "a key that isn't offered exits with 2, and saves nothing" with scenarios {
+  key = each("A", "Gb")
+  with_verse(examples.hickory_in_g.verse, () => {
+    expect_refused("verse.txt --key {key}", 2, ["--key has to be C, D, Eb, E, F or G (see --help)"])
+  })
+}
+
+test "--help lists G" with scenarios {
+  with_verse("", () => {
+    expect run_command("--help").stdout.contains("C, D, Eb, E, F or G major")
+  })
+}
+
+// --- New rhymes ---
+
+fn new_rhyme_notice(line: Int, label: Str, label_line: Int) -> Text {
+  "rhyme-tune: line {line}: [{label}] ends differently from line {label_line}, "
+    + "so it starts a new rhyme\n"
+}
+
+test "a reused label keeps its stresses, and a new rhyme is told of once" with scenarios {
+  (example, notices) = each(
+    (examples.reused_label, new_rhyme_notice(4, "A", 1)),
+    (examples.same_size, ""),
+    (examples.size_returns, new_rhyme_notice(5, "A", 2)),
+    (examples.mixed_endings, ""),
+    (examples.new_size_twice, new_rhyme_notice(4, "A", 1)),
+  )
+  with_verse(example.verse, () => expect_printed(example, notices + saved_line()))
+}
+
+test "new rhymes are told of in line order, each with its label's first line" with scenarios {
+  text = "*go [A]\n*up [é]\n\n*pup-py [É]\n*tid-y [a]\n\n*hap-pi-ly [A]\n*me [É]"
+  with_verse(text, () => {
+    expect run_command("verse.txt --tempo 240").stderr
+      == new_rhyme_notice(4, "É", 2)
+        + new_rhyme_notice(5, "A", 1)
+        + new_rhyme_notice(7, "A", 1)
+        + saved_line()
+  })
+}
+
+test "a new rhyme that starts in the chorus is told of once, where it's written" with scenarios {
+  with_verse("*go [A]\nChorus:\n*up\n*tid-y [A]\nChorus:\nChorus:", () => {
+    expect run_command("verse.txt --tempo 240").stderr == new_rhyme_notice(4, "A", 1) + saved_line()
+  })
+}
+
+test "a new rhyme is told of if just the sound is saved, but not in a refusal" with scenarios {
+  text = "*go [A]\n\n*tid-y [A]"
+  with_verse(text, () => {
+    write_file("verse.svg/inside", "")
+    expect run_command("verse.txt").stderr.starts_with(new_rhyme_notice(3, "A", 1))
+
+    write_file("tidy.svg", text)
+    write_file("unfit.txt", "{text}\nla")
+    for name in ["tidy.svg", "unfit.txt"] {
+      expect not run_command(name).stderr.contains("new rhyme")
+    }
+  })
+}
+
+// --- The chorus ---
+
+test "the chorus is printed in full each time, under the numbers where it's written"
+    with scenarios {
+  (example, page_count) = each(
+    (examples.tidy_up, 2),
+    (examples.shared_rhyme, 0),
+    (examples.unlabeled_chorus, 0),
+    (examples.hurried_pickup, 0),
+  )
+  with_verse(example.verse, () => expect_printed(example, saved_line(page_count)))
+}
+
+test "a mistake in the chorus's marks is told with the mark's line number" with scenarios {
+  couplet = "*Time to *put the *toys a-*way, [A]\nWe'll *play with *them an-*oth-er *day. [A]"
+  second_chorus =
+    "the chorus already has its lines. To sing it again, leave a blank line after this one"
+  (text, message) = each(
+    (
+      "{couplet}\n\nChorus:\n\n*Ti-dy *up, *ti-dy *up!\n",
+      "line 4: the chorus has no lines. Put them right under this one",
+    ),
+    (
+      "Chorus:\n*Ti-dy *up, *ti-dy *up!\n\n{couplet}\n\nChorus:\n*Put the *ted-dy *in the *bas-ket.\n",
+      "line 7: {second_chorus}",
+    ),
+    ("Chorus:\n*Ti-dy *up!\n\nChorus:\nChorus: *go\n", "line 4: {second_chorus}"),
+    (
+      "Chorus:\n*Ti-dy *up!\n{"Chorus:\n".repeat(100)}",
+      "line 102: the chorus can be sung at most 100 times",
+    ),
+  )
+  with_verse(text, () => expect_refused("verse.txt", 1, [message]))
+}
+
+test "words on the line of a Chorus: are refused, and nothing is saved" with scenarios {
+  (text, number) = each(
+    ("Chorus: *Ti-dy *up, *ti-dy *up", 1),
+    ("# Tidy\nno stress here\n\nCHORUS: *Ti-dy *up, *ti-dy *up\n", 4),
+  )
+  message = "line {number}: Chorus: goes on a line of its own, with the words under it"
+  with_verse(text, () => expect_refused("verse.txt", 1, [message]))
+}
+
+test "*Cho-rus: is sung" with scenarios {
+  with_verse(examples.sung_chorus_word.verse, () => expect_printed(examples.sung_chorus_word))
+}
+
+test "--chorus-tune picks the chorus's melody, and is 100 by default" with scenarios {
+  with_verse("Chorus:\n*Ti-dy *up, *ti-dy *up, *ti-dy *up!", () => {
+    command = "verse.txt --tempo 240"
+    sheet = run_command(command).stdout
+    expect run_command("{command} --chorus-tune 100 --tune 6").stdout == sheet
+    other = run_command("{command} --chorus-tune 6")
+    expect other.exit_code == 0 and other.stdout != sheet
+  })
+}
+
+test "--chorus-tune for a verse with no chorus exits with 2, and saves nothing" with scenarios {
+  text = "{samples.cleanup}\n\n{each("# Chorus", "Chorus 1:")}\n*Ti-dy *up, *ti-dy *up!\n"
+  number = each(2, 100)
+  with_verse(text, () => expect_refused("verse.txt --chorus-tune {number}", 2, [needs_chorus]))
+}
+
+test "--help shows how to write a chorus" with scenarios {
+  with_verse("", () => {
+    help = run_command("--help").stdout
+    expect help.contains("Chorus:\n*Ti-dy *up") and help.contains("--chorus-tune N")
+  })
+}
+
+// --- Saving ---
 
 test "the sound and the sheet are saved in the folder that's named" with scenarios {
   with_verse(samples.cleanup, () => {
@@ -138,6 +329,14 @@ test "a folder that can't be made exits with 3" with scenarios {
   })
 }
 
+test "a sheet that can't be saved exits with 3" with scenarios {
+  with_verse(samples.cleanup, () => {
+    write_file("verse.svg/inside", "")
+    expect run_command("verse.txt")
+      == CommandResult { exit_code: 3, stderr: "rhyme-tune: \"./verse.svg\": it's a folder\n" }
+  })
+}
+
 test "whatever fails, each file is whole, and a run that lost one says so" with scenarios {
   command = "verse.txt --meter 6/8 --tempo 240"
   text = "*Stop\n".repeat(9)
@@ -155,54 +354,7 @@ test "whatever fails, each file is whole, and a run that lost one says so" with 
   })
 }
 
-test "a sheet that can't be saved exits with 3" with scenarios {
-  with_verse(samples.cleanup, () => {
-    write_file("verse.svg/inside", "")
-    expect run_command("verse.txt")
-      == CommandResult { exit_code: 3, stderr: "rhyme-tune: \"./verse.svg\": it's a folder\n" }
-  })
-}
-
-fn new_rhyme_notice(line: Int, label: Str, label_line: Int) -> Text {
-  "rhyme-tune: line {line}: [{label}] ends differently from line {label_line}, "
-    + "so it starts a new rhyme\n"
-}
-
-test "a reused label keeps its stresses, and a new rhyme is told of once" with scenarios {
-  (example, notices) = each(
-    (examples.reused_label, new_rhyme_notice(4, "A", 1)),
-    (examples.same_size, ""),
-    (examples.size_returns, new_rhyme_notice(5, "A", 2)),
-    (examples.mixed_endings, ""),
-    (examples.new_size_twice, new_rhyme_notice(4, "A", 1)),
-  )
-  with_verse(example.verse, () => expect_printed(example, notices + saved_line()))
-}
-
-test "new rhymes are told of in line order, each with its label's first line" with scenarios {
-  text = "*go [A]\n*up [é]\n\n*pup-py [É]\n*tid-y [a]\n\n*hap-pi-ly [A]\n*me [É]"
-  with_verse(text, () => {
-    expect run_command("verse.txt --tempo 240").stderr
-      == new_rhyme_notice(4, "É", 2)
-        + new_rhyme_notice(5, "A", 1)
-        + new_rhyme_notice(7, "A", 1)
-        + saved_line()
-  })
-}
-
-test "a new rhyme is told of if just the sound is saved, but not in a refusal" with scenarios {
-  text = "*go [A]\n\n*tid-y [A]"
-  with_verse(text, () => {
-    write_file("verse.svg/inside", "")
-    expect run_command("verse.txt").stderr.starts_with(new_rhyme_notice(3, "A", 1))
-
-    write_file("tidy.svg", text)
-    write_file("unfit.txt", "{text}\nla")
-    for name in ["tidy.svg", "unfit.txt"] {
-      expect not run_command(name).stderr.contains("new rhyme")
-    }
-  })
-}
+// --- Pages ---
 
 test "a long song is also saved in pages" with scenarios {
   example = examples.three_stanzas
@@ -225,6 +377,10 @@ test "a page that can't be saved exits with 3" with scenarios {
   })
 }
 
+// --- Old pages ---
+
+fn old_page_notice(path: Str) -> Text { "rhyme-tune: {path} is not part of this song\n" }
+
 test "pages from an earlier, longer version stay" with scenarios {
   command = "verse.txt --out songs --tempo 240"
   with_verse("*go\n".repeat(17), () => {
@@ -239,8 +395,6 @@ test "pages from an earlier, longer version stay" with scenarios {
     }
   })
 }
-
-fn old_page_notice(path: Str) -> Text { "rhyme-tune: {path} is not part of this song\n" }
 
 test "old pages are told of when the song no longer has any" with scenarios {
   (example, pages) = each(
@@ -308,6 +462,19 @@ test "a run that's refused, or fails to save, tells of no old page" with scenari
   })
 }
 
+test "a folder that can't be listed is told of, and the exit code stays 0" with scenarios {
+  with_verse(examples.couplet_in_g.verse, () => {
+    outcome = simulate(replay: "error(Fs.list, 1, failed(denied))", () => {
+      run_command(command_for(examples.couplet_in_g))
+    })
+
+    expect outcome == CommandResult {
+      stdout: examples.couplet_in_g.sheet,
+      stderr: saved_line() + "rhyme-tune: couldn't look for old pages: \".\": access is denied\n",
+    }
+  })
+}
+
 test "whatever fails, a run that ends well doesn't pass over an old page in silence"
     with scenarios {
   with_verse("*go", () => {
@@ -325,156 +492,5 @@ test "whatever fails, a run that ends well doesn't pass over an old page in sile
     if notices.contains("not part") {
       expect read_file_bytes("verse.wav") is not none and read_file("verse.svg") is not none
     }
-  })
-}
-
-test "a folder that can't be listed is told of, and the exit code stays 0" with scenarios {
-  with_verse(examples.couplet_in_g.verse, () => {
-    outcome = simulate(replay: "error(Fs.list, 1, failed(denied))", () => {
-      run_command(command_for(examples.couplet_in_g))
-    })
-
-    expect outcome == CommandResult {
-      stdout: examples.couplet_in_g.sheet,
-      stderr: saved_line() + "rhyme-tune: couldn't look for old pages: \".\": access is denied\n",
-    }
-  })
-}
-
-test "a mistake in the chorus's marks is told with the mark's line number" with scenarios {
-  couplet = "*Time to *put the *toys a-*way, [A]\nWe'll *play with *them an-*oth-er *day. [A]"
-  second_chorus =
-    "the chorus already has its lines. To sing it again, leave a blank line after this one"
-  (text, message) = each(
-    (
-      "{couplet}\n\nChorus:\n\n*Ti-dy *up, *ti-dy *up!\n",
-      "line 4: the chorus has no lines. Put them right under this one",
-    ),
-    (
-      "Chorus:\n*Ti-dy *up, *ti-dy *up!\n\n{couplet}\n\nChorus:\n*Put the *ted-dy *in the *bas-ket.\n",
-      "line 7: {second_chorus}",
-    ),
-    ("Chorus:\n*Ti-dy *up!\n\nChorus:\nChorus: *go\n", "line 4: {second_chorus}"),
-    (
-      "Chorus:\n*Ti-dy *up!\n{"Chorus:\n".repeat(100)}",
-      "line 102: the chorus can be sung at most 100 times",
-    ),
-  )
-  with_verse(text, () => expect_refused("verse.txt", 1, [message]))
-}
-
-test "words on the line of a Chorus: are refused, and nothing is saved" with scenarios {
-  (text, number) = each(
-    ("Chorus: *Ti-dy *up, *ti-dy *up", 1),
-    ("# Tidy\nno stress here\n\nCHORUS: *Ti-dy *up, *ti-dy *up\n", 4),
-  )
-  message = "line {number}: Chorus: goes on a line of its own, with the words under it"
-  with_verse(text, () => expect_refused("verse.txt", 1, [message]))
-}
-
-test "*Cho-rus: is sung" with scenarios {
-  with_verse(examples.sung_chorus_word.verse, () => expect_printed(examples.sung_chorus_word))
-}
-
-test "a new rhyme that starts in the chorus is told of once, where it's written" with scenarios {
-  with_verse("*go [A]\nChorus:\n*up\n*tid-y [A]\nChorus:\nChorus:", () => {
-    expect run_command("verse.txt --tempo 240").stderr == new_rhyme_notice(4, "A", 1) + saved_line()
-  })
-}
-
-test "--chorus-tune picks the chorus's melody, and is 100 by default" with scenarios {
-  with_verse("Chorus:\n*Ti-dy *up, *ti-dy *up, *ti-dy *up!", () => {
-    command = "verse.txt --tempo 240"
-    sheet = run_command(command).stdout
-    expect run_command("{command} --chorus-tune 100 --tune 6").stdout == sheet
-    other = run_command("{command} --chorus-tune 6")
-    expect other.exit_code == 0 and other.stdout != sheet
-  })
-}
-
-test "--chorus-tune for a verse with no chorus exits with 2, and saves nothing" with scenarios {
-  text = "{samples.cleanup}\n\n{each("# Chorus", "Chorus 1:")}\n*Ti-dy *up, *ti-dy *up!\n"
-  number = each(2, 100)
-  with_verse(text, () => expect_refused("verse.txt --chorus-tune {number}", 2, [needs_chorus]))
-}
-
-test "--help shows how to write a chorus" with scenarios {
-  with_verse("", () => {
-    help = run_command("--help").stdout
-    expect help.contains("Chorus:\n*Ti-dy *up") and help.contains("--chorus-tune N")
-  })
-}
-
-test "the chorus is printed in full each time, under the numbers where it's written"
-    with scenarios {
-  (example, page_count) = each(
-    (examples.tidy_up, 2),
-    (examples.shared_rhyme, 0),
-    (examples.unlabeled_chorus, 0),
-    (examples.hurried_pickup, 0),
-  )
-  with_verse(example.verse, () => expect_printed(example, saved_line(page_count)))
-}
-
-test "in G, the children aren't asked for the high E" with scenarios {
-  with_verse(samples.cleanup, () => {
-    expect run_command("verse.txt --key F --tempo 240").stdout.contains("sol   la ")
-    sheet = run_command("verse.txt --key G --tempo 240").stdout
-    expect sheet.contains("note   rest  |  B      B   D     C    |  D      B   A      rest\n")
-    expect not sheet.contains(" E ") and not sheet.contains(" la ")
-  })
-}
-
-test "--help lists G" with scenarios {
-  with_verse("", () => {
-    expect run_command("--help").stdout.contains("C, D, Eb, E, F or G major")
-  })
-}
-
-test "G works with the other options, and with or without a chorus" with scenarios {
-  example =
-    each(examples.hickory_in_g, examples.cleanup_in_g, examples.waltz_in_g, examples.chorus_in_g)
-  with_verse(example.verse, () => expect_printed(example))
-}
-
-test "a key that isn't offered exits with 2, and saves nothing" with scenarios {
-  key = each("A", "Gb")
-  with_verse(examples.hickory_in_g.verse, () => {
-    expect_refused("verse.txt --key {key}", 2, ["--key has to be C, D, Eb, E, F or G (see --help)"])
-  })
-}
-
-test "an unfit line is reported in G too" with scenarios {
-  with_verse("*Time to *put the *toys a-*way, [A]\nWe will play an-oth-er day. [A]\n", () => {
-    expect_refused("verse.txt --key G", 1, ["line 2 {no_stress}"])
-  })
-}
-
-test "syllables with only a mark or a symbol between them each get a note" with scenarios {
-  example = each(examples.little_star, examples.wide_pauses, examples.symbols)
-  with_verse(example.verse, () => expect_printed(example))
-}
-
-test "comments, labels, odd marks and right-to-left words are printed as they should be"
-    with scenarios {
-  example = each(examples.snack_time, examples.hebrew, examples.odd_marks)
-  with_verse(example.verse, () => expect_printed(example))
-}
-
-test "a line that doesn't fit the meter that was chosen is unfit" with scenarios {
-  message = "line 2 is unfit: \"ery-bod-y\" is 3 unstressed syllables in a row, "
-    + "and 6/8 time has room for 2. Stress one of them"
-  with_verse("*Hick-o-ry *dick-o-ry *dock\n*Ev-ery-bod-y *knock\n", () => {
-    expect_refused("verse.txt --meter 6/8", 1, [message])
-  })
-}
-
-test "a mistake, or --chorus-tune with no chorus, is told of in place of an unfit line"
-    with scenarios {
-  with_verse("no stress here\n", () => {
-    expect_refused("verse.txt --chorus-tune 3", 2, [needs_chorus])
-
-    write_file("verse.txt", "no stress here\n*Put the *toys a*way\n")
-    expect_refused("verse.txt", 1, ["line 2: {stray_star}"])
   })
 }
