@@ -34,54 +34,65 @@ printf 'tip-toe\n' > unfit.txt
 expect_exit 1 "$PROGRAM" unfit.txt
 expect_text err 'line 1 is unfit'
 
-# The verse isn't overwritten under another name either.
-cp tidy.txt kept
-for output in tidy.wav tidy.svg; do
-  for link in 'ln -s' ln; do
-    rm -f "$output"
-    $link tidy.txt "$output"
-    expect_exit 2 "$PROGRAM" tidy.txt
-    expect_text err "saving ./$output would overwrite the verse. Choose another folder with --out"
-    cmp tidy.txt kept
-    rm "$output"
-  done
-done
-
-# Nor under a page's name, and then nothing is saved.
-for line in 1 2 3 4 5 6 7 8 9; do echo "*go $line"; done > nine
-for page in long-page-1.svg long-page-2.svg; do
-  for link in 'ln -s' ln; do
-    cp nine "$page"
-    $link "$page" long.txt
-    expect_exit 2 "$PROGRAM" long.txt
-    expect_text err "saving ./$page would overwrite the verse. Choose another folder with --out"
-    cmp "$page" nine
-    rm "$page" long.txt
-    test -z "$(ls | grep '^long')"
-  done
-done
-
-# Whichever files clash, the first to be saved is named, and the advice works.
-outputs='long.wav long.svg long-page-1.svg long-page-2.svg'
-for clashes in $(seq 15); do
-  mkdir clash
-  cp nine long.txt
-  first= bit=1
-  for output in $outputs; do
-    if [ $((clashes & bit)) != 0 ]; then
-      ln long.txt "clash/$output"
-      first=${first:-$output}
-    fi
-    bit=$((bit * 2))
+# Makes each of these files, which are in $folder, another name for song.txt. The way is one of:
+#   hard      each is a hard link to the verse
+#   symbolic  each is a symbolic link to the verse
+#   target    each is a hard link, and the verse is a symbolic link to the first
+link_to_verse() {
+  for name in "$@"; do
+    if [ "$way" = symbolic ]; then ln -s song.txt "$folder/$name"; else ln song.txt "$folder/$name"; fi
   done
 
-  expect_exit 2 "$PROGRAM" long.txt --out clash
-  echo "rhyme-tune: saving clash/$first would overwrite the verse. Choose another folder with --out" |
+  if [ "$way" = target ]; then ln -sf "$folder/$1" song.txt; fi
+}
+
+# Runs the verse in $verse, with these outputs as other names for it. The first to be saved is
+# named, nothing is saved, and the message's advice works.
+expect_clash() {
+  mkdir -p "$folder"
+  cp "$verse" song.txt
+  link_to_verse "$@"
+  files_before=$(ls "$folder")
+
+  if [ "$folder" = . ]; then
+    expect_exit 2 "$PROGRAM" song.txt
+  else
+    expect_exit 2 "$PROGRAM" song.txt --out "$folder"
+  fi
+
+  echo "rhyme-tune: saving $folder/$1 would overwrite the verse. Choose another folder with --out" |
     diff - err
-  expect_exit 0 "$PROGRAM" long.txt --out other --tempo 240
-  cmp long.txt nine
-  rm -r clash other long.txt
-done
+  test "$(ls "$folder")" = "$files_before"
+
+  expect_exit 0 "$PROGRAM" song.txt --out other --tempo 240
+  cmp song.txt "$verse"
+  for name in "$@"; do cmp "$folder/$name" "$verse"; done
+  rm -rf song* clash other
+}
+
+# Tries each set of these outputs, by the bits of a number, with each kind of link.
+expect_every_clash() {
+  for bits in $(seq $(((1 << $#) - 1))); do
+    clashing= bit=1
+    for output in "$@"; do
+      if [ $((bits & bit)) != 0 ]; then clashing="$clashing $output"; fi
+      bit=$((bit * 2))
+    done
+
+    folder=.
+    for way in hard symbolic target; do expect_clash $clashing; done
+    folder=clash way=hard
+    expect_clash $clashing
+  done
+}
+
+# The verse isn't overwritten under another name, whether or not its song has pages.
+cp tidy.txt kept
+for line in 1 2 3 4 5 6 7 8 9; do echo "*go $line"; done > nine
+verse=kept
+expect_every_clash song.wav song.svg
+verse=nine
+expect_every_clash song.wav song.svg song-page-1.svg song-page-2.svg
 
 # The limits in package.stet refuse any link that leads out of the folder.
 mkdir linked
