@@ -1,9 +1,8 @@
 import ./samples { Pattern }
-import ./song
 import ./verse
 
 fn lengths(text: Str, wanted: Meter) -> Text {
-  write_out(song.compose(verse.read(text), wanted, 1))
+  write_out(samples.song_in(:d, verse.read(text), wanted))
     .map(
       bar => bar.events
         .map(event => "{if event.note is none { "r" } else { "" }}{event.length}")
@@ -23,7 +22,7 @@ test "the bars hold every note at its time, and add up" (
   rest: List<Pattern>,
   wanted: Meter,
 ) {
-  tune = song.compose(samples.verse_of(first, rest, wanted.pulse - 1), wanted, 1)
+  tune = samples.song_of(first, rest, wanted)
   var time = 0
   for index, bar in write_out(tune) {
     for event in bar.events {

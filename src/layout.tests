@@ -1,7 +1,6 @@
 import ./bars
 import ./meter { Meter }
 import ./samples { Pattern }
-import ./song
 import ./verse
 
 fn lyric_width(placed: Placed) -> Int {
@@ -13,7 +12,7 @@ test "every event is placed in order, inside the page, and no syllables touch" (
   second: Pattern,
   wanted: Meter,
 ) {
-  tune = song.compose(samples.verse_of(first, [second], wanted.pulse - 1), wanted, 1)
+  tune = samples.song_of(first, [second], wanted)
   for row in bars.rows(tune) {
     laid_out = staves(row, wanted.bar, 800)
     expect laid_out.flat_map(staff => staff.events.map(placed => placed.event)) == row
@@ -33,6 +32,6 @@ test "every event is placed in order, inside the page, and no syllables touch" (
 }
 
 test "a syllable that's wider than the page gets a wider staff" {
-  tune = song.compose(verse.read("*{"o".repeat(100)}"), Meter.march, 1)
+  tune = samples.song_in(:d, verse.read("*{"o".repeat(100)}"), Meter.march)
   expect staves(bars.rows(tune)[0], 8, 800).map(staff => staff.width > 800) == [false, true]
 }

@@ -47,6 +47,8 @@ Options is cli.Cli {
   verse as "VERSE", out as "-o --out FOLDER", key as "--key KEY", meter as "--meter METER"
 }
 
+const default_chorus_number = 100
+
 // The verse's file is never overwritten: only `save` changes files, and it knows which was read.
 claim never uses files except [files.read, save]
 claim before save(_, source, _, _) { last io.read_text(source) returned _ }
@@ -92,7 +94,7 @@ fn perform(text: Str, options: Options) -> Performance {
     )
   }
 
-  chorus_tune = options.chorus_tune else song.default_chorus_number
+  chorus_tune = options.chorus_tune else default_chorus_number
   ceiling = options.key.ceiling
   tune = song.compose(words, options.meter, options.tune, chorus_tune, ceiling) catch unfit {
     fail Failure.bad_verse(unfit.explanations())

@@ -358,7 +358,12 @@ test "whatever fails, each file is whole, and a run that lost one says so" with 
 
 test "a long song is also saved in pages" with scenarios {
   example = examples.three_stanzas
-  piece = Performance { song: song.compose(verse.read(example.verse), none, 1), key: :d, tempo: 76 }
+  piece = Performance {
+    song: samples.song_in(:d, verse.read(example.verse), none),
+    key: :d,
+    tempo: 76,
+  }
+
   with_verse(example.verse, () => {
     expect_printed(example, saved_line(page_count: 2))
     expect read_file("verse.svg") == svg_sheet.render(piece)

@@ -1,11 +1,11 @@
 import ./bars
 import ./layout
 import ./meter { Feel, closings, foot }
-import ./song
+import ./samples
 import ./verse
 
 fn drawn(line: Str, key: Key, time: Meter) -> Text {
-  row = bars.rows(song.compose(verse.read(line), time, 1))[0]
+  row = bars.rows(samples.song_in(key, verse.read(line), time))[0]
   draw(layout.staves(row, time.bar, 2000)[0], key, time, true, true).xml()
 }
 

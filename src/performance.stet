@@ -1,4 +1,5 @@
-// A song, with the choices that can change without changing its tune.
+// A song, with the key and the tempo that it's sung in. Any tempo will do, but the song has to have
+// been composed for the key's ceiling, since a melody that reaches la can't be sung in G.
 import ./meter { Tempo }
 import ./scale { Key }
 import ./song { Song }

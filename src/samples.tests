@@ -115,8 +115,11 @@ pub const varied = """
   And *done!
   """
 
+// This picks the chorus's melody in a test that doesn't vary it.
+pub const chorus_number = 100
+
 pub fn song_in(key: Key, words: Verse, wanted: Meter?, number: Int = 1) -> Song {
-  song.compose(words, wanted, number, ceiling: key.ceiling) catch _ { panic("a sample fits") }
+  song.compose(words, wanted, number, chorus_number, key.ceiling) catch _ { panic("a sample fits") }
 }
 
 pub fn song_of(

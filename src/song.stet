@@ -4,7 +4,7 @@ import ./melody { Tone }
 import ./meter { Length, Meter }
 import ./rhyme { NewRhyme, are_rhyming, label_size }
 import ./rhythm { Rhythm, Span }
-import ./scale { Ceiling, Chord, Degree, la }
+import ./scale { Ceiling, Chord, Degree }
 import ./syllable { Syllable }
 import ./verse { Line, Verse, are_repeats, repeat_whole }
 
@@ -108,15 +108,14 @@ pub spec fn Song.has_rhythm(self, timing: Rhythm) -> Bool {
   }
 }
 
-pub const default_chorus_number = 100
-
-// Uses the meter that's wanted, or else chooses one. The numbers pick the tune and the chorus's.
+// Uses the meter that's wanted, or else chooses one. `chorus_number` picks the chorus's melody, and
+// `number` the rest's. The ceiling has to be that of the key that the song will be sung in.
 pub fn compose(
   words: Verse,
   wanted: Meter?,
   number: Int,
-  chorus_number: Int = default_chorus_number,
-  ceiling: Ceiling = la,
+  chorus_number: Int,
+  ceiling: Ceiling,
 ) -> Song {
   claim never panics
   claim terminates

@@ -1,6 +1,15 @@
 import ./samples { Pattern, WithChorus, closing_size }
-import ./scale { sol }
+import ./scale { la, sol }
 import ./verse
+
+fn up_to_la(
+  words: Verse,
+  wanted: Meter?,
+  number: Int,
+  chorus_number: Int = samples.chorus_number,
+) -> Song {
+  compose(words, wanted, number, chorus_number, la)
+}
 
 fn shortest_ending(words: Verse, line: Line) -> Int {
   words.lines.filter(other => other.rhyme == line.rhyme).map(other => closing_size(other)).min()
@@ -114,7 +123,7 @@ test "any verse that fits a meter is set by the rules" (
   number: Int,
 ) {
   words = samples.verse_of(first, rest, roomiest.pulse - 1)
-  expect_rules(words, compose(words, if is_wanted { roomiest } else { none }, number))
+  expect_rules(words, up_to_la(words, if is_wanted { roomiest } else { none }, number))
 }
 
 test "each size of a label is sung as if it had a label of its own" (
@@ -124,7 +133,8 @@ test "each size of a label is sung as if it had a label of its own" (
   number: Int,
 ) {
   words = samples.verse_of(first, rest, roomiest.pulse - 1)
-  (made, expected) = (compose(words, none, number), compose(samples.relabeled(words), none, number))
+  (made, expected) =
+    (up_to_la(words, none, number), up_to_la(samples.relabeled(words), none, number))
   expect made.meter == expected.meter and made.phrases == expected.phrases
 }
 
@@ -139,7 +149,7 @@ test "every way for one line to meet the next is set by the rules" {
             first = "{"*go ".repeat(first_feet)}{"la ".repeat(tail)}[A]"
             second = "{"la ".repeat(pickup)}{"*go ".repeat(second_feet)}{"la ".repeat(second_tail)}"
             words = verse.read("{first}\n{second}{label}")
-            expect_rules(words, compose(words, wanted, tail + pickup))
+            expect_rules(words, up_to_la(words, wanted, tail + pickup))
           }
         }
       }
@@ -155,7 +165,7 @@ test "a song with a chorus is set by the rules, and the chorus is the same every
   chorus_number: Int,
 ) {
   words = drawn.verse(roomiest.pulse - 1)
-  made = compose(words, if is_wanted { roomiest } else { none }, number, chorus_number)
+  made = up_to_la(words, if is_wanted { roomiest } else { none }, number, chorus_number)
   expect_rules(samples.written_out(words), made)
   expect_same_each_time(made)
 }
@@ -182,7 +192,7 @@ test "the chorus is the same however it meets the lines around it" {
         chorus = "{"la ".repeat(pickup)}*go *go {"la ".repeat(tail)}{label}"
         other = "{"la ".repeat(tail)}{"*go ".repeat(feet)}{"la ".repeat(pickup)}[A]"
         words = verse.read("Chorus:\n{chorus}\n\n{other}\nChorus:\nChorus:")
-        made = compose(words, wanted, tail + pickup)
+        made = up_to_la(words, wanted, tail + pickup)
         expect_rules(samples.written_out(words), made)
         expect_same_each_time(made)
       }
@@ -196,9 +206,9 @@ test "the chorus and the rest each have the notes that their own number gives th
   chorus_number: Int,
 ) {
   words = drawn.verse(3)
-  made = compose(words, none, number, chorus_number)
-  as_verse = compose(words, none, number, number)
-  as_chorus = compose(words, none, chorus_number, chorus_number)
+  made = up_to_la(words, none, number, chorus_number)
+  as_verse = up_to_la(words, none, number, number)
+  as_chorus = up_to_la(words, none, chorus_number, chorus_number)
   for index, notes in made.phrases {
     expect notes == (if is_in_chorus(made, index) { as_chorus } else { as_verse }).phrases[index]
   }
@@ -210,13 +220,13 @@ test "with one number for both, a song is what writing its chorus out gives" (
 ) {
   // A jig's pickups are all eighth notes, so none has to be cut short.
   words = drawn.verse(2)
-  expect compose(words, Meter.jig, number, number).phrases
-    == compose(samples.written_out(words), Meter.jig, number).phrases
+  expect up_to_la(words, Meter.jig, number, number).phrases
+    == up_to_la(samples.written_out(words), Meter.jig, number).phrases
 }
 
 // Composes a song up to sol, and compares it with the one that may use la.
 fn expect_only_la_avoided(words: Verse, wanted: Meter?, number: Int, chorus_number: Int) {
-  full = compose(words, wanted, number, chorus_number)
+  full = up_to_la(words, wanted, number, chorus_number)
   made = compose(words, wanted, number, chorus_number, sol)
   expect_rules(samples.written_out(words), made)
   expect_same_each_time(made)

@@ -57,7 +57,7 @@ test "the sound is as long as its header will say, and ends in silence" (
   second: Pattern,
   wanted: Meter,
 ) {
-  tune = song.compose(samples.verse_of(first, [second], wanted.pulse - 1), wanted, 1)
+  tune = samples.song_of(first, [second], wanted)
   piece = Performance { song: tune, key: :d, tempo: 240 }
   heard = recorded(piece)
   expect heard.size == sample_count(piece)
