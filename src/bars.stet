@@ -25,26 +25,26 @@ pub spec fn Bar.keeps_time(self, start: Int) -> Bool {
   }
 }
 
-pub fn write_out(tune: Song) -> List<Bar> {
+pub fn write_out(song: Song) -> List<Bar> {
   claim never panics
   claim terminates
 
   // Every bar adds up to what its time signature says.
   claim every bar in result {
-    bar.events.sum(event => event.length) == 8 * tune.meter.top / tune.meter.bottom
+    bar.events.sum(event => event.length) == 8 * song.meter.top / song.meter.bottom
   }
 
   // The bars last as long as the song, and hold each of its notes once, in order and at its time.
-  claim result.size * tune.meter.bar == tune.length
-  claim notes_in(events_in(result)) == joined(tune.phrases)
-  claim every index, bar in result { bar.keeps_time(index * tune.meter.bar) }
+  claim result.size * song.meter.bar == song.length
+  claim notes_in(events_in(result)) == joined(song.phrases)
+  claim every index, bar in result { bar.keeps_time(index * song.meter.bar) }
 
-  notes = tune.notes()
+  notes = song.notes()
   var written = List<Bar>(), cursor = Cursor { next_note: 0, chord: :tonic }
-  for index in 0..tune.length / tune.meter.bar {
+  for index in 0..song.length / song.meter.bar {
     invariant notes_in(events_in(written)) == notes[..cursor.next_note]
 
-    written.push(fill_bar(notes, edit cursor, index * tune.meter.bar, tune))
+    written.push(fill_bar(notes, edit cursor, index * song.meter.bar, song))
   }
 
   written
@@ -57,16 +57,16 @@ spec fn Cursor.is_at(self, time: Int, notes: [Note]) -> Bool {
   @next_note == notes.size or (@next_note < notes.size and time <= notes[@next_note].start)
 }
 
-fn fill_bar(notes: [Note], edit cursor: Cursor, bar_start: Int, tune: Song) -> Bar {
-  proved require tune.has_room_for(notes), cursor.is_at(bar_start, notes)
-  proved require 0 <= bar_start <= tune.length - tune.meter.bar, bar_start % tune.meter.bar == 0
+fn fill_bar(notes: [Note], edit cursor: Cursor, bar_start: Int, song: Song) -> Bar {
+  proved require song.has_room_for(notes), cursor.is_at(bar_start, notes)
+  proved require 0 <= bar_start <= song.length - song.meter.bar, bar_start % song.meter.bar == 0
   claim never panics
   claim terminates
-  claim result.events.sum(event => event.length) == tune.meter.bar and result.keeps_time(bar_start)
-  claim old cursor.next_note <= cursor.next_note and cursor.is_at(bar_start + tune.meter.bar, notes)
+  claim result.events.sum(event => event.length) == song.meter.bar and result.keeps_time(bar_start)
+  claim old cursor.next_note <= cursor.next_note and cursor.is_at(bar_start + song.meter.bar, notes)
   claim notes_in(result.events) == notes[old cursor.next_note..cursor.next_note]
 
-  time = tune.meter
+  time = song.meter
   var events = List<Event>(), filled = 0
   while filled < time.bar {
     // A rest stops where the next note starts, so every note comes due.
@@ -101,23 +101,23 @@ fn rest_length(from: Int, until: Int, time: Meter) -> Length {
 
 // Splits the bars into a row for each line of the verse, as a hymnal does. A row starts with its
 // line's pickup, so a bar may be shared by two rows. The first row also has the introduction.
-pub fn rows(tune: Song) -> List<List<Event>> {
+pub fn rows(song: Song) -> List<List<Event>> {
   claim never panics
 
   // Each row has just its own line's notes, and together they have all that the bars do.
-  claim result.size == tune.phrases.size
-    and every index, row in result { notes_in(row) == tune.phrases[index] }
-  claim result.flat_map(row => row) == events_in(write_out(tune))
+  claim result.size == song.phrases.size
+    and every index, row in result { notes_in(row) == song.phrases[index] }
+  claim result.flat_map(row => row) == events_in(write_out(song))
 
-  events = write_out(tune).flat_map(bar => bar.events)
+  events = write_out(song).flat_map(bar => bar.events)
   var split = List<List<Event>>(), from = 0
-  for index, phrase in tune.phrases {
+  for index, phrase in song.phrases {
     invariant split.size == index and 0 <= from <= events.size
     invariant split.flat_map(row => row) == events[..from]
-    invariant notes_in(events[from..]) == joined(tune.phrases[index..])
+    invariant notes_in(events[from..]) == joined(song.phrases[index..])
     invariant index == 0 or from == events.size or events[from].note is not none
 
-    prove joined(tune.phrases[index..]) == phrase + joined(tune.phrases[index + 1..])
+    prove joined(song.phrases[index..]) == phrase + joined(song.phrases[index + 1..])
     to = from + row_size(events[from..], phrase.size)
     prove notes_in(events[from..]) == notes_in(events[from..to]) + notes_in(events[to..])
     split.push(copy events[from..to])

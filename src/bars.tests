@@ -22,9 +22,9 @@ test "the bars hold every note at its time, and add up" (
   rest: List<Pattern>,
   wanted: Meter,
 ) {
-  tune = samples.song_of(first, rest, wanted)
+  song = samples.song_of(first, rest, wanted)
   var time = 0
-  for index, bar in write_out(tune) {
+  for index, bar in write_out(song) {
     for event in bar.events {
       expect event.start == time
       if event.note is some(note) {
@@ -37,6 +37,6 @@ test "the bars hold every note at its time, and add up" (
     expect time == (index + 1) * 8 * wanted.top / wanted.bottom
   }
 
-  expect rows(tune).map(row => row.filter_map(event => event.note)) == tune.phrases
-  expect rows(tune).join([]) == write_out(tune).flat_map(bar => bar.events)
+  expect rows(song).map(row => row.filter_map(event => event.note)) == song.phrases
+  expect rows(song).join([]) == write_out(song).flat_map(bar => bar.events)
 }

@@ -12,8 +12,8 @@ test "every event is placed in order, inside the page, and no syllables touch" (
   second: Pattern,
   wanted: Meter,
 ) {
-  tune = samples.song_of(first, [second], wanted)
-  for row in bars.rows(tune) {
+  song = samples.song_of(first, [second], wanted)
+  for row in bars.rows(song) {
     laid_out = staves(row, wanted.bar, 800)
     expect laid_out.flat_map(staff => staff.events.map(placed => placed.event)) == row
     expect laid_out.sum(staff => staff.bar_lines.size)
@@ -32,6 +32,6 @@ test "every event is placed in order, inside the page, and no syllables touch" (
 }
 
 test "a syllable that's wider than the page gets a wider staff" {
-  tune = samples.song_in(:d, verse.read("*{"o".repeat(100)}"), Meter.march)
-  expect staves(bars.rows(tune)[0], 8, 800).map(staff => staff.width > 800) == [false, true]
+  song = samples.song_in(:d, verse.read("*{"o".repeat(100)}"), Meter.march)
+  expect staves(bars.rows(song)[0], 8, 800).map(staff => staff.width > 800) == [false, true]
 }

@@ -35,16 +35,21 @@ import ./wav { SampleCount }
 //     Chorus:
 data Options {
   verse: cli.File,
-  out: cli.File?,     // where to save, if not in the current folder
-  tune: Int = 1,      // try another number for another melody
-  chorus_tune: Int?,  // the same, for just the chorus (100 by default)
-  key: Key = :d,      // C, D, Eb, E, F or G major, from lowest to highest
-  meter: Meter?,      // 4/4, 3/4 or 6/8, in place of the one that suits the verse
-  tempo: Tempo?,      // beats a minute
+  out: cli.File?,        // where to save, if not in the current folder
+  tune_number: Int = 1,  // try another number for another melody
+  chorus_number: Int?,   // the same, for just the chorus (100 by default)
+  key: Key = :d,         // C, D, Eb, E, F or G major, from lowest to highest
+  meter: Meter?,         // 4/4, 3/4 or 6/8, in place of the one that suits the verse
+  tempo: Tempo?,         // beats a minute
 }
 
 Options is cli.Cli {
-  verse as "VERSE", out as "-o --out FOLDER", key as "--key KEY", meter as "--meter METER"
+  verse as "VERSE",
+  out as "-o --out FOLDER",
+  tune_number as "--tune N",
+  chorus_number as "--chorus-tune N",
+  key as "--key KEY",
+  meter as "--meter METER"
 }
 
 const default_chorus_number = 100
@@ -88,19 +93,25 @@ fn perform(text: Str, options: Options) -> Performance {
     ])
   }
 
-  if options.chorus_tune is not none and not words.has_chorus() {
+  if options.chorus_number is not none and not words.has_chorus() {
     fail Failure.wrong_option(
       "--chorus-tune needs a chorus. Mark one with a line that has only Chorus:"
     )
   }
 
-  chorus_tune = options.chorus_tune else default_chorus_number
+  chorus_number = options.chorus_number else default_chorus_number
   ceiling = options.key.ceiling
-  tune = song.compose(words, options.meter, options.tune, chorus_tune, ceiling) catch unfit {
+  composed = song.compose(
+    words, options.meter, options.tune_number, chorus_number, ceiling,
+  ) catch unfit {
     fail Failure.bad_verse(unfit.explanations())
   }
 
-  Performance { song: tune, key: options.key, tempo: options.tempo else tune.meter.easy_tempo() }
+  Performance {
+    song: composed,
+    key: options.key,
+    tempo: options.tempo else composed.meter.easy_tempo(),
+  }
 }
 
 // Checks all that can refuse the song before it tells of anything or changes the disk.

@@ -297,8 +297,8 @@ test "the sound and the sheet are saved in the folder that's named" with scenari
 
 test "the sound and both sheets are of the song that was asked for" with scenarios {
   key = each(Key.f, Key.g)
-  tune = samples.song_in(key, verse.read(samples.cleanup), Meter.waltz, 5)
-  piece = Performance { song: tune, key, tempo: 240 }
+  song = samples.song_in(key, verse.read(samples.cleanup), Meter.waltz, 5)
+  piece = Performance { song, key, tempo: 240 }
   var heard = List<F64>()
   sound.play(piece, part => heard.extend(part))
   with_verse(samples.cleanup, () => {

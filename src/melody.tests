@@ -9,7 +9,7 @@ const couplets = """
   *Teach-er *does-n't *need to *ask it. [B]
   """
 
-fn tune(text: Str, number: Int, ceiling: Ceiling = la) -> List<List<Tone>> {
+fn tones_of(text: Str, number: Int, ceiling: Ceiling = la) -> List<List<Tone>> {
   lines = verse.read(text).lines
   compose(lines, rhyme.group(lines), fitting.best_rhythm(lines, none), number, 100, ceiling)
 }
@@ -23,7 +23,7 @@ test "a question stops away from home over the dominant, and its answer goes hom
   number: Int,
   ceiling: Ceiling,
 ) {
-  for index, tones in tune(couplets, number, ceiling) {
+  for index, tones in tones_of(couplets, number, ceiling) {
     last = tones[tones.size - 1]
     if index % 2 == 0 {
       expect last.chord == :dominant and (last.degree == re or last.degree == sol)
@@ -34,36 +34,38 @@ test "a question stops away from home over the dominant, and its answer goes hom
 }
 
 test "rhyming lines end with the same shape" (number: Int, ceiling: Ceiling) {
-  lines = tune(couplets, number, ceiling)
+  lines = tones_of(couplets, number, ceiling)
   expect last_moves(lines[0], 1) == last_moves(lines[1], 1)
   expect last_moves(lines[2], 2) == last_moves(lines[3], 2)
 }
 
 test "a second stanza of the same shape has the same tune" (number: Int, ceiling: Ceiling) {
   relabeled = couplets.replace("[A]", "[C]").replace("[B]", "[D]")
-  lines = tune("{couplets}\n\n{relabeled}", number, ceiling)
+  lines = tones_of("{couplets}\n\n{relabeled}", number, ceiling)
   expect lines[..4] == lines[4..]
 }
 
 test "even a short line rises above the lowest three notes" (number: Int, ceiling: Ceiling) {
   text = "The *mouse ran *up the *clock\nThe *clock struck *one\n".repeat(2)
-  for tones in tune(text, number, ceiling) { expect tones.any(tone => tone.degree >= fa) }
+  for tones in tones_of(text, number, ceiling) { expect tones.any(tone => tone.degree >= fa) }
 }
 
 test "other numbers give other tunes" {
-  tunes = List.filled_by(20, number => tune(couplets, number + 1).join([]).map(tone => tone.degree))
+  tunes =
+    List.filled_by(20, number => tones_of(couplets, number + 1).join([]).map(tone => tone.degree))
   expect Set.of(tunes).size == 20
 }
 
 test "a line that's only its closing goes straight home" {
-  expect tune("*Stop!", 1) == [[Tone { degree: do, chord: :tonic }]]
+  expect tones_of("*Stop!", 1) == [[Tone { degree: do, chord: :tonic }]]
 }
 
 test "with no la, a question falls from mi to re, unless it has nothing before its sol" {
   text = "And *go [A]\n*Stop [A]\n*Home [A]"
-  number = List.filled_by(20, at => at).first_where(at => tune(text, at)[0][0].degree == la)
+  number = List.filled_by(20, at => at).first_where(at => tones_of(text, at)[0][0].degree == la)
     else panic("some tune has the high cadence")
   for (ceiling, first) in [(Ceiling(la), [la, sol]), (Ceiling(sol), [mi, re])] {
-    expect tune(text, number, ceiling).flatten().map(tone => tone.degree) == first[..] + [sol, do]
+    expect tones_of(text, number, ceiling).flatten().map(tone => tone.degree)
+      == first[..] + [sol, do]
   }
 }

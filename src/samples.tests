@@ -133,8 +133,8 @@ pub fn song_of(
 }
 
 // A note's chord lasts until the next note, and the introduction is on the tonic.
-pub fn chord_at(tune: Song, time: Int) -> Chord {
-  tune.phrases.flatten().last_where(note => note.start <= time)?.chord else :tonic
+pub fn chord_at(song: Song, time: Int) -> Chord {
+  song.phrases.flatten().last_where(note => note.start <= time)?.chord else :tonic
 }
 
 // Returns a syllable with its marks, as a teacher would write it.

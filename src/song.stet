@@ -155,15 +155,15 @@ pub fn compose(
   }
 
   timing = fitting.best_rhythm(words.lines, wanted)
-  tune =
+  line_tones =
     melody.compose(words.lines, rhyme.group(words.lines), timing, number, chorus_number, ceiling)
   var phrases = List<List<Note>>()
   for index, line in words.lines {
     invariant phrases.size == index and every at, notes in phrases {
-      notes == pair_up(words.lines[at].syllables, timing.lines[at], tune[at])
+      notes == pair_up(words.lines[at].syllables, timing.lines[at], line_tones[at])
     }
 
-    phrases.push(pair_up(line.syllables, timing.lines[index], tune[index]))
+    phrases.push(pair_up(line.syllables, timing.lines[index], line_tones[index]))
   }
 
   // A line of the chorus has the same syllables, spans and tones in each singing.
@@ -172,7 +172,7 @@ pub fn compose(
       if repeat_whole(words.lines) and are_repeats(line, other) {
         line.syllables == other.syllables
           and rhythm.are_alike(timing.lines[first], timing.lines[second], timing.meter)
-          and tune[first] == tune[second]
+          and line_tones[first] == line_tones[second]
       }
     }
   }

@@ -27,9 +27,9 @@ fn loudest(heard: [F64]) -> Int? {
 test "each note is heard at its time, louder than any other pitch" {
   (wanted, key) =
     each((Meter.march, Key.d), (Meter.jig, Key.c), (Meter.waltz, Key.f), (Meter.march, Key.g))
-  tune = samples.song_in(key, verse.read(samples.cleanup), wanted)
-  heard = recorded(Performance { song: tune, key, tempo: 90 })
-  for note in tune.phrases.join([]) {
+  song = samples.song_in(key, verse.read(samples.cleanup), wanted)
+  heard = recorded(Performance { song, key, tempo: 90 })
+  for note in song.phrases.join([]) {
     from = note.start * 14_700 / wanted.beat  // A beat is two thirds of a second.
     expect loudest(heard[from..from + 2000]) == key.pitch(note.degree)
   }
@@ -57,8 +57,8 @@ test "the sound is as long as its header will say, and ends in silence" (
   second: Pattern,
   wanted: Meter,
 ) {
-  tune = samples.song_of(first, [second], wanted)
-  piece = Performance { song: tune, key: :d, tempo: 240 }
+  song = samples.song_of(first, [second], wanted)
+  piece = Performance { song, key: :d, tempo: 240 }
   heard = recorded(piece)
   expect heard.size == sample_count(piece)
   expect heard.all(sample => sample.abs() < 1.0) and heard[heard.size - 1].abs() < 0.001
@@ -72,18 +72,18 @@ table spelled(chord: Chord) -> [Int; 4] {
 }
 
 // All that should be played, worked out from the song's notes and not from its bars.
-fn score(tune: Song, key: Key) -> List<(Int, Stroke)> {
-  notes = tune.phrases.flatten()
+fn score(song: Song, key: Key) -> List<(Int, Stroke)> {
+  notes = song.phrases.flatten()
   var strokes = notes.map(note => {
     (note.start, Stroke { voice: :melody, pitch: key.pitch(note.degree), length: note.length })
   })
 
-  pulse = tune.meter.pulse
+  pulse = song.meter.pulse
   last_pulse = notes[notes.size - 1].start / pulse * pulse
   for start in 0..=last_pulse by pulse {
-    pitches = spelled(samples.chord_at(tune, start)).map(offset => key.home + offset)
-    held = tune.length + 3 - start
-    (bass_length, strums): (Int, List<(Int, Int)>) = match tune.meter {
+    pitches = spelled(samples.chord_at(song, start)).map(offset => key.home + offset)
+    held = song.length + 3 - start
+    (bass_length, strums): (Int, List<(Int, Int)>) = match song.meter {
       _ if start == last_pulse => (held, [(0, held)])
       :march => (4, [(2, 2)])
       :jig => (3, [(2, 1)])
@@ -112,21 +112,21 @@ test "each note is played once for its whole length, over its pulse's chord" (
   key: Key,
   number: Int,
 ) {
-  tune = samples.song_of(first, [second], wanted, number, key)
-  piece = Performance { song: tune, key, tempo: 100 }
-  played = bars.write_out(tune).flat_map(bar => strokes_in(bar, piece))
-  expect in_order(played) == in_order(score(tune, key))
+  song = samples.song_of(first, [second], wanted, number, key)
+  piece = Performance { song, key, tempo: 100 }
+  played = bars.write_out(song).flat_map(bar => strokes_in(bar, piece))
+  expect in_order(played) == in_order(score(song, key))
 }
 
 test "the sound is the score's strokes at their times, and nothing else" {
   (wanted, key) =
     each((Meter.march, Key.e), (Meter.jig, Key.eb), (Meter.waltz, Key.c), (Meter.jig, Key.g))
-  tune = samples.song_in(key, verse.read(samples.varied), wanted)
-  expect Set.of(tune.phrases.flatten().map(note => note.chord)).size == 3
+  song = samples.song_in(key, verse.read(samples.varied), wanted)
+  expect Set.of(song.phrases.flatten().map(note => note.chord)).size == 3
 
   eighth = 6300 / wanted.beat  // A beat is two sevenths of a second.
-  var left_over = recorded(Performance { song: tune, key, tempo: 210 })
-  for (start, stroke) in score(tune, key) {
+  var left_over = recorded(Performance { song, key, tempo: 210 })
+  for (start, stroke) in score(song, key) {
     for index, sample in render(stroke, eighth) { left_over[start * eighth + index] -= sample }
   }
 

@@ -28,8 +28,8 @@ test "every syllable is shown once, in order, above its note's letter" (
   key: Key,
 ) {
   words = samples.verse_of(first, [second], wanted.pulse - 1)
-  tune = samples.song_in(key, words, wanted)
-  picture = render(Performance { song: tune, key, tempo: 100 })
+  song = samples.song_in(key, words, wanted)
+  picture = render(Performance { song, key, tempo: 100 })
   syllables = words.lines.flat_map(line => line.syllables)
   shown = texts(picture, ["stressed", "lyric"])
   expect shown.map(text => text.1) == syllables.map(syllable => syllable.text)
@@ -37,7 +37,7 @@ test "every syllable is shown once, in order, above its note's letter" (
     == syllables.filter(syllable => syllable.is_stressed).map(syllable => syllable.text)
   expect texts(picture, ["letter"]).map(text => text.0) == shown.map(text => text.0)
   expect contents(picture, "letter")
-    == tune.phrases.join([]).map(note => "{key.note_name(note.degree)}")
+    == song.phrases.join([]).map(note => "{key.note_name(note.degree)}")
   expect picture.count("#filled") + picture.count("#hollow") == syllables.size
 }
 
@@ -169,11 +169,11 @@ table Bell | pitch: Int | color: Str {
 // A syllable, with its note's start, length and MIDI number.
 type Sung = (Text, Int, Int, Int)
 
-fn expect_picture_of(tune: Song, key: Key) {
-  picture = render(Performance { song: tune, key, tempo: 100 })
+fn expect_picture_of(song: Song, key: Key) {
+  picture = render(Performance { song, key, tempo: 100 })
   [top, bottom] = contents(picture, "time").filter_map(number => number.to_int())
     else panic("there's no time signature")
-  expect "{top}/{bottom}" == tune.meter.signature()
+  expect "{top}/{bottom}" == song.meter.signature()
 
   bar = 8 * top / bottom
   var sung = List<Sung>(), bar_ends = List<Int>(), time = 0
@@ -181,8 +181,8 @@ fn expect_picture_of(tune: Song, key: Key) {
     var chord: Text? = none, ends = List<(Int, Int)>()
     for symbol in symbols_in(staff, timed_symbols).sorted_by(symbol => symbol.number("x")) {
       chord = text_at(symbol, staff, ["chord"]) else chord
-      if time % tune.meter.pulse == 0 {
-        expect chord == key.chord_name(samples.chord_at(tune, time))
+      if time % song.meter.pulse == 0 {
+        expect chord == key.chord_name(samples.chord_at(song, time))
       }
 
       length = length_of(symbol, staff, bar)
@@ -203,10 +203,10 @@ fn expect_picture_of(tune: Song, key: Key) {
     }
   }
 
-  notes = tune.phrases.flatten()
+  notes = song.phrases.flatten()
   expect sung
     == notes.map(note => (note.syllable.text, note.start, Int(note.length), key.pitch(note.degree)))
-  expect time == tune.length and bar_ends == List.filled_by(time / bar, index => (index + 1) * bar)
+  expect time == song.length and bar_ends == List.filled_by(time / bar, index => (index + 1) * bar)
   expect picture.count("y1='74'") == notes.count(note => not note.syllable.ends_word)  // Hyphens.
 }
 
@@ -232,10 +232,10 @@ fn expect_marks(head: Element, staff: [Element], name: Str, pitch: Int) {
 
 test "every step of the scale reads back from the staff, in each key and meter" {
   key = each(Key.all)
-  tune = samples.song_in(key, verse.read(samples.varied), each(Meter.all))
-  expect Set.of(tune.phrases.flatten().map(note => note.degree)).size
+  song = samples.song_in(key, verse.read(samples.varied), each(Meter.all))
+  expect Set.of(song.phrases.flatten().map(note => note.degree)).size
     == if key == :g { 5 } else { 6 }
-  expect_picture_of(tune, key)
+  expect_picture_of(song, key)
 }
 
 test "in D, an F sharp doesn't have the green of the F bell" {

@@ -37,14 +37,14 @@ fn eighths_in(beats: Str, time: Meter) -> Int {
   in_sixths * time.beat / 6
 }
 
-fn expect_sheet_of(tune: Song, key: Key) {
-  tables = render(Performance { song: tune, key, tempo: 100 }).split_text("\n\n")[1..]
-  expect tables.size == tune.phrases.size
+fn expect_sheet_of(song: Song, key: Key) {
+  tables = render(Performance { song, key, tempo: 100 }).split_text("\n\n")[1..]
+  expect tables.size == song.phrases.size
 
   var time = 0, bar_ends = List<Int>()
   for index, printed in tables {
     rows = printed.lines()
-    expect rows[0].starts_with("Line {tune.verse.lines[index].number}: ")
+    expect rows[0].starts_with("Line {song.verse.lines[index].number}: ")
 
     var sung = List<(Text, Text, Text, Int, Int)>(), chord = ""
     for column in columns_of(rows[1..]) {
@@ -55,9 +55,9 @@ fn expect_sheet_of(tune: Song, key: Key) {
       }
 
       if not new_chord.is_empty() { chord = new_chord }
-      expect chord == key.chord_name(samples.chord_at(tune, time))
+      expect chord == key.chord_name(samples.chord_at(song, time))
 
-      length = eighths_in(beats, tune.meter)
+      length = eighths_in(beats, song.meter)
       if (syllable, letter, solfege) != ("", "rest", "") {
         sung.push((syllable, letter, solfege, time, length))
       }
@@ -65,7 +65,7 @@ fn expect_sheet_of(tune: Song, key: Key) {
       time += length
     }
 
-    expect sung == tune.phrases[index].map(
+    expect sung == song.phrases[index].map(
       note => (
         samples.written(note.syllable),
         "{key.note_name(note.degree)}",
@@ -76,8 +76,8 @@ fn expect_sheet_of(tune: Song, key: Key) {
     )
   }
 
-  bar = 8 * tune.meter.top / tune.meter.bottom
-  expect time == tune.length and bar_ends == List.filled_by(time / bar, index => (index + 1) * bar)
+  bar = 8 * song.meter.top / song.meter.bottom
+  expect time == song.length and bar_ends == List.filled_by(time / bar, index => (index + 1) * bar)
 }
 
 test "every step of the scale reads back from the tables, in each key and meter" {
@@ -140,8 +140,8 @@ fn as_shown(row: Str) -> Text {
 expect as_shown("a  *אב  |  גד  b") == "a  *דג  |  בא  b"
 
 fn rows_of(text: Str) -> List<Text> {
-  tune = samples.song_in(:d, verse.read(text), none)
-  render(Performance { song: tune, key: :d, tempo: 100 }).lines().map(row => copy row)
+  song = samples.song_in(:d, verse.read(text), none)
+  render(Performance { song, key: :d, tempo: 100 }).lines().map(row => copy row)
 }
 
 test "Hebrew words are shown over their own notes" {
