@@ -32,7 +32,7 @@ pub fn best_rhythm(lines: [Line], wanted: Meter?) -> Rhythm {
   }
 
   claim if succeeds { result.is_in_order() and result.closes_rhymes_alike(lines) }
-  claim if succeeds and repeat_whole(lines) { result.repeats_alike(lines) }
+  claim if succeeds and repeat_whole(lines) { result.repeats_chorus(lines) }
 
   claim if fails Unfit(unfit) { unfit.names_just_the_unfit(lines, wanted) }
 

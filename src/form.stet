@@ -18,7 +18,7 @@ pub fn parts(lines: [Line]) -> List<Part> {
     if ends_stanza(lines, index) { part.role == :answer }
   }
 
-  claim if repeat_whole(lines) { repeat_alike(result, lines) }
+  claim if repeat_whole(lines) { repeat_chorus_parts(result, lines) }
 
   var assigned = List<Part>(), stanza_start = 0
   for index, line in lines {
@@ -40,7 +40,7 @@ pub fn parts(lines: [Line]) -> List<Part> {
 }
 
 // In each singing, a line of the chorus has the same part, and comes after the same role.
-pub spec fn repeat_alike(assigned: [Part], lines: [Line]) -> Bool {
+pub spec fn repeat_chorus_parts(assigned: [Part], lines: [Line]) -> Bool {
   opaque
   assigned.size == lines.size and every first, line in lines {
     every second, other in lines {

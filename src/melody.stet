@@ -6,7 +6,7 @@ import random
 import ./contour { Aim }
 import ./form { Part, Role }
 import ./rhyme { Rhymes }
-import ./rhythm { Rhythm, are_alike }
+import ./rhythm { Rhythm, match_as_chorus }
 import ./scale { Ceiling, Chord, Degree, chord_under, do, fa, la, mi, re, sol }
 import ./verse { Line, are_repeats, repeat_whole }
 
@@ -108,7 +108,7 @@ pub fn compose(
   }
 
   // A line of the chorus has the same tones in each singing.
-  claim if repeat_whole(lines) and rhymes.join_repeats(lines) and timing.repeats_alike(lines) {
+  claim if repeat_whole(lines) and rhymes.join_repeats(lines) and timing.repeats_chorus(lines) {
     every first, line in lines {
       every second, other in lines {
         if are_repeats(line, other) { result[first] == result[second] }
@@ -120,7 +120,7 @@ pub fn compose(
   parts = form.parts(lines)
   prove every first, line in lines {
     every second, other in lines {
-      if timing.repeats_alike(lines) and are_repeats(line, other) {
+      if timing.repeats_chorus(lines) and are_repeats(line, other) {
         offsets_of(timing, first) == offsets_of(timing, second)
       }
     }
@@ -174,7 +174,7 @@ fn offsets_of(timing: Rhythm, index: Size) -> List<Offset> {
 
 proof fn same_offsets(timing: Rhythm, first: Size, second: Size) {
   require first < timing.lines.size, second < timing.lines.size
-  require are_alike(timing.lines[first], timing.lines[second], timing.meter)
+  require match_as_chorus(timing.lines[first], timing.lines[second], timing.meter)
   require timing.is_in_order()
   claim offsets_of(timing, first) == offsets_of(timing, second)
 }

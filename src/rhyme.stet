@@ -72,7 +72,7 @@ pub spec fn Rhymes.join_repeats(self, lines: [Line]) -> Bool {
   }
 }
 
-proof fn repeats_end_alike(lines: [Line], first: Size, second: Size) {
+proof fn chorus_keeps_its_sizes(lines: [Line], first: Size, second: Size) {
   require repeat_whole(lines), first < lines.size, second < lines.size
   require are_repeats(lines[first], lines[second])
   claim lines[first].syllables == lines[second].syllables
@@ -148,7 +148,7 @@ pub fn group(lines: [Line]) -> Rhymes {
       }
     }
   } by {
-    repeats_end_alike(lines, first, second)
+    chorus_keeps_its_sizes(lines, first, second)
   }
 
   Rhymes { groups, group_of }

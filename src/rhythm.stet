@@ -81,7 +81,7 @@ pub spec fn end_of(spans: [Span]) -> Int {
 }
 
 // Their last `size` notes have the same lengths, and the same places in the bar.
-pub spec fn close_alike(first: [Span], second: [Span], size: Int, meter: Meter) -> Bool {
+pub spec fn close_as_rhymes(first: [Span], second: [Span], size: Int, meter: Meter) -> Bool {
   size <= first.size and size <= second.size and every back in 1..size + 1 {
     (one, other) = (first[first.size - back], second[second.size - back])
     one.length == other.length and one.start % meter.bar == other.start % meter.bar
@@ -93,23 +93,23 @@ pub spec fn Rhythm.closes_rhymes_alike(self, lines: [Line]) -> Bool {
   @lines.size == lines.size and every first, line in lines {
     every second, other in lines {
       if are_rhyming(lines, line, other) {
-        close_alike(@lines[first], @lines[second], label_size(lines, line), @meter)
+        close_as_rhymes(@lines[first], @lines[second], label_size(lines, line), @meter)
       }
     }
   }
 }
 
 // In each singing, a line of the chorus has the same lengths at the same places in the bar.
-pub spec fn Rhythm.repeats_alike(self, lines: [Line]) -> Bool {
+pub spec fn Rhythm.repeats_chorus(self, lines: [Line]) -> Bool {
   opaque
   @lines.size == lines.size and every first, line in lines {
     every second, other in lines {
-      if are_repeats(line, other) { are_alike(@lines[first], @lines[second], @meter) }
+      if are_repeats(line, other) { match_as_chorus(@lines[first], @lines[second], @meter) }
     }
   }
 }
 
-pub spec fn are_alike(first: [Span], second: [Span], meter: Meter) -> Bool {
+pub spec fn match_as_chorus(first: [Span], second: [Span], meter: Meter) -> Bool {
   first.size == second.size and every at, span in first {
     span.length == second[at].length and span.start % meter.bar == second[at].start % meter.bar
   }
@@ -121,7 +121,7 @@ pub fn fit(lines: [Line], rhymes: Rhymes, meter: Meter) -> Rhythm {
   claim result.meter == meter and result.suits(lines)
   claim result.is_in_order() and 0 <= result.added_pulses <= 2 * lines.size
   claim result.closes_rhymes_alike(lines)
-  claim if rhymes.join_repeats(lines) { result.repeats_alike(lines) }
+  claim if rhymes.join_repeats(lines) { result.repeats_chorus(lines) }
 
   scansions = scan(lines, rhymes, proof_only(meter))
   schedule = match_pickups(schedule_lines(scansions, meter), lines, scansions, proof_only(meter))
@@ -176,7 +176,7 @@ pub fn fit(lines: [Line], rhymes: Rhymes, meter: Meter) -> Rhythm {
   prove every first, group in rhymes.group_of {
     every second, other_group in rhymes.group_of {
       if group == other_group {
-        close_alike(placed[first], placed[second], rhymes.groups[group].closing_size, meter)
+        close_as_rhymes(placed[first], placed[second], rhymes.groups[group].closing_size, meter)
       }
     }
   } by {
@@ -187,7 +187,7 @@ pub fn fit(lines: [Line], rhymes: Rhymes, meter: Meter) -> Rhythm {
   prove every first, line in lines {
     every second, other in lines {
       if rhymes.join_repeats(lines) and are_repeats(line, other) {
-        are_alike(placed[first], placed[second], meter)
+        match_as_chorus(placed[first], placed[second], meter)
       }
     }
   } by {

@@ -63,7 +63,7 @@ pub type Song {
     every second, other in @verse.lines {
       every back in 1..label_size(@verse.lines, line) + 1 {
         if are_rhyming(@verse.lines, line, other) {
-          sound_alike(@phrases[first], @phrases[second], back, @meter)
+          share_rhyme_note(@phrases[first], @phrases[second], back, @meter)
         }
       }
     }
@@ -77,7 +77,7 @@ pub spec fn Note.is_in_a_bar(self, time: Meter, song_length: Int) -> Bool {
 }
 
 // The notes that are this far from their lines' ends have the same length and place in the bar.
-pub spec fn sound_alike(first: [Note], second: [Note], back: Int, time: Meter) -> Bool {
+pub spec fn share_rhyme_note(first: [Note], second: [Note], back: Int, time: Meter) -> Bool {
   first.get(first.size - back) is some(one)
     and second.get(second.size - back) is some(other)
     and one.length == other.length
@@ -171,7 +171,7 @@ pub fn compose(
     every second, other in words.lines {
       if repeat_whole(words.lines) and are_repeats(line, other) {
         line.syllables == other.syllables
-          and rhythm.are_alike(timing.lines[first], timing.lines[second], timing.meter)
+          and rhythm.match_as_chorus(timing.lines[first], timing.lines[second], timing.meter)
           and line_tones[first] == line_tones[second]
       }
     }
@@ -186,7 +186,7 @@ pub fn Song.new_rhymes(self) -> List<NewRhyme> {
   claim every first, line in @verse.lines {
     every second, other in @verse.lines {
       if line.rhyme is some(label) and other.rhyme == label {
-        @ends_alike(first, second)
+        @lines_close_as_rhymes(first, second)
           or (line.stanza != other.stanza and any new in result { new.label == label })
       }
     }
@@ -196,10 +196,11 @@ pub fn Song.new_rhymes(self) -> List<NewRhyme> {
 }
 
 // The lines close alike for as many notes as the first's label has, which is at least one.
-pub spec fn Song.ends_alike(self, first: Int, second: Int) -> Bool {
+pub spec fn Song.lines_close_as_rhymes(self, first: Int, second: Int) -> Bool {
   size = label_size(@verse.lines, @verse.lines[first])
-  size >= 1
-    and every back in 1..size + 1 { sound_alike(@phrases[first], @phrases[second], back, @meter) }
+  size >= 1 and every back in 1..size + 1 {
+    share_rhyme_note(@phrases[first], @phrases[second], back, @meter)
+  }
 }
 
 pub spec fn joined(phrases: [List<Note>]) -> [Note] { phrases.flat_map(phrase => phrase) }

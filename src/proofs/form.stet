@@ -28,7 +28,7 @@ proof fn copies_have_one_part(lines: [Line], first: Size, second: Size) {
 proof fn repeats_have_one_part(lines: [Line], assigned: [Part]) {
   require lines.size <= 1 << 48, assigned.size == lines.size
   require every at, part in assigned { part == part_of(lines, at) }
-  claim if repeat_whole(lines) { repeat_alike(assigned, lines) }
+  claim if repeat_whole(lines) { repeat_chorus_parts(assigned, lines) }
 
   prove every first, line in lines {
     every second, other in lines {

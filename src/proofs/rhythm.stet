@@ -92,7 +92,7 @@ proof fn same_closing(
 ) {
   require closes_with(first, first_start, closing), closes_with(second, second_start, closing)
   require 0 <= first_start, 0 <= second_start, first_start % meter.bar == second_start % meter.bar
-  claim close_alike(first, second, closing.size, meter)
+  claim close_as_rhymes(first, second, closing.size, meter)
 }
 
 spec fn lengths_of(spans: [Span]) -> [Length] { spans.map(span => span.length) }
@@ -132,7 +132,7 @@ proof fn same_places(
   require fill(second, other.start, other.closing_start + ending.closing.sum(), meter)
   require has_lengths(first, syllables, scansion.anchors, one.pickup_length, ending, meter)
   require has_lengths(second, syllables, scansion.anchors, other.pickup_length, ending, meter)
-  claim are_alike(first, second, meter)
+  claim match_as_chorus(first, second, meter)
 
   prove lengths_of(first) == lengths_of(second)
   prove every at, span in first {
