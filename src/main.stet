@@ -9,7 +9,7 @@ import ./performance { Performance }
 import ./scale { Key }
 import ./song
 import ./sound
-import ./svg_sheet
+import ./svg_sheet { Sheet }
 import ./text_sheet
 import ./verse
 import ./wav { SampleCount }
@@ -121,7 +121,8 @@ fn save(piece: Performance, source: Path, folder: Path, name: Str) -> Outputs {
   claim before io.save_with(path, _, _) { io.is_same_file(source, path) returned false }
 
   sample_count = count_samples(piece)
-  pages = svg_sheet.render_pages(piece)
+  sheet = Sheet(piece)
+  pages = sheet.render_pages()
   saved = Outputs(folder, name, pages.size)
   refuse_to_overwrite(source, saved.paths())
 
@@ -130,7 +131,7 @@ fn save(piece: Performance, source: Path, folder: Path, name: Str) -> Outputs {
 
   io.make_folders(folder)
   save_sound(saved.sound, piece, sample_count)
-  io.save(saved.sheet, svg_sheet.render(piece))
+  io.save(saved.sheet, sheet.render())
   for index, page in pages { io.save(saved.pages[index], page) }
   saved
 }

@@ -304,7 +304,7 @@ test "the sound and both sheets are of the song that was asked for" with scenari
   with_verse(samples.cleanup, () => {
     printed = run_command("verse.txt --meter 3/4 --tune 5 --key {key} --tempo 240").stdout
     expect printed == text_sheet.render(piece)
-    expect read_file("verse.svg") == svg_sheet.render(piece)
+    expect read_file("verse.svg") == Sheet(piece).render()
     expect read_file_bytes("verse.wav") == wav.header(heard.size) + wav.encode(heard)
   })
 }
@@ -366,9 +366,9 @@ test "a long song is also saved in pages" with scenarios {
 
   with_verse(example.verse, () => {
     expect_printed(example, saved_line(page_count: 2))
-    expect read_file("verse.svg") == svg_sheet.render(piece)
+    expect read_file("verse.svg") == Sheet(piece).render()
     expect [1, 2, 3].filter_map(number => read_file("verse-page-{number}.svg"))
-      == svg_sheet.render_pages(piece)
+      == Sheet(piece).render_pages()
   })
 }
 

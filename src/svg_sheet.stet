@@ -34,27 +34,62 @@ const rhyme_colors: List<Text> = ["#fff3d1", "#dff1ff", "#e6f7dc", "#fbe4f2", "#
 // A stretch of a line that's shaded to show that it rhymes with another.
 data Shading { from: Int, to: Int, label: Text, color: Text }
 
-pub fn render(piece: Performance) -> Text {
-  staves = draw_staves(piece)
-  frame(piece, staves, room: staves.size, footer: none)
+// A song's staves are drawn once, and then put in a frame for the whole sheet or for each page.
+pub type Sheet { title: Text, summary: Text, staff_x: Int, staves: List<DrawnStaff> }
+
+pub fn Sheet.new(piece: Performance) -> Sheet {
+  staff_x = margin + notation.opening_width(piece.key)
+  Sheet {
+    title: piece.title(),
+    summary: piece.summary(),
+    staff_x,
+    staves: draw_staves(piece, staff_x),
+  }
 }
 
+pub fn Sheet.render(self) -> Text { @frame(@staves, room: @staves.size, footer: none) }
+
 // Returns the sheet in numbered pages for printing, or no pages if all of it fits on one.
-pub fn render_pages(piece: Performance) -> List<Text> {
-  split = pages.split(draw_staves(piece))
+pub fn Sheet.render_pages(self) -> List<Text> {
+  split = pages.split(@staves)
   if split.size == 1 { return [] }
 
   // A short page is as tall as a full one, so that it prints at the same size, and from the top.
   List.filled_by(split.size, index => {
-    frame(piece, split[index], room: pages.max_staves, footer: "Page {index + 1} of {split.size}")
+    @frame(split[index], room: pages.max_staves, footer: "Page {index + 1} of {split.size}")
   })
 }
 
-fn staff_x(key: Key) -> Int { margin + notation.opening_width(key) }
+// Puts the staves under the song's heading, in a picture that has room for this many.
+fn Sheet.frame(self, staves: [DrawnStaff], room: Int, footer: Str?) -> Text {
+  var drawn = List<Html>()
+  var width = max(page_width, layout.text_width(@title, title_size) + 2 * margin)
+  for index, staff in staves {
+    y = first_staff_y + index * staff_spacing
+    drawn.push("<g transform='translate({@staff_x} {y})'>{staff.picture}</g>\n")
+    width = max(width, @staff_x + staff.width + margin)
+  }
 
-fn draw_staves(piece: Performance) -> List<DrawnStaff> {
+  height = first_staff_y + room * staff_spacing - margin
+  if footer is some(text) {
+    drawn.push("<text class='summary' x='{width / 2}' y='{height - 10}'>{text}</text>\n")
+  }
+
+  page: Html = """
+    <svg xmlns="http://www.w3.org/2000/svg" width="{width}" height="{height}"
+      viewBox="0 0 {width} {height}" fill="#222">
+    <title>{@title}</title>
+    {notation.symbols}<rect width="{width}" height="{height}" fill="#fff"/>
+    <text class="title" x="{width / 2}" y="62">{@title}</text>
+    <text class="summary" x="{width / 2}" y="92">{@summary}</text>
+    {drawn}</svg>
+
+    """
+  page.xml()
+}
+
+fn draw_staves(piece: Performance, left: Int) -> List<DrawnStaff> {
   time = piece.song.meter
-  left = staff_x(piece.key)
   lines = piece.song.verse.lines
   parts = form.parts(lines)
   shadings = shade_rhymes(piece)
@@ -96,35 +131,6 @@ fn chorus_marks(edge: Int, begins_singing: Bool) -> List<Html> {
   }
 
   marks
-}
-
-// Puts the staves under the song's heading, in a picture that has room for this many.
-fn frame(piece: Performance, staves: [DrawnStaff], room: Int, footer: Str?) -> Text {
-  left = staff_x(piece.key)
-  var drawn = List<Html>()
-  var width = max(page_width, layout.text_width(piece.title(), title_size) + 2 * margin)
-  for index, staff in staves {
-    y = first_staff_y + index * staff_spacing
-    drawn.push("<g transform='translate({left} {y})'>{staff.picture}</g>\n")
-    width = max(width, left + staff.width + margin)
-  }
-
-  height = first_staff_y + room * staff_spacing - margin
-  if footer is some(text) {
-    drawn.push("<text class='summary' x='{width / 2}' y='{height - 10}'>{text}</text>\n")
-  }
-
-  page: Html = """
-    <svg xmlns="http://www.w3.org/2000/svg" width="{width}" height="{height}"
-      viewBox="0 0 {width} {height}" fill="#222">
-    <title>{piece.title()}</title>
-    {notation.symbols}<rect width="{width}" height="{height}" fill="#fff"/>
-    <text class="title" x="{width / 2}" y="62">{piece.title()}</text>
-    <text class="summary" x="{width / 2}" y="92">{piece.summary()}</text>
-    {drawn}</svg>
-
-    """
-  page.xml()
 }
 
 // Returns each line's closing, unless the line rhymes with nothing but its own repeats.

@@ -8,6 +8,10 @@ fn piece_of(words: Verse, key: Key = :d) -> Performance {
   Performance { song: samples.song_in(key, words, none), key, tempo: 100 }
 }
 
+fn render(piece: Performance) -> Text { Sheet(piece).render() }
+
+fn render_pages(piece: Performance) -> List<Text> { Sheet(piece).render_pages() }
+
 fn picture_of(text: Str) -> Text { render(piece_of(verse.read(text))) }
 
 // Returns the x and the content of each text element that has one of these classes.
