@@ -12,9 +12,28 @@ import ./scale { Chord, Key }
 
 const page_width = 1000
 const margin = 40
+const title_size = 32
+
+// Heights on a page, in pixels down from its top. The height of a text is that of its baseline.
+const title_y = 62
+const summary_y = 92
 const first_staff_y = 170
 const staff_spacing = 205
-const title_size = 32
+
+// Heights around a staff, from top to bottom. Its own five lines are from 0 to 40.
+const band_top = -66
+const chorus_word_y = -52
+const shading_top = -50
+const role_y = -32
+const chord_y = -31
+const hyphen_y = 74
+const lyric_y = 79
+const circle_y = 101
+const letter_y = circle_y + 5  // This centers it in its circle.
+const rhyme_label_y = 127
+const row_bottom = 132  // The band and the shading both end here.
+
+const circle_radius = 12
 
 // Pale versions of the colors that classroom bells and chime bars have, from C to B. There's no
 // bell for a sharp or a flat.
@@ -80,8 +99,8 @@ fn Sheet.frame(self, staves: [DrawnStaff], room: Int, footer: Str?) -> Text {
       viewBox="0 0 {width} {height}" fill="#222">
     <title>{@title}</title>
     {notation.symbols}<rect width="{width}" height="{height}" fill="#fff"/>
-    <text class="title" x="{width / 2}" y="62">{@title}</text>
-    <text class="summary" x="{width / 2}" y="92">{@summary}</text>
+    <text class="title" x="{width / 2}" y="{title_y}">{@title}</text>
+    <text class="summary" x="{width / 2}" y="{summary_y}">{@summary}</text>
     {drawn}</svg>
 
     """
@@ -104,7 +123,9 @@ fn draw_staves(piece: Performance, left: Int) -> List<DrawnStaff> {
       }
 
       if index == 0 {
-        layers.push("<text class='role' x='{margin - left}' y='-32'>{parts[line].role.name}</text>")
+        layers.push(
+          "<text class='role' x='{margin - left}' y='{role_y}'>{parts[line].role.name}</text>"
+        )
       }
 
       layers.push(notation.draw(staff, piece.key, time, is_first: drawn.is_empty(), is_last))
@@ -120,13 +141,14 @@ fn draw_staves(piece: Performance, left: Int) -> List<DrawnStaff> {
 // Draws a band in the margin, which ends at `edge`, and names the chorus above its first staff.
 // They carry their own styles, so that a sheet with no chorus has nothing of them.
 fn chorus_marks(edge: Int, begins_singing: Bool) -> List<Html> {
+  height = row_bottom - band_top
   var marks: List<Html> = [
-    "<rect class='band' x='{edge - 22}' y='-66' width='10' height='198' fill='#8a3fb0'/>",
+    "<rect class='band' x='{edge - 22}' y='{band_top}' width='10' height='{height}' fill='#8a3fb0'/>",
   ]
 
   if begins_singing {
     marks.push(
-      "<text x='{edge}' y='-52' style='font-size: 17px; font-weight: bold; text-anchor: start'>Chorus</text>"
+      "<text x='{edge}' y='{chorus_word_y}' style='font-size: 17px; font-weight: bold; text-anchor: start'>Chorus</text>"
     )
   }
 
@@ -161,9 +183,10 @@ fn shade(staff: Staff, shading: Shading) -> List<Html> {
   (some(first), some(last)) = (closing.first(), closing.last()) else return []
   left = first.x - max(half_lyric(first) + 2, 28)
   right = last.x + max(half_lyric(last) + 2, 28)
+  (width, height) = (right - left, row_bottom - shading_top)
   [
-    "<rect x='{left}' y='-50' width='{right - left}' height='182' rx='10' fill='{shading.color}'/>",
-    "<text class='rhyme' x='{(left + right) / 2}' y='127'>rhyme {shading.label}</text>",
+    "<rect x='{left}' y='{shading_top}' width='{width}' height='{height}' rx='10' fill='{shading.color}'/>",
+    "<text class='rhyme' x='{(left + right) / 2}' y='{rhyme_label_y}'>rhyme {shading.label}</text>",
   ]
 }
 
@@ -179,7 +202,7 @@ fn chord_names(staff: Staff, key: Key, pulse: Int) -> List<Html> {
     if placed.event.start % pulse != 0 or placed.event.chord == named { continue }
     named = placed.event.chord
     names.push(
-      "<text class='chord' x='{placed.x}' y='-31'>{key.chord_name(placed.event.chord)}</text>"
+      "<text class='chord' x='{placed.x}' y='{chord_y}'>{key.chord_name(placed.event.chord)}</text>"
     )
   }
 
@@ -191,9 +214,11 @@ fn lyrics(staff: Staff, key: Key) -> List<Html> {
   for index, placed in staff.events {
     note = placed.event.note else continue
     style = if note.syllable.is_stressed { "stressed" } else { "lyric" }
-    texts.push("<text class='{style}' x='{placed.x}' y='79'>{note.syllable.text}</text>")
+    texts.push("<text class='{style}' x='{placed.x}' y='{lyric_y}'>{note.syllable.text}</text>")
     texts.push(letter_circle(placed.x, key.pitch(note.degree)))
-    texts.push("<text class='letter' x='{placed.x}' y='106'>{key.note_name(note.degree)}</text>")
+    texts.push(
+      "<text class='letter' x='{placed.x}' y='{letter_y}'>{key.note_name(note.degree)}</text>"
+    )
     if not note.syllable.ends_word {
       gap_end = if staff.events.get(index + 1) is some(next) {
         next.x - half_lyric(next)
@@ -202,7 +227,9 @@ fn lyrics(staff: Staff, key: Key) -> List<Html> {
       }
 
       middle = (placed.x + half_lyric(placed) + gap_end) / 2
-      texts.push("<line class='ink' x1='{middle - 4}' y1='74' x2='{middle + 4}' y2='74'/>")
+      texts.push(
+        "<line class='ink' x1='{middle - 4}' y1='{hyphen_y}' x2='{middle + 4}' y2='{hyphen_y}'/>"
+      )
     }
   }
 
@@ -211,6 +238,6 @@ fn lyrics(staff: Staff, key: Key) -> List<Html> {
 
 fn letter_circle(x: Int, pitch: Int) -> Html {
   color = bell_color(pitch % 12)
-    else return "<circle cx='{x}' cy='101' r='12' fill='#fff' stroke='#222'/>"
-  "<circle cx='{x}' cy='101' r='12' fill='{color}'/>"
+    else return "<circle cx='{x}' cy='{circle_y}' r='{circle_radius}' fill='#fff' stroke='#222'/>"
+  "<circle cx='{x}' cy='{circle_y}' r='{circle_radius}' fill='{color}'/>"
 }
