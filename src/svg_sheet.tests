@@ -14,16 +14,46 @@ fn render_pages(piece: Performance) -> List<Text> { Sheet(piece).render_pages() 
 
 fn picture_of(text: Str) -> Text { render(piece_of(verse.read(text))) }
 
-// Returns the x and the content of each text element that has one of these classes.
-fn texts(picture: Str, classes: [Str]) -> List<(Text, Text)> {
-  picture.split_text("<text class='").filter_map(element => {
-    if not classes.has(element.cut('\'').0) { return none }
-    x = (try element.cut_text("x='").1).cut('\'').0
-    some((copy x, copy (try element.cut('>').1).cut('<').0))
-  })
+// A tag, without its <, and the text that follows it.
+data Element { source: Text }
+
+fn Element.text(self, name: Str) -> Text {
+  copy (@source.cut_text(" {name}='").1 else return "").cut('\'').0
 }
 
-fn contents(picture: Str, class: Str) -> List<Text> { texts(picture, [class]).map(text => text.1) }
+fn Element.number(self, name: Str) -> Int { @text(name).to_int() else panic("it has no {name}") }
+
+fn Element.content(self) -> Text { (@source.cut('>').1 else "").replace("&#39;", "'") }
+
+fn Element.is_upright(self) -> Bool { @text("class") == "ink" and @text("x1") == @text("x2") }
+
+// Whether this is a beam that touches the stem at x.
+fn Element.beams(self, x: Int) -> Bool {
+  [from, _, to, ..] = @text("d").split_in(ascii_set("ML v"))[1..] else return false
+  (from.to_int() else panic("a beam has a start")) <= x <= (to.to_int() else panic("and an end"))
+}
+
+fn elements_in(markup: Str) -> List<Element> { markup.split('<').map(source => Element { source }) }
+
+fn texts_in(picture: Str, classes: [Str]) -> List<Element> {
+  elements_in(picture)
+    .filter(element => element.source.starts_with("text ") and classes.has(element.text("class")))
+}
+
+fn contents(picture: Str, class: Str) -> List<Text> {
+  texts_in(picture, [class]).map(text => text.content())
+}
+
+// A staff's place on the page, and all that's drawn for it, whose places are from there.
+data ShownStaff { left: Int, top: Int, elements: List<Element> }
+
+fn staves_in(picture: Str) -> List<ShownStaff> {
+  picture.split_text("<g transform='translate(")[1..].map(group => {
+    (place, some(drawing)) = group.cut_text(")'>") else panic("a staff has a tag")
+    [left, top] = place.words().filter_map(number => number.to_int()) else panic("and a place")
+    ShownStaff { left, top, elements: elements_in(drawing.cut_text("</g>").0) }
+  })
+}
 
 test "every syllable is shown once, in order, above its note's letter" (
   first: Pattern,
@@ -35,11 +65,12 @@ test "every syllable is shown once, in order, above its note's letter" (
   song = samples.song_in(key, words, wanted)
   picture = render(Performance { song, key, tempo: 100 })
   syllables = words.lines.flat_map(line => line.syllables)
-  shown = texts(picture, ["stressed", "lyric"])
-  expect shown.map(text => text.1) == syllables.map(syllable => syllable.text)
+  shown = texts_in(picture, ["stressed", "lyric"])
+  expect shown.map(text => text.content()) == syllables.map(syllable => syllable.text)
   expect contents(picture, "stressed")
     == syllables.filter(syllable => syllable.is_stressed).map(syllable => syllable.text)
-  expect texts(picture, ["letter"]).map(text => text.0) == shown.map(text => text.0)
+  expect texts_in(picture, ["letter"]).map(text => text.number("x"))
+    == shown.map(text => text.number("x"))
   expect contents(picture, "letter")
     == song.phrases.join([]).map(note => "{key.note_name(note.degree)}")
   expect picture.count("#filled") + picture.count("#hollow") == syllables.size
@@ -63,33 +94,8 @@ test "a long verse's sheet has its own size" {
   expect opening_tag.contains(`width="1000" height="3410"`)
 }
 
-// The rest of this file reads the picture as a musician would, and compares that with the song.
-
-data Element { source: Text }
-
-fn Element.text(self, name: Str) -> Text {
-  copy (@source.cut_text(" {name}='").1 else return "").cut('\'').0
-}
-
-fn Element.number(self, name: Str) -> Int { @text(name).to_int() else panic("it has no {name}") }
-
-fn Element.content(self) -> Text { (@source.cut('>').1 else "").replace("&#39;", "'") }
-
-fn Element.is_upright(self) -> Bool { @text("class") == "ink" and @text("x1") == @text("x2") }
-
-// Whether this is a beam that touches the stem at x.
-fn Element.beams(self, x: Int) -> Bool {
-  [from, _, to, ..] = @text("d").split_in(ascii_set("ML v"))[1..] else return false
-  (from.to_int() else panic("a beam has a start")) <= x <= (to.to_int() else panic("and an end"))
-}
-
-fn staves_in(picture: Str) -> List<List<Element>> {
-  picture.split_text("<g transform=")[1..]
-    .map(staff => { staff.split('<').map(source => Element { source }) })
-}
-
-fn symbols_in(staff: [Element], names: [Str]) -> List<Element> {
-  staff.filter(element => names.has(element.text("href")))
+fn symbols_in(staff: ShownStaff, names: [Str]) -> List<Element> {
+  staff.elements.filter(element => names.has(element.text("href")))
 }
 
 // The lines and spaces of a treble staff, from middle C up.
@@ -110,7 +116,7 @@ table letter_at(y: Int) -> (Str, Int) {
 }
 
 // Returns a note head's name and MIDI number, under its staff's key signature.
-fn pitch_of(head: Element, staff: [Element]) -> (Text, Int) {
+fn pitch_of(head: Element, staff: ShownStaff) -> (Text, Int) {
   (letter, natural) = letter_at(head.number("y"))
   sign = symbols_in(staff, ["#sharp", "#flat"])
       .first_where(each_sign => letter_at(each_sign.number("y")).0 == letter)
@@ -122,8 +128,8 @@ fn pitch_of(head: Element, staff: [Element]) -> (Text, Int) {
   }
 }
 
-fn is_eighth(head: Element, staff: [Element]) -> Bool {
-  stem = staff.first_where(line => {
+fn is_eighth(head: Element, staff: ShownStaff) -> Bool {
+  stem = staff.elements.first_where(line => {
     line.is_upright()
       and (line.number("x1") - head.number("x")).abs() == 6
       and (line.number("y1") - head.number("y")).abs() == 1
@@ -131,14 +137,14 @@ fn is_eighth(head: Element, staff: [Element]) -> Bool {
 
   x = stem.number("x1")
   symbols_in(staff, ["#flag_up", "#flag_down"]).any(flag => flag.number("x") == x)
-    or staff.any(element => element.beams(x))
+    or staff.elements.any(element => element.beams(x))
 }
 
 const timed_symbols: List<Str> = [
   "#filled", "#hollow", "#bar_rest", "#half_rest", "#quarter_rest", "#eighth_rest",
 ]
 
-fn length_of(symbol: Element, staff: [Element], bar: Int) -> Int {
+fn length_of(symbol: Element, staff: ShownStaff, bar: Int) -> Int {
   plain = match symbol.text("href") {
     "#bar_rest" => bar
     "#hollow" | "#half_rest" => 4
@@ -152,9 +158,10 @@ fn length_of(symbol: Element, staff: [Element], bar: Int) -> Int {
 }
 
 // Returns the one text of these classes that's above or below a symbol, if there is one.
-fn text_at(symbol: Element, staff: [Element], classes: [Str]) -> Text? {
-  found =
-    staff.filter(text => classes.has(text.text("class")) and text.text("x") == symbol.text("x"))
+fn text_at(symbol: Element, staff: ShownStaff, classes: [Str]) -> Text? {
+  found = staff.elements.filter(
+    text => classes.has(text.text("class")) and text.text("x") == symbol.text("x")
+  )
   expect found.size <= 1
   found.first()?.content()
 }
@@ -173,6 +180,7 @@ table Bell | pitch: Int | color: Str {
 // A syllable, with its note's start, length and MIDI number.
 type Sung = (Text, Int, Int, Int)
 
+// Reads the staves as a musician would, and compares that with the song.
 fn expect_picture_of(song: Song, key: Key) {
   picture = render(Performance { song, key, tempo: 100 })
   [top, bottom] = contents(picture, "time").filter_map(number => number.to_int())
@@ -201,7 +209,7 @@ fn expect_picture_of(song: Song, key: Key) {
       ends.push((symbol.number("x"), time))
     }
 
-    for line in staff.filter(line => line.is_upright() and line.text("y1") == "0") {
+    for line in staff.elements.filter(line => line.is_upright() and line.text("y1") == "0") {
       before = ends.last_where(((x, _)) => x < line.number("x1")) else panic("a bar is empty")
       bar_ends.push_unique(before.1)
     }
@@ -211,21 +219,22 @@ fn expect_picture_of(song: Song, key: Key) {
   expect sung
     == notes.map(note => (note.syllable.text, note.start, Int(note.length), key.pitch(note.degree)))
   expect time == song.length and bar_ends == List.filled_by(time / bar, index => (index + 1) * bar)
-  expect picture.count("y1='74'") == notes.count(note => not note.syllable.ends_word)  // Hyphens.
+  hyphens = elements_in(picture).count(element => element.text("y1") == "74")
+  expect hyphens == notes.count(note => not note.syllable.ends_word)
 }
 
 // A note has its letter in the color of the bell that rings it, in some octave, or else in white
 // with a dark outline. Middle C has a ledger line.
-fn expect_marks(head: Element, staff: [Element], name: Str, pitch: Int) {
+fn expect_marks(head: Element, staff: ShownStaff, name: Str, pitch: Int) {
   expect text_at(head, staff, ["letter"]) == name
 
-  [circle] = staff.filter(element => element.text("cx") == head.text("x"))
+  [circle] = staff.elements.filter(element => element.text("cx") == head.text("x"))
     else panic("a note has one circle")
   bell = Bell.all.first_where(bell => (pitch - bell.pitch) % 12 == 0)
   expect circle.text("fill") == (bell?.color else "#fff")
   expect circle.text("stroke") == if bell is none { "#222" } else { "" }
 
-  has_ledger = staff.any(line => {
+  has_ledger = staff.elements.any(line => {
     line.text("y1") == "50"
       and line.text("y2") == "50"
       and line.number("x1") < head.number("x") < line.number("x2")
@@ -246,7 +255,7 @@ test "in D, an F sharp doesn't have the green of the F bell" {
   picture = picture_of(
     "{samples.cleanup}\n*Blocks go *back up-*on the *shelf, [B]\n*I can *do it *by my-*self! [B]"
   )
-  circles = staves_in(picture).flatten().filter(element => element.text("r") == "12")
+  circles = elements_in(picture).filter(element => element.text("r") == "12")
   expect circles.size == 29 and contents(picture, "letter").count(name => name == "F♯") == 9
   expect circles.count(circle => circle.text("fill") == "#b9e88f") == 0
   expect circles.count(circle => circle.text("fill") == "#fff") == 9
@@ -279,9 +288,9 @@ test "any song reads back from the staff" (
 test "just the closings of rhyming lines are shaded" {
   var shaded = List<Text>()
   for staff in staves_in(picture_of(samples.varied)) {
-    for box in staff.filter(element => element.text("rx") == "10") {
+    for box in staff.elements.filter(element => element.text("rx") == "10") {
       left = box.number("x")
-      for text in staff.filter(text => text.text("class") is "stressed" | "lyric") {
+      for text in staff.elements.filter(text => text.text("class") is "stressed" | "lyric") {
         if left < text.number("x") < left + box.number("width") { shaded.push(text.content()) }
       }
     }
@@ -307,7 +316,7 @@ test "each size of a label is shaded as if it had a label of its own" (
 
 test "only the last staff ends with a double bar" {
   thick_lines = staves_in(picture_of(samples.cleanup))
-    .map(staff => staff.count(element => element.text("height") == "40"))
+    .map(staff => staff.elements.count(element => element.text("height") == "40"))
   expect thick_lines == [0, 1]
 }
 
@@ -329,26 +338,14 @@ fn expect_full_size(picture: Str) {
   (width, height) = (page.number("width"), page.number("height"))
   expect page.text("viewBox") == "0 0 {width} {height}"
 
-  for drawn in picture.split_text("<g transform='translate(")[1..] {
-    [left, top] = drawn.cut(')').0.words().filter_map(number => number.to_int())
-      else panic("a staff has a place")
-    for element in drawn.split('<').map(source => Element { source }) {
+  for staff in staves_in(picture) {
+    for element in staff.elements {
       if element.text("class") is "stressed" | "lyric" | "letter" | "chord" | "rhyme" {
-        expect 0 < left + element.number("x") < width and 0 < top + element.number("y") < height
+        expect 0 < staff.left + element.number("x") < width
+        expect 0 < staff.top + element.number("y") < height
       }
     }
   }
-}
-
-// Returns all that's drawn for each staff, without its place on the page.
-fn drawings_in(picture: Str) -> List<Text> {
-  picture.split_text("<g transform=")[1..].map(staff => {
-    copy (staff.cut('>').1 else panic("a staff has a tag")).cut_text("</g>").0
-  })
-}
-
-fn places_in(picture: Str) -> List<Text> {
-  picture.split_text("<g transform=")[1..].map(staff => copy staff.cut('>').0)
 }
 
 fn staff_counts(text: Str) -> List<Int> {
@@ -378,15 +375,20 @@ test "the pages hold every staff of the whole sheet once, in order, under its he
   key: Key,
 ) {
   piece = Performance { song: samples.song_of(first, rest, wanted, key: key), key, tempo: 100 }
-  (sheet, printed) = (render(piece), render_pages(piece))
-  whole = drawings_in(sheet)
-  expect printed.flat_map(page => drawings_in(page)) == if whole.size > 8 { whole } else { [] }
+  sheet = Sheet(piece)
+  (whole, printed) = (staves_in(sheet.render()), sheet.render_pages())
+  expect printed.flat_map(page => staves_in(page)).map(staff => staff.elements)
+    == if whole.size > 8 { whole.map(staff => staff.elements) } else { [] }
 
   for index, page in printed {
-    expect 1 <= staves_in(page).size <= 8 and page.cut('>').0.contains(`height="1770"`)
+    staves = staves_in(page)
+    expect 1 <= staves.size <= 8 and page.cut('>').0.contains(`height="1770"`)
     expect page.contains(">{piece.title()}</text>") and page.contains(">{piece.summary()}</text>")
     expect contents(page, "summary") == ["Page {index + 1} of {printed.size}"]
-    expect places_in(sheet).first_items(staves_in(page).size) == places_in(page)
+    for at, staff in staves {
+      expect (staff.left, staff.top) == (whole[at].left, whole[at].top)
+    }
+
     expect_full_size(page)
   }
 }
@@ -403,8 +405,8 @@ test "a line isn't shaded just for rhyming with its own repeats" {
 fn chorus_marks_in(picture: Str) -> Text {
   staves_in(picture)
     .map(staff => {
-      words = staff.filter(element => element.content() == "Chorus")
-      match (words.size, staff.count(element => element.text("class") == "band")) {
+      words = staff.elements.filter(element => element.content() == "Chorus")
+      match (words.size, staff.elements.count(element => element.text("class") == "band")) {
         (0, 0) => "."
         (0, 1) => "c"
         (1, 1) => "C"
@@ -434,22 +436,20 @@ test "a song with a chorus reads back from the staff, and its band is clear of a
   piece = piece_of(drawn.verse(5), key)
   expect_picture_of(piece.song, key)
 
-  picture = render(piece)
-  left =
-    places_in(picture)[0].trim_prefix("'translate(").cut(' ').0.to_int() else panic("it has an x")
-  for staff in staves_in(picture) {
+  for staff in staves_in(render(piece)) {
     // No two written syllables are spelled alike, so any one says which line a staff belongs to.
-    sung = staff.first_where(text => text.text("class") is "stressed" | "lyric") else continue
+    sung =
+      staff.elements.first_where(text => text.text("class") is "stressed" | "lyric") else continue
     line = piece.song.verse.lines.first_where(
       line => line.syllables.any(each => each.text == sung.content())
     ) else panic("it's in the verse")
-    band = staff.first_where(element => element.text("class") == "band")
+    band = staff.elements.first_where(element => element.text("class") == "band")
     expect (band is none) == (line.place_in_chorus is none)
 
     if band is some(rect) {
       right = rect.number("x") + rect.number("width")
-      expect left + rect.number("x") > 0
-      for element in staff.filter(element => element != rect) {
+      expect staff.left + rect.number("x") > 0
+      for element in staff.elements.filter(element => element != rect) {
         for name in ["x", "x1", "cx"] {
           if element.text(name).to_int() is some(x) { expect right < x }
         }
