@@ -125,109 +125,18 @@ pub fn fit(lines: [Line], rhymes: Rhymes, meter: Meter) -> Rhythm {
 
   scansions = scan(lines, rhymes, proof_only(meter))
   schedule = match_pickups(schedule_lines(scansions, meter), lines, scansions, proof_only(meter))
-  var endings = List<Ending>()
-  for group, rhyme in rhymes.groups {
-    invariant endings.size == group
-    invariant every at, ending in endings {
-      ending.closing.size == rhymes.groups[at].closing_size
-        and every index in rhymes.groups[at].lines {
-          schedule.has_room(index, ending.closing.sum(), meter)
-        }
-    }
+  endings = choose_endings(rhymes, scansions, schedule, meter)
+  placed = place_lines(lines, rhymes, scansions, schedule, endings, meter)
 
-    endings.push(Ending {
-      feel: approach_feel(rhyme, scansions),
-      closing: roomiest_closing(rhyme, schedule, meter),
-    })
-  }
-
-  prove every index, group in rhymes.group_of {
-    schedule.has_room(index, endings[group].closing.sum(), meter)
-  }
-
-  prove every index, group in rhymes.group_of {
-    entry = schedule.entries[index]
-    0 <= entry.start and entry.closing_start + endings[group].closing.sum() <= schedule.length
-  }
-
-  var placed = List<List<Span>>()
-  for index, line in lines {
-    invariant placed.size == index
-    invariant every at, spans in placed {
-      entry = schedule.entries[at]
-      closing = endings[rhymes.group_of[at]].closing
-      keeps_stresses(lines[at].syllables, spans, meter)
-        and fill(spans, entry.start, entry.closing_start + closing.sum(), meter)
-        and closes_with(spans, entry.closing_start, closing)
-        and has_lengths(
-          spans,
-          lines[at].syllables,
-          scansions[at].anchors,
-          entry.pickup_length,
-          endings[rhymes.group_of[at]],
-          meter,
-        )
-    }
-
-    ending = endings[rhymes.group_of[index]]
-    placed.push(place(line.syllables, scansions[index], schedule.entries[index], ending, meter))
-  }
-
-  prove every first, group in rhymes.group_of {
-    every second, other_group in rhymes.group_of {
-      if group == other_group {
-        close_as_rhymes(placed[first], placed[second], rhymes.groups[group].closing_size, meter)
-      }
-    }
-  } by {
-    (one, other) = (schedule.entries[first].closing_start, schedule.entries[second].closing_start)
-    same_closing(placed[first], one, placed[second], other, endings[group].closing, meter)
-  }
-
-  prove every first, line in lines {
-    every second, other in lines {
-      if rhymes.join_repeats(lines) and are_repeats(line, other) {
-        match_as_chorus(placed[first], placed[second], meter)
-      }
-    }
-  } by {
-    prove line.syllables == other.syllables and rhymes.group_of[first] == rhymes.group_of[second]
-    prove scansions[first] == scansions[second]
-    same_places(
-      placed[first],
-      schedule.entries[first],
-      placed[second],
-      schedule.entries[second],
-      line.syllables,
-      scansions[first],
-      endings[rhymes.group_of[first]],
-      meter,
-    )
-  }
-
+  proof rhymes_close_together(placed, lines, rhymes, scansions, schedule, endings, meter)
+  proof chorus_lines_match(placed, lines, rhymes, scansions, schedule, endings, meter)
   Rhythm { meter, lines: placed, length: schedule.length, added_pulses: schedule.added_pulses }
 }
 
 fn scan(lines: [Line], rhymes: Rhymes, meter: ProofOnly<Meter>) -> List<Scansion> {
   proved require rhymes.suit(lines), every line in lines { meter.fits(line.syllables) }
   claim never panics
-  claim result.size == lines.size
-  claim every index, scansion in result {
-    scansion.fits(meter)
-      and are_anchors(scansion.anchors, lines[index].syllables, scansion.closing_size)
-      and scansion.closing_size == rhymes.groups[rhymes.group_of[index]].closing_size
-  }
-
-  claim every first, group in rhymes.group_of {
-    every second, other_group in rhymes.group_of {
-      if group == other_group {
-        result[first].closing_pulse() == result[second].closing_pulse()
-          and if lines[first].syllables == lines[second].syllables {
-            result[first] == result[second]
-          }
-      }
-    }
-  }
+  claim are_scansions(result, lines, rhymes, meter)
 
   anchors = List.filled_by(lines.size, index => {
     find_anchors(lines[index].syllables, rhymes.groups[rhymes.group_of[index]].closing_size, meter)
@@ -332,13 +241,7 @@ fn match_pickups(
   proved require lines.size == scansions.size, schedule.suits(scansions, meter)
   claim never panics
   claim result.suits(scansions, meter)
-  claim every first, line in lines {
-    every second, other in lines {
-      if are_repeats(line, other) {
-        result.entries[first].pickup_length == result.entries[second].pickup_length
-      }
-    }
-  }
+  claim result.repeats_pickups(lines)
 
   var hurried = Set<Size>()
   for index, entry in schedule.entries {
@@ -362,6 +265,33 @@ fn match_pickups(
   })
 
   Schedule { ..schedule, entries }
+}
+
+// Returns an ending for each group of `rhymes`.
+fn choose_endings(
+  rhymes: Rhymes,
+  scansions: [Scansion],
+  schedule: Schedule,
+  meter: Meter,
+) -> List<Ending> {
+  proved require have_closings(scansions, rhymes, meter), schedule.suits(scansions, meter)
+  claim never panics
+  claim schedule.has_room_for_all(result, rhymes, meter)
+
+  var endings = List<Ending>()
+  for group, rhyme in rhymes.groups {
+    invariant endings.size == group
+    invariant every at, ending in endings {
+      schedule.has_room_for(ending, rhymes.groups[at], meter)
+    }
+
+    endings.push(Ending {
+      feel: approach_feel(rhyme, scansions),
+      closing: roomiest_closing(rhyme, schedule, meter),
+    })
+  }
+
+  endings
 }
 
 // Returns how long the tightest closing of this size lasts.
@@ -446,6 +376,32 @@ fn choose_feet(
       if is_approach { approach } else { spoken_feel(syllables[anchors[at]], size) },
     )
   })
+}
+
+fn place_lines(
+  lines: [Line],
+  rhymes: Rhymes,
+  scansions: [Scansion],
+  schedule: Schedule,
+  endings: [Ending],
+  meter: Meter,
+) -> List<List<Span>> {
+  proved require are_scansions(scansions, lines, rhymes, meter), schedule.suits(scansions, meter)
+  proved require schedule.has_room_for_all(endings, rhymes, meter)
+  claim never panics
+  claim result.size == lines.size
+    and are_placed(result, lines, rhymes, scansions, schedule, endings, meter)
+
+  var placed = List<List<Span>>()
+  for index, line in lines {
+    invariant placed.size == index
+    invariant are_placed(placed, lines, rhymes, scansions, schedule, endings, meter)
+
+    ending = endings[rhymes.group_of[index]]
+    placed.push(place(line.syllables, scansions[index], schedule.entries[index], ending, meter))
+  }
+
+  placed
 }
 
 // Gives the pickup, each foot and the closing their notes.

@@ -26,6 +26,34 @@ spec fn Scansion.closing_pulse(self) -> Int {
   (@anchors.size + if @enters_late { 0 } else { 1 }) % 2
 }
 
+// Each line's scansion fits the meter, and has the closing of its rhyme.
+spec fn have_closings(scansions: [Scansion], rhymes: Rhymes, meter: Meter) -> Bool {
+  scansions.size == rhymes.group_of.size and every index, scansion in scansions {
+    scansion.fits(meter)
+      and scansion.closing_size == rhymes.groups[rhymes.group_of[index]].closing_size
+  }
+}
+
+// Each has its line's anchors. The lines of a rhyme close on the same pulse, and those with the
+// same syllables are scanned alike.
+spec fn are_scansions(scansions: [Scansion], lines: [Line], rhymes: Rhymes, meter: Meter) -> Bool {
+  scansions.size == lines.size
+    and have_closings(scansions, rhymes, meter)
+    and (every index, scansion in scansions {
+      are_anchors(scansion.anchors, lines[index].syllables, scansion.closing_size)
+    })
+    and every first, group in rhymes.group_of {
+      every second, other_group in rhymes.group_of {
+        if group == other_group {
+          scansions[first].closing_pulse() == scansions[second].closing_pulse()
+            and if lines[first].syllables == lines[second].syllables {
+              scansions[first] == scansions[second]
+            }
+        }
+      }
+    }
+}
+
 // The line's pickup leads to a strong beat, and its anchors take a pulse each from there.
 spec fn Entry.suits(self, scansion: Scansion, meter: Meter) -> Bool {
   scansion.anchors.size > 0 and {
@@ -53,6 +81,17 @@ spec fn Schedule.suits(self, scansions: [Scansion], meter: Meter) -> Bool {
     }
 }
 
+// A line of the chorus has a pickup of the same length in each singing.
+spec fn Schedule.repeats_pickups(self, lines: [Line]) -> Bool {
+  @entries.size == lines.size and every first, line in lines {
+    every second, other in lines {
+      if are_repeats(line, other) {
+        @entries[first].pickup_length == @entries[second].pickup_length
+      }
+    }
+  }
+}
+
 // Whether a closing that lasts this long would end within its bar, and leave a breath.
 spec fn Schedule.has_room(self, index: Int, length: Int, meter: Meter) -> Bool {
   0 <= index < @entries.size and {
@@ -61,6 +100,22 @@ spec fn Schedule.has_room(self, index: Int, length: Int, meter: Meter) -> Bool {
       and start % meter.bar + length <= meter.bar
       and (index + 1 == @entries.size or start + length < @entries[index + 1].start)
   }
+}
+
+// The ending has a note for each syllable of the rhyme's closing, and fits after each of its lines.
+spec fn Schedule.has_room_for(self, ending: Ending, rhyme: Rhyme, meter: Meter) -> Bool {
+  ending.closing.size == rhyme.closing_size
+    and every index in rhyme.lines { @has_room(index, ending.closing.sum(), meter) }
+}
+
+spec fn Schedule.has_room_for_all(self, endings: [Ending], rhymes: Rhymes, meter: Meter) -> Bool {
+  endings.size == rhymes.groups.size
+    and (every at, ending in endings { @has_room_for(ending, rhymes.groups[at], meter) })
+    and every index, group in rhymes.group_of {
+      @has_room(index, endings[group].closing.sum(), meter)
+        and 0 <= @entries[index].start
+        and @entries[index].closing_start + endings[group].closing.sum() <= @length
+    }
 }
 
 // The closing's notes come last, one after another from `start`.
@@ -137,5 +192,86 @@ proof fn same_places(
   prove lengths_of(first) == lengths_of(second)
   prove every at, span in first {
     span.length == second[at].length and span.start - one.start == second[at].start - other.start
+  }
+}
+
+// What `place` promises holds of each line that has been placed so far.
+spec fn are_placed(
+  placed: [List<Span>],
+  lines: [Line],
+  rhymes: Rhymes,
+  scansions: [Scansion],
+  schedule: Schedule,
+  endings: [Ending],
+  meter: Meter,
+) -> Bool {
+  every at, spans in placed {
+    (syllables, entry) = (lines[at].syllables, schedule.entries[at])
+    ending = endings[rhymes.group_of[at]]
+    keeps_stresses(syllables, spans, meter)
+      and fill(spans, entry.start, entry.closing_start + ending.closing.sum(), meter)
+      and closes_with(spans, entry.closing_start, ending.closing)
+      and has_lengths(spans, syllables, scansions[at].anchors, entry.pickup_length, ending, meter)
+  }
+}
+
+// The lines of a rhyme have one closing, which starts at the same place in the bar.
+proof fn rhymes_close_together(
+  placed: [List<Span>],
+  lines: [Line],
+  rhymes: Rhymes,
+  scansions: [Scansion],
+  schedule: Schedule,
+  endings: [Ending],
+  meter: Meter,
+) {
+  require are_scansions(scansions, lines, rhymes, meter), schedule.suits(scansions, meter)
+  require schedule.has_room_for_all(endings, rhymes, meter), placed.size == lines.size
+  require are_placed(placed, lines, rhymes, scansions, schedule, endings, meter)
+  claim every first, group in rhymes.group_of {
+    every second, other_group in rhymes.group_of {
+      if group == other_group {
+        close_as_rhymes(placed[first], placed[second], rhymes.groups[group].closing_size, meter)
+      }
+    }
+  } by {
+    (one, other) = (schedule.entries[first].closing_start, schedule.entries[second].closing_start)
+    same_closing(placed[first], one, placed[second], other, endings[group].closing, meter)
+  }
+}
+
+// A line of the chorus has the same scansion, pickup and ending in each singing.
+proof fn chorus_lines_match(
+  placed: [List<Span>],
+  lines: [Line],
+  rhymes: Rhymes,
+  scansions: [Scansion],
+  schedule: Schedule,
+  endings: [Ending],
+  meter: Meter,
+) {
+  require are_scansions(scansions, lines, rhymes, meter), schedule.suits(scansions, meter)
+  require schedule.has_room_for_all(endings, rhymes, meter), placed.size == lines.size
+  require are_placed(placed, lines, rhymes, scansions, schedule, endings, meter)
+  require schedule.repeats_pickups(lines)
+  claim every first, line in lines {
+    every second, other in lines {
+      if rhymes.join_repeats(lines) and are_repeats(line, other) {
+        match_as_chorus(placed[first], placed[second], meter)
+      }
+    }
+  } by {
+    prove line.syllables == other.syllables and rhymes.group_of[first] == rhymes.group_of[second]
+    prove scansions[first] == scansions[second]
+    same_places(
+      placed[first],
+      schedule.entries[first],
+      placed[second],
+      schedule.entries[second],
+      line.syllables,
+      scansions[first],
+      endings[rhymes.group_of[first]],
+      meter,
+    )
   }
 }
