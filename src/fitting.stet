@@ -1,7 +1,7 @@
 // Chooses the meter that suits a verse best, or reports the lines that fit none.
 import ./meter { Meter, Misfit, max_stresses }
 import ./rhyme
-import ./rhythm { Rhythm }
+import ./rhythm { Rhythm, wait_pulses }
 import ./syllable { Syllable }
 import ./verse { Line, repeat_whole }
 
@@ -77,22 +77,28 @@ table foot_cost(candidate: Meter, syllable_count: Int) -> Int {
 const added_pulse_cost = 3
 const clipped_ending_cost = 1
 
+// These bounds are only needed to show that a verse's cost can't overflow. The first is the most
+// that `foot_cost` gives, and the second is for a line that waits and has a clipped ending.
+const max_foot_cost = 3
+const max_timing_cost = added_pulse_cost * wait_pulses + clipped_ending_cost
+
 fn awkwardness(lines: [Line], candidate: Rhythm) -> Int {
-  proved require 0 <= candidate.added_pulses <= 2 * lines.size, candidate.lines.size == lines.size
+  proved require 0 <= candidate.added_pulses <= wait_pulses * lines.size,
+    candidate.lines.size == lines.size
   proved require every line in lines { candidate.meter.fits(line.syllables) }
   claim never panics
 
   var cost = added_pulse_cost * candidate.added_pulses
   cost += clipped_ending_cost * candidate.lines.count(spans => spans.last()?.length == 1)
   for done, line in lines {
-    invariant 0 <= cost <= 7 * lines.size + 24 * done
+    invariant 0 <= cost <= max_timing_cost * lines.size + max_foot_cost * max_stresses * done
 
     spec cost_before = cost
     var last_stress: Int? = none
     for index, syllable in line.syllables {
       invariant 0
         <= cost
-        <= cost_before + 3 * line.syllables[..index].count(each => each.is_stressed)
+        <= cost_before + max_foot_cost * line.syllables[..index].count(each => each.is_stressed)
 
       if not syllable.is_stressed { continue }
       if last_stress is some(before) { cost += foot_cost(candidate.meter, index - before) }

@@ -236,6 +236,11 @@ fn phrase(
   tones
 }
 
+// Each place in each theme has its own stream of random numbers. The streams are numbered with room
+// for more feet than a line has, and for every Offset. Changing either would change the tunes.
+const feet_per_theme = 16
+const offsets_per_foot = 8
+
 // Returns an aim for each note before the closing. The last of them is the cadence's `lead`.
 fn plan(
   offsets: [Offset],
@@ -270,7 +275,8 @@ fn plan(
     if is_strong { feet += 1 }
 
     // The same place in the same theme gets the same whims, so that a theme's lines sound alike.
-    var rng = random.stream(style.number, (theme * 16 + feet) * 8 + offset)
+    place = (theme * feet_per_theme + feet) * offsets_per_foot + offset
+    var rng = random.stream(style.number, place)
     aims.push(Aim { chord, is_strong, target, whims: List.filled_by(6, _ => rng.below(3)) })
   }
 

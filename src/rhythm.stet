@@ -4,7 +4,7 @@
 // of its closing. They take one pulse each, and any syllables before the first are a pickup. A line
 // fills a whole number of pairs of pulses, so that phrases are square, and the next line's pickup
 // comes out of that time.
-import ./meter { Feel, Length, Meter, closings, foot, run_is_short }
+import ./meter { Feel, Length, Meter, closings, foot, max_stresses, run_is_short }
 import ./rhyme { Rhyme, Rhymes, are_rhyming, has_ending_of, label_size }
 import ./syllable { Syllable }
 import ./verse { Line, are_repeats }
@@ -16,6 +16,10 @@ const intro_pulses = 2
 
 // The shortest rest after a line.
 const breath = 1
+
+// A line waits this many pulses if the one before it would otherwise have no breath. It's a whole
+// pair, so that the line still closes on the same beat.
+pub const wait_pulses = 2
 
 pub data Span { start: Int, length: Length }
 
@@ -119,7 +123,7 @@ pub fn fit(lines: [Line], rhymes: Rhymes, meter: Meter) -> Rhythm {
   proved require rhymes.suit(lines), every line in lines { meter.fits(line.syllables) }
   claim never panics
   claim result.meter == meter and result.suits(lines)
-  claim result.is_in_order() and 0 <= result.added_pulses <= 2 * lines.size
+  claim result.is_in_order() and 0 <= result.added_pulses <= wait_pulses * lines.size
   claim result.closes_rhymes_alike(lines)
   claim if rhymes.join_repeats(lines) { result.repeats_chorus(lines) }
 
@@ -188,8 +192,8 @@ fn schedule_lines(scansions: [Scansion], meter: Meter) -> Schedule {
   var entries = List<Entry>(), added_pulses = 0, next_pulse = intro_pulses
   var earliest = 0, unhurried = 0
   for index, scansion in scansions {
-    invariant entries.size == index and 0 <= added_pulses <= 2 * index
-    invariant next_pulse % 2 == 0 and 2 <= next_pulse <= 14 * index + 2
+    invariant entries.size == index and 0 <= added_pulses <= wait_pulses * index
+    invariant next_pulse % 2 == 0 and intro_pulses <= next_pulse <= most_pulses(index)
     invariant 0 <= earliest <= unhurried and earliest <= next_pulse * meter.pulse + 1
     invariant if index > 0 {
       entries[index - 1].closing_start + tightest(meter, scansions[index - 1].closing_size)
@@ -203,8 +207,8 @@ fn schedule_lines(scansions: [Scansion], meter: Meter) -> Schedule {
     pickup_size = scansion.anchors[0]
     var first_pulse = if scansion.enters_late { next_pulse + 1 } else { next_pulse }
     if first_pulse * meter.pulse - pickup_size < earliest {
-      first_pulse += 2
-      added_pulses += 2
+      first_pulse += wait_pulses
+      added_pulses += wait_pulses
     }
 
     // A pickup is sung in quarter notes if the meter has them, and that hurries nothing.

@@ -1,9 +1,20 @@
 // What the steps of `fit` promise one another.
 part of rhythm
 
+// A line's anchors are its stresses, and perhaps an unstressed syllable that begins its closing.
+const max_anchors = max_stresses + 1
+
+// A line may enter a pulse late and wait for a breath, and then each of its anchors takes a pulse.
+const max_line_pulses = (1 + wait_pulses + max_anchors).round_up(2)
+
+// No song of this many lines lasts longer. That's only needed to show that times can't overflow.
+spec fn most_pulses(line_count: Int) -> Int { intro_pulses + max_line_pulses * line_count }
+
+const longest_pulse = Meter.waltz.pulse
+
 // The pickup and each foot fit in a pulse.
 spec fn are_spaced(anchors: [Size], meter: Meter) -> Bool {
-  1 <= anchors.size <= 9
+  1 <= anchors.size <= max_anchors
     and anchors[0] < meter.pulse
     and every next in 1..anchors.size { 1 <= anchors[next] - anchors[next - 1] <= meter.pulse }
 }
@@ -70,8 +81,8 @@ spec fn Entry.suits(self, scansion: Scansion, meter: Meter) -> Bool {
 spec fn Schedule.suits(self, scansions: [Scansion], meter: Meter) -> Bool {
   @entries.size == scansions.size
     and @length % meter.bar == 0
-    and @length <= 84 * scansions.size + 12
-    and 0 <= @added_pulses <= 2 * scansions.size
+    and @length <= longest_pulse * most_pulses(scansions.size)
+    and 0 <= @added_pulses <= wait_pulses * scansions.size
     and (every index, entry in @entries {
       entry.suits(scansions[index], meter) and entry.closing_start < @length
     })
