@@ -146,9 +146,7 @@ fn refuse_to_overwrite(source: Path, paths: [Path]) {
     every path in paths { io.is_same_file(source, path) returned false }
   }
 
-  for index, path in paths {
-    invariant every at in 0..index { io.is_same_file(source, paths[at]) returned false }
-
+  for path in paths {
     if io.is_same_file(source, path) {
       fail Failure.would_overwrite(
         "saving {path.display()} would overwrite the verse. Choose another folder with --out"

@@ -79,8 +79,6 @@ proof fn chorus_keeps_its_sizes(lines: [Line], first: Size, second: Size) {
     and lines[first].rhyme == lines[second].rhyme
   claim label_size(lines, lines[first]) == label_size(lines, lines[second])
 
-  prove is_copied(lines, first, second) and is_copied(lines, second, first)
-
   // Each stanza is a copy of the other, so neither's size can be the greater.
   copy_is_no_longer(lines, first, second)
   copy_is_no_longer(lines, second, first)

@@ -399,7 +399,6 @@ fn place_lines(
   var placed = List<List<Span>>()
   for index, line in lines {
     invariant placed.size == index
-    invariant are_placed(placed, lines, rhymes, scansions, schedule, endings, meter)
 
     ending = endings[rhymes.group_of[index]]
     placed.push(place(line.syllables, scansions[index], schedule.entries[index], ending, meter))

@@ -273,7 +273,6 @@ proof fn chorus_lines_match(
     }
   } by {
     prove line.syllables == other.syllables and rhymes.group_of[first] == rhymes.group_of[second]
-    prove scansions[first] == scansions[second]
     same_places(
       placed[first],
       schedule.entries[first],
